@@ -1,0 +1,107 @@
+// Where a figure belongs, and which figures a total stands for.
+//
+// Categories, products and regions are numbered in the order that the file first names them.
+// Months are counted from January of the year 0, and quarters likewise.
+
+// Where one figure belongs.
+pub data Place { category: Size, product: Size, region: Size, month: Size }
+
+pub type Goods = all | category(Size) | product(category: Size, product: Size)
+pub type Area = all | region(Size)
+pub type Period = all | year(Size) | quarter(Size) | month(Size)
+
+// What a total stands for, such as all bikes in the north in the second quarter. A single figure
+// has one too. A scope knows nothing of rows and columns, so it means the same in every view.
+pub data Scope { goods: Goods = :all, area: Area = :all, period: Period = :all }
+
+pub const grand_total = Scope {}
+
+// Whether a figure at this place is beneath the total.
+pub fn Scope.covers(self, place: Place) -> Bool {
+  has_goods = match @goods {
+    :all => true
+    :category(category) => place.category == category
+    :product(category, product) => place.category == category and place.product == product
+  }
+
+  has_area = match @area {
+    :all => true
+    :region(region) => place.region == region
+  }
+
+  has_period = match @period {
+    :all => true
+    :year(year) => place.month / 12 == year
+    :quarter(quarter) => place.month / 3 == quarter
+    :month(month) => place.month == month
+  }
+
+  has_goods and has_area and has_period
+}
+
+fn Goods.contains(self, other: Goods) -> Bool {
+  match (self, other) {
+    (:all, _) => true
+    (:category(outer), :product(inner, _)) => outer == inner
+    else => self == other
+  }
+}
+
+fn Area.contains(self, other: Area) -> Bool { self is :all or self == other }
+
+fn Period.contains(self, other: Period) -> Bool {
+  match (self, other) {
+    (:all, _) => true
+    (:year(year), :quarter(quarter)) => quarter / 4 == year
+    (:year(year), :month(month)) => month / 12 == year
+    (:quarter(quarter), :month(month)) => month / 3 == quarter
+    else => self == other
+  }
+}
+
+// Whether `other` is this total or a part of it.
+pub fn Scope.contains(self, other: Scope) -> Bool {
+  claim if result {
+    every place: Place {
+      if other.covers(place) { @covers(place) }
+    }
+  }
+
+  @goods.contains(other.goods) and @area.contains(other.area) and @period.contains(other.period)
+}
+
+// Returns the cell where a row and a column cross, or none if they can have no figure in common,
+// as with January and the second quarter.
+pub fn Scope.crossing(self, other: Scope) -> Scope? {
+  claim every place: Place {
+    (result is some(cell) and cell.covers(place)) == (@covers(place) and other.covers(place))
+  }
+
+  goods = if @goods.contains(other.goods) { other.goods } else { @goods }
+  area = if @area.contains(other.area) { other.area } else { @area }
+  period = if @period.contains(other.period) { other.period } else { @period }
+  cell = Scope { goods, area, period }
+  if other.contains(cell) { cell } else { none }
+}
+
+pub proof fn crossing_ignores_order(row: Scope, column: Scope) {
+  claim row.crossing(column) == column.crossing(row)
+}
+
+// Returns every total that a figure at this place counts toward, including the figure itself.
+pub fn Place.scopes(self) -> [Scope; 24] {
+  claim every scope: Scope { result.has(scope) == scope.covers(self) }
+  claim every i in 0..24 {
+    every j in 0..i { result[i] != result[j] }
+  }
+
+  goods: [Goods; 3] = [:all, :category(@category), :product(@category, @product)]
+  areas: [Area; 2] = [:all, :region(@region)]
+  periods: [Period; 4] = [:all, :year(@month / 12), :quarter(@month / 3), :month(@month)]
+  var scopes = [grand_total; 24]
+  for i in 0..24 {
+    scopes[i] = Scope { goods: goods[i / 8], area: areas[i / 4 % 2], period: periods[i % 4] }
+  }
+
+  scopes
+}
