@@ -1,0 +1,54 @@
+const header = "product,region,month,units\n"
+
+fn problem(text: Str) -> Text {
+  _ = parse(text) catch e { return e.message }
+  "none"
+}
+
+test "a file is read into figures and names" {
+  forecast = parse("""
+    category,product,region,month,units,last_year
+    Bikes,Road,North,2027-01,10,7
+    Parts,Bell,South,2027-12,0,
+    """)
+  expect forecast.plan.units.value == [10, 0] and forecast.plan.last_year.value == [7, 0]
+  expect forecast.plan.places[1] == Place { category: 1, product: 1, region: 1, month: 24335 }
+  expect forecast.names.products == ["Road", "Bell"]
+}
+
+test "a spreadsheet's export is read, whatever the order of its columns" {
+  text =
+    "\u{feff}Units;Note;Month;Last Year;Region;Product\r\n 5 ;x;2027-03;4;Süd;\"A;B\"\r\n;;;;;\r\n"
+  forecast = parse(text)
+  expect forecast.plan.units.value == [5] and forecast.plan.last_year.value == [4]
+  expect forecast.names == Names { categories: [], products: ["A;B"], regions: ["Süd"] }
+}
+
+test "a figure has to be a whole number" {
+  units = each("", "-1", "1.5", "1e3", "x", "9223372036854775808")
+  expect problem("{header}A,N,2027-01,{units}")
+    == "line 2: units is \"{units}\", which isn't a whole number from 0 to 9223372036854775807"
+}
+
+test "a mistake is reported with its line" {
+  expect problem("") == "the first line doesn't name a product column"
+  expect problem("product,region,month\n") == "the first line doesn't name a units column"
+  expect problem(header) == "it has no figures"
+  expect problem("{header}A, ,2027-01,1") == "line 2: region is blank"
+  expect problem("{header}A,N,2027-13,1")
+    == "line 2: month is \"2027-13\", which isn't written like 2027-01"
+  expect problem("{header}A,N,2027-01,1\nA ,N,2027-01,2")
+    == "line 3: line 2 has the same product, region and month"
+  expect problem("category,{header}X,A,N,2027-01,1\nY,A,N,2027-02,1")
+    == "line 3: A is in another category on an earlier line"
+  expect problem("{header}A,N,2027-01,1\nA,N").contains("line 3")
+}
+
+test "the grand total has to fit in 64 bits" {
+  largest = "{header}A,N,2027-01,{max_total}\n"
+  expect problem("{largest}B,N,2027-01,0") == "none"
+  expect problem("{largest}B,N,2027-01,1")
+    == "its figures add up to more than 9,223,372,036,854,775,807"
+}
+
+test "no text makes the reader panic" (text: Text) { _ = problem(each("", header) + text) }

@@ -1,0 +1,40 @@
+// The detailed forecast. Totals aren't stored here, since they're always worked out from it.
+import ./scope { Place }
+
+pub type Units = Int where it >= 0
+
+// The most that a forecast can add up to, which is what 64 bits hold.
+pub const max_total = Int.max_value()
+
+// The lists have an item for each figure. They're shared between copies of a Plan, so that it's
+// cheap to keep an earlier version.
+pub type Plan {
+  pub readonly places: Frozen<List<Place>>,
+  pub readonly units: Frozen<List<Units>>,
+  pub readonly last_year: Frozen<List<Units>>,
+}
+  claim @units.size == @places.size and @last_year.size == @places.size
+  claim @units.sum() <= max_total and @last_year.sum() <= max_total
+
+pub data Figure { place: Place, units: Units, last_year: Units }
+
+// Returns none if the forecast or last year's sales add up to more than `max_total`.
+pub fn Plan.of(figures: [Figure]) -> Plan? {
+  units = figures.map(figure => figure.units)
+  last_year = figures.map(figure => figure.last_year)
+  if not fits(units) or not fits(last_year) { return none }
+
+  Plan {
+    places: Frozen.of(figures.map(figure => figure.place)),
+    units: Frozen.of(units),
+    last_year: Frozen.of(last_year),
+  }
+}
+
+fn fits(values: [Units]) -> Bool {
+  claim result == (values.sum() <= max_total)
+
+  var total: i128 = 0
+  for value in values { total += value }
+  total <= max_total
+}
