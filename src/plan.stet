@@ -1,5 +1,5 @@
 // The detailed forecast. Totals aren't stored here, since they're always worked out from it.
-import ./scope { Place }
+import ./scope { Place, Scope }
 
 pub type Units = Int where it >= 0
 
@@ -29,6 +29,11 @@ pub fn Plan.of(figures: [Figure]) -> Plan? {
     units: Frozen.of(units),
     last_year: Frozen.of(last_year),
   }
+}
+
+// What a total means: the sum of the figures beneath it.
+pub spec fn Plan.total(self, scope: Scope) -> Int {
+  range_list(0, @places.size).sum(i => if scope.covers(@places[i]) { @units[i] } else { 0 })
 }
 
 fn fits(values: [Units]) -> Bool {
