@@ -1,0 +1,53 @@
+// The rows and columns of a view. A grid holds no figures, and only says what each cell stands for.
+import ./layout { Grouping, Layout }
+import ./scope { Place, Scope, grand_total }
+
+// A row or a column.
+pub data Header {
+  scope: Scope,
+  // The groups that it's in, from the outermost. The total of the whole axis has none.
+  path: List<Scope>,
+}
+
+pub type Grid {
+  pub readonly layout: Layout,
+  pub readonly rows: Frozen<List<Header>>,
+  pub readonly columns: Frozen<List<Header>>,
+}
+
+pub fn Grid.of(places: [Place], take layout: Layout) -> Grid {
+  rows = Frozen.of(headers(places, layout.rows))
+  columns = Frozen.of(headers(places, layout.columns))
+  Grid { layout, rows, columns }
+}
+
+// Returns the total that a cell shows, or none if its row and column rule each other out.
+pub fn Grid.cell(self, row: Size, column: Size) -> Scope? {
+  require row < @rows.size, column < @columns.size
+  claim every place: Place {
+    (result is some(cell) and cell.covers(place))
+      == (@rows[row].scope.covers(place) and @columns[column].scope.covers(place))
+  }
+
+  @rows[row].scope.crossing(@columns[column].scope)
+}
+
+// Returns a header for each group that has figures, with every total just before its parts.
+fn headers(places: [Place], groupings: [Grouping]) -> List<Header> {
+  var ranked: List<(List<Size>, Header)> = [([], Header { scope: grand_total, path: [] })]
+  var seen = Set<Scope>()
+  for place in places {
+    var scope = grand_total
+    for depth, grouping in groupings {
+      scope = scope.crossing(grouping.group_of(place)) else panic("both cover the place")
+      if seen.has(scope) { continue }
+      seen.add(scope)
+      levels = groupings[..depth + 1]
+      path = levels.map(level => level.group_of(place))
+      ranked.push((levels.map(level => level.rank(place)), Header { scope, path }))
+    }
+  }
+
+  ranked.sort_by(entry => entry.0[..])
+  ranked.map(entry => entry.1)
+}
