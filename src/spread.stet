@@ -1,0 +1,99 @@
+// Shares a change in a total among its whole-number parts.
+import ./plan { Units, max_total }
+
+type Whole = Decimal(0)
+
+// Returns the sizes changed to add up to `target`, each by a share of the difference that's in
+// proportion to its weight. A size that would go below zero stops there, and the others share the
+// rest of the cut. If only sizes with no weight are left, they share it in proportion to their
+// size.
+pub fn spread(sizes: [Units], weights: [Units], target: Units) -> List<Units> {
+  proved require weights.size == sizes.size
+  proved require sizes.sum() <= max_total and weights.sum() <= max_total
+  proved require weights.sum() > 0 or target <= sizes.sum()
+  claim result.size == sizes.size and result.sum() == target
+
+  // Nothing moves against the change, and nothing rises without a weight.
+  claim every i in 0..sizes.size {
+    (target < sizes.sum() or result[i] >= sizes[i])
+      and ((target > sizes.sum() and weights[i] > 0) or result[i] <= sizes[i])
+  }
+
+  claim if weights.sum() > 0 and none_runs_out(sizes, weights, target - sizes.sum()) {
+    every i in 0..sizes.size {
+      is_fair_share(result[i] - sizes[i], target - sizes.sum(), weights[i], weights.sum())
+    }
+  }
+
+  difference = target - sizes.sum()
+  if difference == 0 { return copy sizes }
+  whole = weights.sum()
+  if whole == 0 { return spread(sizes, sizes, target) }
+
+  // Each round at least halves the weight that's left or the cut that it can't place, so this goes
+  // no more than a few hundred calls deep. Testing rounded shares could take a round for each size.
+  if without_exhausted(sizes, weights, difference) is some((kept_sizes, kept_weights)) {
+    return spread(kept_sizes, kept_weights, target)
+  }
+
+  shares = Whole.units(difference).split_by_weights(weights) else panic("there's a weight")
+  var spread_sizes = List<Units>()
+  for i, size in sizes {
+    invariant spread_sizes.size == i
+    invariant every j in 0..i { spread_sizes[j] == sizes[j] + shares[j].units }
+    invariant spread_sizes.sum() == sizes[..i].sum() + shares[..i].sum(share => share.units)
+
+    spread_sizes.push(size + shares[i].units)
+  }
+
+  spread_sizes
+}
+
+// Whether a share is less than one unit from `difference * weight / whole`.
+pub spec fn is_fair_share(share: Int, difference: Int, weight: Int, whole: Int) -> Bool {
+  (share - 1) * whole < difference * weight and difference * weight < (share + 1) * whole
+}
+
+// Whether every size can take its exact share of the difference without going below zero.
+pub spec fn none_runs_out(sizes: [Units], weights: [Units], difference: Int) -> Bool {
+  every i in 0..min(sizes.size, weights.size) {
+    sizes[i] * weights.sum() + difference * weights[i] >= 0
+  }
+}
+
+// Returns the sizes and weights with zeros for each size that's less than its exact share of a cut,
+// or none if there's no such size.
+fn without_exhausted(
+  sizes: [Units],
+  weights: [Units],
+  difference: Int,
+) -> (List<Units>, List<Units>)? {
+  proved require weights.size == sizes.size and 0 < weights.sum() <= max_total
+  claim (result is none) == none_runs_out(sizes, weights, difference)
+  claim if result is some((kept_sizes, kept_weights)) {
+    difference < 0
+      and kept_sizes.size == sizes.size
+      and kept_weights.size == sizes.size
+      and sizes.sum() + difference <= kept_sizes.sum() <= sizes.sum()
+      and kept_weights.sum() <= weights.sum()
+      and every i in 0..sizes.size { kept_sizes[i] <= sizes[i] }
+  }
+
+  if difference >= 0 { return none }
+  whole = weights.sum()
+  var kept_sizes = List<Units>(), kept_weights = List<Units>(), has_run_out = false
+  for i, size in sizes {
+    invariant kept_sizes.size == i and kept_weights.size == i
+    invariant every j in 0..i { kept_sizes[j] <= sizes[j] }
+    invariant kept_sizes.sum() <= sizes[..i].sum() and kept_weights.sum() <= weights[..i].sum()
+    invariant (sizes[..i].sum() - kept_sizes.sum()) * whole + difference * weights[..i].sum() <= 0
+    invariant has_run_out == any j in 0..i { sizes[j] * whole + difference * weights[j] < 0 }
+
+    runs_out = i128(size) * whole + i128(difference) * weights[i] < 0
+    kept_sizes.push(if runs_out { 0 } else { size })
+    kept_weights.push(if runs_out { 0 } else { weights[i] })
+    if runs_out { has_run_out = true }
+  }
+
+  if has_run_out { (kept_sizes, kept_weights) } else { none }
+}

@@ -1,0 +1,53 @@
+test "the difference is shared in proportion to the weights" {
+  expect spread([10, 30], [10, 30], 60) == [15, 45]
+  expect spread([10, 30], [10, 30], 20) == [5, 15]
+  expect spread([10, 30], [3, 1], 60) == [25, 35]
+}
+
+test "the odd units go to the largest remainders, and then to the first" {
+  expect spread([1, 5, 2], [1, 5, 2], 9) == [1, 6, 2]
+  expect spread([5, 5, 5], [1, 1, 1], 17) == [6, 6, 5]
+  expect spread([5, 5, 5], [1, 1, 1], 13) == [4, 4, 5]
+}
+
+test "a size stops at zero, and the others share the rest" {
+  expect spread([2, 50, 50], [6, 3, 1], 60) == [0, 20, 40]
+  expect spread([2, 10, 30], [1, 0, 0], 20) == [0, 5, 15]
+  expect spread([2, 10, 30], [1, 5, 0], 0) == [0, 0, 0]
+}
+
+test "the largest numbers are shared exactly" {
+  half = max_total / 2
+  expect spread([1, 1], [half, half], max_total) == [half + 1, half]
+  expect spread([half, half], [half + 1, half], 2) == [1, 1]
+}
+
+test "many empty sizes don't take a round each" {
+  var sizes = List.filled(50_000, Units(0))
+  sizes.push(9)
+  expect spread(sizes, List.filled(sizes.size, Units(1)), 8).last() == 8
+}
+
+// Lowers all the sizes together, at speeds given by their weights, until they add up to the target.
+fn drained(sizes: [Units], weights: [Units], target: Int) -> List<F64> {
+  var low = 0.0, high = 1000.0, levels = List<F64>()
+  for _ in 0..60 {
+    time = (low + high) / 2.0
+    levels = List.filled_by(sizes.size, i => max(F64(sizes[i]) - time * F64(weights[i]), 0.0))
+    if levels.sum() > F64(target) { low = time } else { high = time }
+  }
+
+  levels
+}
+
+test "a cut leaves each size within a unit of where steady draining would" (
+  parts: List<(u8, u8)>,
+  kept: u8,
+) {
+  sizes = parts.map(((size, _)) => Units(size))
+  weights: List<Units> = parts.map(((_, weight)) => Units(weight) + 1)
+  target = sizes.sum() * kept / 255
+  after = spread(sizes, weights, target)
+  expect after.sum() == target
+  for i, level in drained(sizes, weights, target) { expect (F64(after[i]) - level).abs() < 1.0 }
+}
