@@ -12,9 +12,19 @@ pub type Plan {
   pub readonly places: Frozen<List<Place>>,
   pub readonly units: Frozen<List<Units>>,
   pub readonly last_year: Frozen<List<Units>>,
+  // The totals that are locked. Locks may overlap, so removing one needn't free all beneath it.
+  pub readonly locks: Frozen<Set<Scope>>,
 }
   claim @units.size == @places.size and @last_year.size == @places.size
   claim @units.sum() <= max_total and @last_year.sum() <= max_total
+  // No command, present or future, changes a figure that's beneath a lock.
+  claim every method { keeps_frozen_figures(old self, self) }
+
+spec fn keeps_frozen_figures(before: Plan, after: Plan) -> Bool {
+  after.places.value == before.places.value and every i in 0..before.places.size {
+    if before.is_under_lock(before.places[i]) { after.units[i] == before.units[i] }
+  }
+}
 
 pub data Figure { place: Place, units: Units, last_year: Units }
 
@@ -28,12 +38,44 @@ pub fn Plan.of(figures: [Figure]) -> Plan? {
     places: Frozen.of(figures.map(figure => figure.place)),
     units: Frozen.of(units),
     last_year: Frozen.of(last_year),
+    locks: Frozen.of(Set()),
   }
 }
 
 // What a total means: the sum of the figures beneath it.
 pub spec fn Plan.total(self, scope: Scope) -> Int {
   range_list(0, @places.size).sum(i => if scope.covers(@places[i]) { @units[i] } else { 0 })
+}
+
+pub spec fn Plan.is_under_lock(self, place: Place) -> Bool {
+  any lock in @locks.value { lock.covers(place) }
+}
+
+// This takes the same time however many locks there are.
+pub fn Plan.is_frozen(self, place: Place) -> Bool {
+  claim result == @is_under_lock(place)
+
+  not @locks.is_empty() and place.scopes().any(scope => @locks.has(scope))
+}
+
+pub fn Plan.lock(edit self, scope: Scope) {
+  claim every other: Scope {
+    @locks.has(other) == (other == scope or (old @locks).has(other))
+  }
+
+  claim @units == old @units
+
+  _ = @locks.edit_value(locks => locks.add(scope))
+}
+
+pub fn Plan.unlock(edit self, scope: Scope) {
+  claim every other: Scope {
+    @locks.has(other) == (other != scope and (old @locks).has(other))
+  }
+
+  claim @units == old @units
+
+  @locks.edit_value(locks => locks.retain(lock => lock != scope))
 }
 
 fn fits(values: [Units]) -> Bool {

@@ -3,7 +3,13 @@ import ./plan { Plan }
 import ./scope { Scope }
 
 // What the figures beneath a total add up to.
-pub data Summary { figures: Int = 0, units: Int = 0, last_year: Int = 0 }
+pub data Summary {
+  units: Int = 0,
+  last_year: Int = 0,
+  figures: Int = 0,
+  // How many of the figures are beneath a lock.
+  frozen: Int = 0,
+}
 
 pub type Totals { by_scope: Map<Scope, Summary> }
 
@@ -24,11 +30,21 @@ pub fn Totals.of(plan: Plan) -> Totals {
         == range_list(0, at).sum(i => if scope.covers(plan.places[i]) { plan.units[i] } else { 0 })
     }
 
-    figure = Summary { figures: 1, units: plan.units[at], last_year: plan.last_year[at] }
+    figure = Summary {
+      units: plan.units[at],
+      last_year: plan.last_year[at],
+      figures: 1,
+      frozen: one_if(plan.is_frozen(place)),
+    }
+
     add_to_each(edit by_scope, place.scopes(), figure)
   }
 
   Totals { by_scope }
+}
+
+fn one_if(condition: Bool) -> Int {
+  if condition { 1 } else { 0 }
 }
 
 fn add_to_each(edit by_scope: Map<Scope, Summary>, scopes: [Scope], figure: Summary) {
@@ -49,8 +65,9 @@ fn add_to_each(edit by_scope: Map<Scope, Summary>, scopes: [Scope], figure: Summ
     }
 
     edit summary = by_scope.get_or_insert(each_scope, Summary {})
-    summary.figures += figure.figures
     summary.units += figure.units
     summary.last_year += figure.last_year
+    summary.figures += figure.figures
+    summary.frozen += figure.frozen
   }
 }

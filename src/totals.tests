@@ -23,3 +23,11 @@ test "each total agrees with a plain sum" (rows: List<Row>, spot: Spot) {
     expect totals.get(scope) == expected
   }
 }
+
+test "a figure beneath two locks is counted as frozen once" {
+  var plan = shop().plan
+  plan.lock(road)
+  plan.lock(north)
+  totals = Totals.of(plan)
+  expect totals.get(Scope {}).frozen == 7 and totals.get(cargo).frozen == 1
+}
