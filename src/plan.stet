@@ -1,5 +1,8 @@
 // The detailed forecast. Totals aren't stored here, since they're always worked out from it.
+part editing
+
 import ./scope { Place, Scope }
+import ./spread { is_fair_share, none_runs_out, spread }
 
 pub type Units = Int where it >= 0
 
@@ -43,8 +46,11 @@ pub fn Plan.of(figures: [Figure]) -> Plan? {
 }
 
 // What a total means: the sum of the figures beneath it.
-pub spec fn Plan.total(self, scope: Scope) -> Int {
-  range_list(0, @places.size).sum(i => if scope.covers(@places[i]) { @units[i] } else { 0 })
+pub spec fn Plan.total(self, scope: Scope) -> Int { total_of(@places.value, @units.value, scope) }
+
+spec fn total_of(places: [Place], units: [Units], scope: Scope) -> Int {
+  range_list(0, min(places.size, units.size))
+    .sum(i => if scope.covers(places[i]) { units[i] } else { 0 })
 }
 
 pub spec fn Plan.is_under_lock(self, place: Place) -> Bool {
