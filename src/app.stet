@@ -3,30 +3,39 @@ import ./forecast_file { Forecast }
 import ./grid { Grid }
 import ./layout { Layout }
 import ./names { Names }
-import ./plan { Plan }
+import ./plan { Basis, Pattern, Refusal, Units, max_total }
 import ./scope { Scope }
-import ./totals { Totals }
+import ./workbook { Workbook }
 
 // A row and a column of the grid.
 pub data Position { row: Size = 0, column: Size = 0 }
 
+// What the keys are going to.
+pub type Mode = browsing | typing(Text)
+
+// What the last command did, or why it did nothing.
+pub type Notice = done(Text) | refused(Text)
+
+const no_figures = "There are no figures here."
+
 // The state is copied for each key, so all that's large in it is Frozen.
 pub type App {
   pub readonly names: Frozen<Names>,
-  pub readonly plan: Plan,
-  pub readonly totals: Frozen<Totals>,
+  pub readonly book: Workbook,
   pub readonly grid: Grid,
   pub readonly cursor: Position = Position {},
   // The cell at the top left of the screen.
   pub scroll: Position = Position {},
+  pub readonly pattern: Pattern = :current,
+  pub mode: Mode = :browsing,
+  pub notice: Notice? = none,
 }
 
 pub fn App.new(forecast: Forecast) -> App {
   layout = Layout.usual(has_categories: not forecast.names.categories.is_empty())
   App {
     names: Frozen.of(forecast.names),
-    plan: forecast.plan,
-    totals: Frozen.of(Totals.of(forecast.plan)),
+    book: Workbook.new(forecast.plan),
     grid: Grid.of(forecast.plan.places.value, layout),
   }
 }
@@ -34,7 +43,7 @@ pub fn App.new(forecast: Forecast) -> App {
 // Returns the total that a cell shows, or none if there are no figures beneath it.
 pub fn App.scope_at(self, at: Position) -> Scope? {
   scope = try @grid.cell(at.row, at.column)
-  if @totals.get(scope).figures > 0 { scope } else { none }
+  if @book.totals.get(scope).figures > 0 { scope } else { none }
 }
 
 // Moves the cursor, which stops at the edges of the grid.
@@ -43,4 +52,63 @@ pub fn App.move(edit self, rows: Int, columns: Int) {
     row: (@cursor.row + rows).clamp(0, @grid.rows.size - 1),
     column: (@cursor.column + columns).clamp(0, @grid.columns.size - 1),
   }
+}
+
+pub fn App.switch_pattern(edit self) {
+  @pattern = match @pattern {
+    :current => :last_year
+    :last_year => :current
+  }
+}
+
+// Types over the cell under the cursor.
+pub fn App.enter(edit self, typed: Str) {
+  @mode = :browsing
+  if typed.is_blank() { return }
+  scope = @scope_at(@cursor) else return @refuse(no_figures)
+  target = parse_units(typed.trim())
+    else return @refuse("Refused: type a whole number from 0 to {max_total.with_commas()}.")
+
+  before = @book.totals.get(scope)
+  basis = @book.set_total(scope, target, @pattern) catch refusal {
+    return @refuse(explain(refusal))
+  }
+
+  if target == before.units { return }
+
+  change = "{before.units.with_commas()} → {target.with_commas()}"
+  free = before.figures - before.frozen
+  @notice = :done(if free == 1 { "{change}." } else { "{change}, {how_spread(basis, @pattern)}." })
+}
+
+fn App.refuse(edit self, reason: Str) { @notice = :refused(reason) }
+
+// Commas have to be in their usual places, since someone who types 1,5 may mean one and a half.
+fn parse_units(typed: Str) -> Units? {
+  units = try Units.of(try typed.replace(",", "").to_u64())
+  if typed.has(',') and typed != units.with_commas() { none } else { units }
+}
+
+fn explain(refusal: Refusal) -> Text {
+  match refusal {
+    :all_frozen => "Refused: every figure here is frozen by a lock."
+    :below_frozen(frozen) => "Refused: the frozen figures alone add up to {frozen.with_commas()}."
+    :too_large => "Refused: the grand total can't pass {max_total.with_commas()}."
+  }
+}
+
+fn how_spread(basis: Basis, asked: Pattern) -> Str {
+  match (basis, asked) {
+    (:current, :current) => "spread by current sizes"
+    (:current, :last_year) => "spread by current sizes, as last year's are all zero"
+    (:last_year, :last_year) => "spread by last year's pattern"
+    (:last_year, :current) => "spread by last year's pattern, as the current sizes are all zero"
+    (:even, _) => "spread evenly, as both patterns are all zero"
+  }
+}
+
+test "a number may have commas, but only in their usual places" {
+  expect parse_units(each("1200", "1,200", "01200")) == 1200
+  expect parse_units(each("1,2", "12,00", ",1", "1.5", "-1", "+1", "1e3", "9223372036854775808"))
+    is none
 }

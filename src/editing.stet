@@ -2,7 +2,10 @@
 part of plan
 
 // What the user asks for a difference to be spread by.
-pub type Pattern = current | last_year
+pub table Pattern | title: Str {
+  current         | "current sizes"
+  last_year       | "last year's pattern"
+}
 
 // What it was spread by. That's the user's pattern unless it's all zeros.
 pub type Basis = current | last_year | even

@@ -4,6 +4,7 @@ import extra/tui { Frame, Style }
 import ./app { App, Position }
 
 const heading_style = Style { color: :cyan }
+const typing_style = Style { color: :cyan, reverse: true, bold: true }
 const rule_style = Style { dim: true }
 
 // A column has a space before its numbers, and room for two marks after them.
@@ -46,7 +47,7 @@ pub fn scroll_to_cursor(app: App, room: Room) -> Position {
 // No figure is negative, so a column's widest number is its total, in the first row.
 fn column_width(app: App, column: Size) -> Size {
   header = app.grid.columns[column]
-  digits = app.totals.get(header.scope).units.with_commas().size
+  digits = app.book.totals.get(header.scope).units.with_commas().size
   heading = header.path.map(group => tui.display_width(app.names.describe(group))).max() else 0
   max(max(digits, min_number_width), min(heading, max_heading_width)) + column_padding
 }
@@ -124,7 +125,12 @@ fn draw_cell(edit frame: Frame, app: App, at: Position, x: Size, line: Int, widt
     return frame.put(x, line, " {empty}  ", Style { dim: not is_current, reverse: is_current })
   }
 
-  summary = app.totals.get(scope)
+  if is_current and app.mode is :typing(typed) {
+    text = unicode.pad_start(unicode.truncate_start(typed, text_width), text_width)
+    return frame.put(x, line, " {text}  ", typing_style)
+  }
+
+  summary = app.book.totals.get(scope)
   is_total = app.grid.rows[at.row].path.size < app.grid.layout.rows.size
     or app.grid.columns[at.column].path.size < app.grid.layout.columns.size
   style = Style { bold: is_total, reverse: is_current }

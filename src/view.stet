@@ -8,21 +8,37 @@ import ./scope { grand_total }
 // This runs again after every key, so change the state only inside a handler, such as
 // `if ui.is_pressed(…)`.
 pub fn show(edit app: App, file_name: Str) {
-  title_bar(file_name)
+  // A notice lasts until the next key.
+  ui.intercept_keys(_ => {
+    app.notice = none
+    false
+  })
+
+  title_bar(app, file_name)
   ui.with_size((width, height) => grid_area(edit app, Room.of(app, width, height)))
   ui.separator()
-  ui.label(" {cell_details(app)}")
-  if ui.is_pressed(:char('q'), help: "quit") { ui.quit() }
-  ui.key_help()
+  if app.mode is :typing(_) { entry_line(edit app) } else { ui.label(" {cell_details(app)}") }
+  notice_line(app)
+  if app.mode is :browsing { command_keys(edit app) }
+  ui.row(padding: (1, 0), () => ui.key_help())
 }
 
-fn title_bar(file_name: Str) {
+fn title_bar(app: App, file_name: Str) {
   ui.row(gap: 2, padding: (1, 0), style: Style { reverse: true }, () => {
     ui.label(file_name, style: Style { bold: true }, width: :fill)
+    ui.label("Spread by {app.pattern.title}")
   })
 }
 
 fn grid_area(edit app: App, room: Room) {
+  if app.mode is :browsing { cursor_keys(edit app, room) }
+
+  // This gives the same answer in every pass, so it needn't be in a handler.
+  app.scroll = grid_view.scroll_to_cursor(app, room)
+  ui.canvas((edit frame) => grid_view.draw(edit frame, app, room))
+}
+
+fn cursor_keys(edit app: App, room: Room) {
   if ui.is_pressed(:up) { app.move(-1, 0) }
   if ui.is_pressed(:down) { app.move(1, 0) }
   if ui.is_pressed(:left) { app.move(0, -1) }
@@ -33,15 +49,44 @@ fn grid_area(edit app: App, room: Room) {
   if ui.is_pressed(:end) { app.move(0, app.grid.columns.size) }
   if ui.is_pressed(:char('t')) { app.move(-app.grid.rows.size, 0) }
   if ui.is_pressed(:char('b')) { app.move(app.grid.rows.size, 0) }
+}
 
-  // This gives the same answer in every pass, so it needn't be in a handler.
-  app.scroll = grid_view.scroll_to_cursor(app, room)
-  ui.canvas((edit frame) => grid_view.draw(edit frame, app, room))
+fn command_keys(edit app: App) {
+  // A sign or a point starts an entry too. If it were ignored, -5 would be taken for 5.
+  for char in "0123456789-+.,".chars {
+    if ui.is_pressed(:char(char)) { app.mode = :typing("{char}") }
+  }
+
+  if ui.is_pressed(:enter, help: "edit") { app.mode = :typing("") }
+  if ui.is_pressed(:char('p'), help: "pattern") { app.switch_pattern() }
+  if ui.is_pressed(:char('q'), help: "quit") { ui.quit() }
+}
+
+fn entry_line(edit app: App) {
+  :typing(typed) = app.mode else return
+  var text = typed
+  ui.row(gap: 1, padding: (1, 0), () => {
+    ui.label("New value:")
+    ui.autofocus("entry")
+    is_entered = ui.text_input("entry", edit text)
+    app.mode = :typing(text)
+    if is_entered { app.enter(text) }
+  })
+
+  if ui.is_pressed(:escape, help: "cancel") { app.mode = :browsing }
+}
+
+fn notice_line(app: App) {
+  match app.notice {
+    none => ui.label("")
+    some(:done(text)) => ui.label(" {text}", style: Style { color: :green })
+    some(:refused(text)) => ui.label(" {text}", style: Style { color: :red, bold: true })
+  }
 }
 
 fn cell_details(app: App) -> Text {
   scope = app.scope_at(app.cursor) else return "There are no figures here."
-  summary = app.totals.get(scope)
+  summary = app.book.totals.get(scope)
   name = if scope == grand_total { "Grand total" } else { app.names.describe(scope) }
   facts = [
     "{name}: {summary.units.with_commas()}",

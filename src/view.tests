@@ -6,6 +6,7 @@ import ./samples { shop }
 const down = "\x1b[B"
 const right = "\x1b[C"
 const end = "\x1b[F"
+const escape = "\x1b"
 const page_down = "\x1b[6~"
 
 type Screen { app: App, session: ui.Session }
@@ -63,4 +64,44 @@ test "any size of screen can be drawn" {
   var screen = Screen.new((each(0, 1, 5, 20, 300), each(0, 1, 4, 8, 100)))
   _ = screen.press("b" + end)
   expect screen.app.cursor == Position { row: 10, column: 4 }
+}
+
+fn Screen.units(self) -> List<Int> { @app.book.plan.units.map(units => Int(units)) }
+
+test "typing over a total changes its parts and the totals above it" {
+  var screen = Screen.new()
+  expect screen.press(down + down + "1,100").contains("Road │ 1,100 400 400")
+  text = screen.press("\r")
+  expect text.contains("1,000 → 1,100, spread by current sizes.") and text.contains("Total │ 1,145")
+  expect screen.units() == [110, 220, 330, 440, 10, 30, 5, 0]
+  expect not screen.press(down).contains("→")
+}
+
+test "p switches to last year's pattern, and back" {
+  var screen = Screen.new()
+  expect screen.press("p").contains("Spread by last year's pattern")
+  expect screen.press(down + down + "\r1100\r").contains("spread by last year's pattern.")
+  expect screen.press(down.repeat(3) + "80\r")
+    .contains("by current sizes, as last year's are all zero")
+  expect screen.units() == [110, 230, 310, 450, 20, 60, 5, 0]
+  expect screen.press("p").contains("Spread by current sizes")
+}
+
+test "what isn't a whole number is refused" {
+  var screen = Screen.new()
+  expect screen.press(each("-5", "+5", ".5", "12.5", "1,5", "5q") + "\r")
+    .contains("Refused: type a whole number")
+  expect screen.app.book.plan.units == shop().plan.units and not screen.session.has_quit()
+}
+
+test "an entry that's canceled or left blank changes nothing" {
+  var screen = Screen.new()
+  _ = screen.press(each("5" + escape, "\r\r"))
+  expect screen.app.mode is :browsing and screen.app.book.plan.units == shop().plan.units
+}
+
+test "an empty cell can't be typed over" {
+  var screen = Screen.new()
+  _ = screen.press(down.repeat(7) + right + "5\r")
+  expect screen.app.notice == :refused("There are no figures here.")
 }

@@ -1,0 +1,27 @@
+// A plan that's being edited, with its totals kept up to date.
+import ./plan { Basis, Pattern, Plan, Units }
+import ./scope { Scope }
+import ./totals { Totals }
+
+pub type Workbook { pub readonly plan: Plan, pub readonly totals: Frozen<Totals> }
+  // No total is ever out of date.
+  claim every scope: Scope { @totals.get(scope).units == @plan.total(scope) }
+
+pub fn Workbook.new(take plan: Plan) -> Workbook {
+  totals = Frozen.of(Totals.of(plan))
+  Workbook { plan, totals }
+}
+
+pub fn Workbook.set_total(edit self, scope: Scope, target: Units, pattern: Pattern) -> Basis {
+  claim if succeeds { @totals.get(scope).units == target } else { identical(self, old self) }
+
+  var plan = @plan
+  basis = plan.set_total(scope, target, pattern)
+  @show(plan)
+  basis
+}
+
+fn Workbook.show(edit self, take plan: Plan) {
+  @totals = Frozen.of(Totals.of(plan))
+  @plan = plan
+}
