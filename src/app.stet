@@ -11,7 +11,7 @@ import ./workbook { Workbook }
 pub data Position { row: Size = 0, column: Size = 0 }
 
 // What the keys are going to.
-pub type Mode = browsing | typing(Text)
+pub type Mode = browsing | typing(Text) | listing_locks(selected: Size)
 
 // What the last command did, or why it did nothing.
 pub type Notice = done(Text) | refused(Text)
@@ -79,6 +79,39 @@ pub fn App.enter(edit self, typed: Str) {
   change = "{before.units.with_commas()} → {target.with_commas()}"
   free = before.figures - before.frozen
   @notice = :done(if free == 1 { "{change}." } else { "{change}, {how_spread(basis, @pattern)}." })
+}
+
+pub fn App.lock_cell(edit self) {
+  scope = @scope_at(@cursor) else return @refuse(no_figures)
+  if @book.plan.locks.has(scope) {
+    return @refuse("This is already locked. Press u to unlock it.")
+  }
+
+  @book.lock(scope)
+  @notice = :done("Locked {@names.describe(scope)}.")
+}
+
+pub fn App.unlock_cell(edit self) {
+  scope = @scope_at(@cursor) else return @refuse(no_figures)
+  if @book.plan.locks.has(scope) { return @unlock(scope) }
+  if @book.totals.get(scope).frozen == 0 { return @refuse("This isn't locked.") }
+
+  // A part can't be freed by itself, since that would break the lock on its total.
+  above = @book.plan.locks.keys().first_where(lock => lock.contains(scope))
+    else return @refuse("This has no lock of its own. Press L to see the locks.")
+  @refuse("This is frozen by the lock on {@names.describe(above)}. Press L to see the locks.")
+}
+
+pub fn App.unlock(edit self, scope: Scope) {
+  @book.unlock(scope)
+  frozen = @book.totals.get(scope).frozen
+  rest = if frozen > 0 {
+    " Other locks still freeze {frozen.with_commas()} of its figures."
+  } else {
+    ""
+  }
+
+  @notice = :done("Unlocked {@names.describe(scope)}.{rest}")
 }
 
 fn App.refuse(edit self, reason: Str) { @notice = :refused(reason) }

@@ -2,6 +2,7 @@
 import unicode
 import extra/tui { Frame, Style }
 import ./app { App, Position }
+import ./totals { Summary }
 
 const heading_style = Style { color: :cyan }
 const typing_style = Style { color: :cyan, reverse: true, bold: true }
@@ -133,8 +134,16 @@ fn draw_cell(edit frame: Frame, app: App, at: Position, x: Size, line: Int, widt
   summary = app.book.totals.get(scope)
   is_total = app.grid.rows[at.row].path.size < app.grid.layout.rows.size
     or app.grid.columns[at.column].path.size < app.grid.layout.columns.size
-  style = Style { bold: is_total, reverse: is_current }
-  frame.put(x, line, " {number(summary.units, text_width)}  ", style)
+  style = Style { color: cell_color(summary), bold: is_total, reverse: is_current }
+  frame.put(x, line, " {number(summary.units, text_width)} {lock_mark(summary)}", style)
+}
+
+fn cell_color(summary: Summary) -> tui.Color {
+  if summary.frozen == summary.figures { :magenta } else { :usual }
+}
+
+fn lock_mark(summary: Summary) -> Str {
+  if summary.frozen == summary.figures { "■" } else if summary.frozen > 0 { "□" } else { " " }
 }
 
 // A number that was cut short would read as a smaller one, so it's shown whole or not at all.

@@ -2,6 +2,7 @@
 import extra/term_ui as ui
 import extra/tui { Style }
 import ./app { App }
+import ./dialogs
 import ./grid_view { Room }
 import ./scope { grand_total }
 
@@ -21,6 +22,7 @@ pub fn show(edit app: App, file_name: Str) {
   notice_line(app)
   if app.mode is :browsing { command_keys(edit app) }
   ui.row(padding: (1, 0), () => ui.key_help())
+  if app.mode is :listing_locks(selected) { dialogs.locks(edit app, selected) }
 }
 
 fn title_bar(app: App, file_name: Str) {
@@ -59,6 +61,9 @@ fn command_keys(edit app: App) {
 
   if ui.is_pressed(:enter, help: "edit") { app.mode = :typing("") }
   if ui.is_pressed(:char('p'), help: "pattern") { app.switch_pattern() }
+  if ui.is_pressed(:char('l'), help: "lock") { app.lock_cell() }
+  if ui.is_pressed(:char('u'), help: "unlock") { app.unlock_cell() }
+  if ui.is_pressed(:char('L')) { app.mode = :listing_locks(0) }
   if ui.is_pressed(:char('q'), help: "quit") { ui.quit() }
 }
 
@@ -88,10 +93,16 @@ fn cell_details(app: App) -> Text {
   scope = app.scope_at(app.cursor) else return "There are no figures here."
   summary = app.book.totals.get(scope)
   name = if scope == grand_total { "Grand total" } else { app.names.describe(scope) }
-  facts = [
+  var facts: List<Text> = [
     "{name}: {summary.units.with_commas()}",
     "last year {summary.last_year.with_commas()}",
     summary.figures.with_noun("figure", "figures"),
   ]
+  if app.book.plan.locks.has(scope) {
+    facts.push("locked")
+  } else if summary.frozen > 0 {
+    facts.push("{summary.frozen.with_commas()} frozen")
+  }
+
   facts.join(" · ")
 }

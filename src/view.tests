@@ -2,9 +2,11 @@
 import ./app { Position }
 import ./forecast_file
 import ./samples { shop }
+import ./scope { Scope }
 
 const down = "\x1b[B"
 const right = "\x1b[C"
+const home = "\x1b[H"
 const end = "\x1b[F"
 const escape = "\x1b"
 const page_down = "\x1b[6~"
@@ -48,7 +50,7 @@ test "the cell under the cursor is described" {
 test "the grid scrolls to keep the cursor in view" {
   var screen = Screen.new((45, 12))
   expect not screen.press("").contains("Bell") and screen.press("").contains("▶")
-  text = screen.press(page_down.repeat(3) + end)
+  text = screen.press(page_down.repeat(4) + end)
   expect screen.app.cursor == Position { row: 10, column: 4 }
   expect text.contains("Bell │ 0 0") and text.contains("◀") and not text.contains("▶")
   expect screen.press("t").contains("Total │ 630 630")
@@ -104,4 +106,40 @@ test "an empty cell can't be typed over" {
   var screen = Screen.new()
   _ = screen.press(down.repeat(7) + right + "5\r")
   expect screen.app.notice == :refused("There are no figures here.")
+}
+
+test "a lock is marked on every cell that it freezes, wholly or in part" {
+  var screen = Screen.new()
+  text = screen.press(down + down + right + "l")
+  expect text.contains("Locked Road, Q1 2027.") and text.contains("2 figures · locked")
+  expect text.contains("Road │ 1,000 □ 400 ■ 400 ■ 600 600\n")
+  expect text.contains("North │ 300 □ 100 ■ 100 ■ 200 200\n")
+  expect not screen.press("u").contains("■")
+}
+
+test "an edit goes around a lock, or is refused" {
+  var screen = Screen.new()
+  expect screen.press(down + down + right + "l5\r").contains("every figure here is frozen")
+  expect screen.press(home + "399\r").contains("the frozen figures alone add up to 400.")
+  expect screen.app.book.plan.units == shop().plan.units
+  _ = screen.press("700\r")
+  expect screen.units() == [100, 100, 300, 200, 10, 30, 5, 0]
+}
+
+test "a part of a locked total can't be unlocked" {
+  var screen = Screen.new()
+  expect screen.press(down + "l" + down + "u").contains("frozen by the lock on Bikes.")
+  expect screen.press("lu").contains("Unlocked Road. Other locks still freeze 4 of its figures.")
+  expect screen.press("tu").contains("This has no lock of its own.")
+  expect screen.press("bu").contains("This isn't locked.")
+}
+
+test "a lock can be removed from the list of locks" {
+  var screen = Screen.new()
+  expect screen.press("L").contains("Nothing is locked.")
+  text = screen.press(escape + down + "l" + down + right + "lL")
+  expect text.contains("Bikes 1,040") and text.contains("Road, Q1 2027 400")
+  _ = screen.press(down + "u")
+  expect screen.app.book.plan.locks.keys() == [Scope { goods: :category(0) }]
+  expect screen.press("uu").contains("Nothing is locked.")
 }

@@ -21,6 +21,18 @@ pub fn Workbook.set_total(edit self, scope: Scope, target: Units, pattern: Patte
   basis
 }
 
+pub fn Workbook.lock(edit self, scope: Scope) {
+  var plan = @plan
+  plan.lock(scope)
+  @show(plan)
+}
+
+pub fn Workbook.unlock(edit self, scope: Scope) {
+  var plan = @plan
+  plan.unlock(scope)
+  @show(plan)
+}
+
 fn Workbook.show(edit self, take plan: Plan) {
   @totals = Frozen.of(Totals.of(plan))
   @plan = plan
