@@ -1,4 +1,4 @@
-import ./samples { Row, plan_of, shop }
+import ./samples { Row, plan_of, shop, totals_of }
 import ./totals { Totals }
 
 fn titles(groupings: [Grouping]) -> List<Text> {
@@ -56,5 +56,5 @@ test "every total is the sum of the rows below it and the columns beside it" (
   has_categories: Bool,
 ) {
   plan = plan_of(rows)
-  expect_adds_up(Grid.of(plan.places.value, Layout.usual(has_categories)), Totals.of(plan))
+  expect_adds_up(Grid.of(plan.places.value, Layout.usual(has_categories)), totals_of(plan))
 }

@@ -134,12 +134,23 @@ fn draw_cell(edit frame: Frame, app: App, at: Position, x: Size, line: Int, widt
   summary = app.book.totals.get(scope)
   is_total = app.grid.rows[at.row].path.size < app.grid.layout.rows.size
     or app.grid.columns[at.column].path.size < app.grid.layout.columns.size
-  style = Style { color: cell_color(summary), bold: is_total, reverse: is_current }
-  frame.put(x, line, " {number(summary.units, text_width)} {lock_mark(summary)}", style)
+  style = Style { ..cell_style(summary, is_current), bold: is_total }
+  marks = change_mark(summary) + lock_mark(summary)
+  frame.put(x, line, " {number(summary.units, text_width)}{marks}", style)
 }
 
-fn cell_color(summary: Summary) -> tui.Color {
-  if summary.frozen == summary.figures { :magenta } else { :usual }
+fn cell_style(summary: Summary, is_current: Bool) -> Style {
+  if is_current { return Style { reverse: true } }
+  if summary.just_changed > 0 { return Style { color: :black, background: :yellow } }
+  if summary.unsaved > 0 { return Style { color: :yellow } }
+  if summary.frozen == summary.figures { Style { color: :magenta } } else { Style {} }
+}
+
+// The marks say what the colors do, for a terminal that has none.
+fn change_mark(summary: Summary) -> Str {
+  if summary.units > summary.saved_units { return "▲" }
+  if summary.units < summary.saved_units { return "▼" }
+  if summary.unsaved > 0 { "~" } else { " " }
 }
 
 fn lock_mark(summary: Summary) -> Str {

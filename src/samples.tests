@@ -2,6 +2,7 @@
 import ./forecast_file { Forecast }
 import ./plan { Figure, Plan }
 import ./scope { Place, Scope }
+import ./totals { Totals }
 
 // Bell isn't sold in the south, so some cells of a grid are empty.
 pub const shop_text = """
@@ -48,3 +49,6 @@ pub fn plan_of(rows: [Row]) -> Plan {
 
   Plan.of(figures) else panic("small figures fit")
 }
+
+// The totals of a plan that has just been loaded.
+pub fn totals_of(plan: Plan) -> Totals { Totals.of(plan, plan.units.value, plan.units.value) }

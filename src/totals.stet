@@ -1,5 +1,5 @@
 // Every total of a plan, worked out once for all views.
-import ./plan { Plan }
+import ./plan { Plan, Units }
 import ./scope { Scope }
 
 // What the figures beneath a total add up to.
@@ -9,6 +9,11 @@ pub data Summary {
   figures: Int = 0,
   // How many of the figures are beneath a lock.
   frozen: Int = 0,
+  saved_units: Int = 0,
+  // How many of the figures differ from the saved ones. They may still add up to the same.
+  unsaved: Int = 0,
+  // How many of the figures the latest step changed.
+  just_changed: Int = 0,
 }
 
 pub type Totals { by_scope: Map<Scope, Summary> }
@@ -20,7 +25,8 @@ fn summary_of(by_scope: Map<Scope, Summary>, scope: Scope) -> Summary {
   by_scope.get(scope) else Summary {}
 }
 
-pub fn Totals.of(plan: Plan) -> Totals {
+// `saved` and `previous` are the plan's units as they were last saved, and before the latest step.
+pub fn Totals.of(plan: Plan, saved: [Units], previous: [Units]) -> Totals {
   claim every scope: Scope { result.get(scope).units == plan.total(scope) }
 
   var by_scope = Map<Scope, Summary>()
@@ -35,6 +41,9 @@ pub fn Totals.of(plan: Plan) -> Totals {
       last_year: plan.last_year[at],
       figures: 1,
       frozen: one_if(plan.is_frozen(place)),
+      saved_units: saved[at],
+      unsaved: one_if(plan.units[at] != saved[at]),
+      just_changed: one_if(plan.units[at] != previous[at]),
     }
 
     add_to_each(edit by_scope, place.scopes(), figure)
@@ -69,5 +78,8 @@ fn add_to_each(edit by_scope: Map<Scope, Summary>, scopes: [Scope], figure: Summ
     summary.last_year += figure.last_year
     summary.figures += figure.figures
     summary.frozen += figure.frozen
+    summary.saved_units += figure.saved_units
+    summary.unsaved += figure.unsaved
+    summary.just_changed += figure.just_changed
   }
 }

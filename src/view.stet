@@ -93,8 +93,14 @@ fn cell_details(app: App) -> Text {
   scope = app.scope_at(app.cursor) else return "There are no figures here."
   summary = app.book.totals.get(scope)
   name = if scope == grand_total { "Grand total" } else { app.names.describe(scope) }
+  was = if summary.units == summary.saved_units {
+    ""
+  } else {
+    " (was {summary.saved_units.with_commas()})"
+  }
+
   var facts: List<Text> = [
-    "{name}: {summary.units.with_commas()}",
+    "{name}: {summary.units.with_commas()}{was}",
     "last year {summary.last_year.with_commas()}",
     summary.figures.with_noun("figure", "figures"),
   ]

@@ -143,3 +143,32 @@ test "a lock can be removed from the list of locks" {
   expect screen.app.book.plan.locks.keys() == [Scope { goods: :category(0) }]
   expect screen.press("uu").contains("Nothing is locked.")
 }
+
+// Returns the words on the screen that have this foreground and background.
+fn words_in(frame: tui.Frame, color: tui.Color, background: tui.Color) -> Text {
+  runs = frame.runs().flat_map(row => row)
+  matching = runs.filter(run => run.style.color == color and run.style.background == background)
+  matching.map(run => run.text).join(" ").words().list().join(" ")
+}
+
+test "the latest change lights up, and earlier ones stay colored" {
+  var screen = Screen.new()
+  expect words_in(screen.frame(""), :black, :yellow) == ""
+
+  // Road in the north in March, under the cursor, and all the totals above it.
+  first = screen.frame(down.repeat(3) + right + right + "101\r")
+  lit = "1,046▲ 416▲ 416▲ 1,041▲ 411▲ 411▲ 1,001▲ 401▲ 401▲ 301▲ 101▲"
+  expect words_in(first, :black, :yellow) == lit and words_in(first, :yellow, :usual) == ""
+  expect first.text().contains("Road, North, Mar 2027: 101 (was 100)")
+
+  second = screen.frame(down + "299\r")
+  expect words_in(second, :black, :yellow)
+    == "1,045~ 415~ 415~ 1,040~ 410~ 410~ 1,000~ 400~ 400~ 699▼ 299▼"
+  expect words_in(second, :yellow, :usual) == "301▲ 101▲ 101▲"
+}
+
+test "a figure that's typed back to what it was isn't marked" {
+  var screen = Screen.new()
+  text = screen.press(down.repeat(3) + right + "7\r100\r")
+  expect not ["▲", "▼", "~"].any(mark => text.contains(mark))
+}

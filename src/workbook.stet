@@ -3,13 +3,18 @@ import ./plan { Basis, Pattern, Plan, Units }
 import ./scope { Scope }
 import ./totals { Totals }
 
-pub type Workbook { pub readonly plan: Plan, pub readonly totals: Frozen<Totals> }
+pub type Workbook {
+  pub readonly plan: Plan,
+  pub readonly totals: Frozen<Totals>,
+  // The plan as the file has it.
+  saved: Plan,
+}
   // No total is ever out of date.
   claim every scope: Scope { @totals.get(scope).units == @plan.total(scope) }
 
 pub fn Workbook.new(take plan: Plan) -> Workbook {
-  totals = Frozen.of(Totals.of(plan))
-  Workbook { plan, totals }
+  totals = Frozen.of(Totals.of(plan, plan.units.value, plan.units.value))
+  Workbook { plan, totals, saved: plan }
 }
 
 pub fn Workbook.set_total(edit self, scope: Scope, target: Units, pattern: Pattern) -> Basis {
@@ -34,6 +39,6 @@ pub fn Workbook.unlock(edit self, scope: Scope) {
 }
 
 fn Workbook.show(edit self, take plan: Plan) {
-  @totals = Frozen.of(Totals.of(plan))
+  @totals = Frozen.of(Totals.of(plan, @saved.units.value, @plan.units.value))
   @plan = plan
 }
