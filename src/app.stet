@@ -1,17 +1,17 @@
 // The program's state, and what each command does to it. This module doesn't draw anything.
 import ./forecast_file { Forecast }
-import ./grid { Grid }
-import ./layout { Layout }
+import ./grid { Grid, Header }
+import ./layout { Destination, Grouping, Layout }
 import ./names { Names }
 import ./plan { Basis, Pattern, Refusal, Units, max_total }
-import ./scope { Scope }
+import ./scope { Scope, grand_total }
 import ./workbook { Workbook }
 
 // A row and a column of the grid.
 pub data Position { row: Size = 0, column: Size = 0 }
 
 // What the keys are going to.
-pub type Mode = browsing | typing(Text) | listing_locks(selected: Size)
+pub type Mode = browsing | typing(Text) | grouping(selected: Size) | listing_locks(selected: Size)
 
 // What the last command did, or why it did nothing.
 pub type Notice = done(Text) | refused(Text)
@@ -52,6 +52,37 @@ pub fn App.move(edit self, rows: Int, columns: Int) {
     row: (@cursor.row + rows).clamp(0, @grid.rows.size - 1),
     column: (@cursor.column + columns).clamp(0, @grid.columns.size - 1),
   }
+}
+
+pub fn App.swap_axes(edit self) {
+  claim identical(@book, old @book)
+
+  @grid = @grid.swapped()
+  @cursor = Position { row: @cursor.column, column: @cursor.row }
+  @scroll = Position {}
+}
+
+// The groupings that this forecast has.
+pub fn App.groupings(self) -> List<Grouping> {
+  Grouping.all.filter(grouping => grouping is not :category or not @names.categories.is_empty())
+}
+
+// The cursor goes to the narrowest total that includes the one that it was on.
+pub fn App.regroup(edit self, grouping: Grouping, to: Destination) {
+  claim identical(@book, old @book)
+
+  scope = @scope_at(@cursor) else grand_total
+  @grid = Grid.of(@book.plan.places.value, @grid.layout.moved(grouping, to))
+  @cursor = Position {
+    row: narrowest(@grid.rows.value, scope),
+    column: narrowest(@grid.columns.value, scope),
+  }
+
+  @scroll = Position {}
+}
+
+fn narrowest(axis: [Header], scope: Scope) -> Size {
+  axis.find_last_where(header => header.scope.contains(scope)) else panic("the total includes all")
 }
 
 pub fn App.switch_pattern(edit self) {

@@ -1,8 +1,43 @@
 // The boxes that open over the grid.
 import extra/term_ui as ui
 import ./app { App }
+import ./layout
 
 const max_list_rows = 10
+
+// The grid behind this follows each change.
+pub fn groupings(edit app: App, selected: Size) {
+  choices = app.groupings()
+  current = app.grid.layout
+  ui.dialog("groupings", "Rows and columns", width: :fixed(54), () => {
+    ui.label("Rows:    {layout.describe(current.rows)}")
+    ui.label("Columns: {layout.describe(current.columns)}")
+    ui.separator()
+    chosen = ui.list("groupings", choices.size, selected, height: :fixed(choices.size), i => {
+      place = if current.rows.has(choices[i]) {
+        "in the rows"
+      } else if current.columns.has(choices[i]) {
+        "in the columns"
+      } else {
+        "added up"
+      }
+
+      ui.label("{choices[i].title.pad_end(12)}{place}")
+    })
+
+    app.mode = :grouping(chosen)
+    if ui.is_pressed(:char('r'), help: "rows") { app.regroup(choices[chosen], :in_rows) }
+    if ui.is_pressed(:char('c'), help: "columns") { app.regroup(choices[chosen], :in_columns) }
+    if ui.is_pressed(:char('a'), help: "add up") { app.regroup(choices[chosen], :added_up) }
+    footer(edit app)
+  })
+}
+
+fn footer(edit app: App) {
+  if ui.is_pressed(:escape, help: "close") or ui.is_pressed(:enter) { app.mode = :browsing }
+  ui.separator()
+  ui.key_help()
+}
 
 // A lock may have been made in another view, so this is the one place that shows them all.
 pub fn locks(edit app: App, selected: Size) {
@@ -21,8 +56,6 @@ pub fn locks(edit app: App, selected: Size) {
       if ui.is_pressed(:char('u'), help: "unlock") { app.unlock(scopes[chosen]) }
     }
 
-    if ui.is_pressed(:escape, help: "close") { app.mode = :browsing }
-    ui.separator()
-    ui.key_help()
+    footer(edit app)
   })
 }

@@ -32,6 +32,18 @@ pub fn Grid.cell(self, row: Size, column: Size) -> Scope? {
   @rows[row].scope.crossing(@columns[column].scope)
 }
 
+pub fn Grid.swapped(self) -> Grid {
+  claim result.rows == @columns and result.columns == @rows
+
+  layout = Layout { rows: copy @layout.columns, columns: copy @layout.rows }
+  Grid { layout, rows: @columns, columns: @rows }
+}
+
+pub proof fn swapping_keeps_each_cell(grid: Grid, row: Size, column: Size) {
+  require row < grid.rows.size, column < grid.columns.size
+  claim grid.swapped().cell(column, row) == grid.cell(row, column)
+}
+
 // Returns a header for each group that has figures, with every total just before its parts.
 fn headers(places: [Place], groupings: [Grouping]) -> List<Header> {
   var ranked: List<(List<Size>, Header)> = [([], Header { scope: grand_total, path: [] })]

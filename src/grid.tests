@@ -1,3 +1,4 @@
+import ./layout { Destination }
 import ./samples { Row, plan_of, shop, totals_of }
 import ./totals { Totals }
 
@@ -57,4 +58,16 @@ test "every total is the sum of the rows below it and the columns beside it" (
 ) {
   plan = plan_of(rows)
   expect_adds_up(Grid.of(plan.places.value, Layout.usual(has_categories)), totals_of(plan))
+}
+
+test "every layout adds up, swapped or not" (
+  rows: List<Row>,
+  moves: List<(Grouping, Destination)>,
+) {
+  plan = plan_of(rows)
+  var layout = Layout { rows: [], columns: [] }
+  for (grouping, to) in moves { layout = layout.moved(grouping, to) }
+  grid = Grid.of(plan.places.value, layout)
+  expect_adds_up(grid, totals_of(plan))
+  expect_adds_up(grid.swapped(), totals_of(plan))
 }

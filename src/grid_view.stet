@@ -2,6 +2,7 @@
 import unicode
 import extra/tui { Frame, Style }
 import ./app { App, Position }
+import ./layout
 import ./totals { Summary }
 
 const heading_style = Style { color: :cyan }
@@ -89,7 +90,7 @@ fn draw_titles(edit frame: Frame, app: App, room: Room, end_row: Size) {
   rule = "─".repeat(room.title_width) + "┼" + "─".repeat(room.width)
   frame.put(0, room.heading_lines, rule, rule_style)
 
-  corner = app.grid.layout.rows.map(grouping => grouping.title).join("›")
+  corner = layout.describe(app.grid.layout.rows)
   frame.put(0, room.heading_lines - 1, tui.truncate(" {corner}", room.title_width), rule_style)
 
   for row in app.scroll.row..end_row {

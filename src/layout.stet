@@ -51,3 +51,38 @@ pub fn Layout.usual(has_categories: Bool) -> Layout {
 
   Layout { rows, columns: [:quarter, :month] }
 }
+
+// Where a grouping goes. One that's added up doesn't appear in the grid.
+pub type Destination = in_rows | in_columns | added_up
+
+// Returns the layout with a grouping moved to the inside of the rows or columns, or out of both.
+pub fn Layout.moved(self, grouping: Grouping, to: Destination) -> Layout {
+  var rows = @rows.filter(other => other != grouping)
+  var columns = @columns.filter(other => other != grouping)
+  match to {
+    :in_rows => nest(edit rows, grouping)
+    :in_columns => nest(edit columns, grouping)
+    :added_up => {}
+  }
+
+  Layout { rows, columns }
+}
+
+// A grouping stays outside the narrower ones of its dimension, since a month has no quarters in it.
+fn nest(edit axis: List<Grouping>, grouping: Grouping) {
+  narrower =
+    axis.find_where(other => other.dimension == grouping.dimension and Int(other) > Int(grouping))
+  axis.insert(narrower else axis.size, grouping)
+}
+
+// Returns a line such as "Quarter›Month".
+pub fn describe(axis: [Grouping]) -> Text { axis.map(grouping => grouping.title).join("›") }
+
+test "a grouping moves to the inside of an axis, but not inside a narrower one" {
+  layout = Layout { rows: [:product, :region], columns: [:month] }
+  expect layout.moved(:product, :in_rows).rows == [:region, :product]
+  expect layout.moved(:region, :in_columns)
+    == Layout { rows: [:product], columns: [:month, :region] }
+  expect layout.moved(:category, :in_rows).rows == [:category, :product, :region]
+  expect layout.moved(:month, :added_up).columns == []
+}

@@ -22,7 +22,11 @@ pub fn show(edit app: App, file_name: Str) {
   notice_line(app)
   if app.mode is :browsing { command_keys(edit app) }
   ui.row(padding: (1, 0), () => ui.key_help())
-  if app.mode is :listing_locks(selected) { dialogs.locks(edit app, selected) }
+  match app.mode {
+    :browsing | :typing(_) => {}
+    :grouping(selected) => dialogs.groupings(edit app, selected)
+    :listing_locks(selected) => dialogs.locks(edit app, selected)
+  }
 }
 
 fn title_bar(app: App, file_name: Str) {
@@ -64,6 +68,8 @@ fn command_keys(edit app: App) {
   if ui.is_pressed(:char('l'), help: "lock") { app.lock_cell() }
   if ui.is_pressed(:char('u'), help: "unlock") { app.unlock_cell() }
   if ui.is_pressed(:char('L')) { app.mode = :listing_locks(0) }
+  if ui.is_pressed(:char('g'), help: "group") { app.mode = :grouping(0) }
+  if ui.is_pressed(:char('x'), help: "swap") { app.swap_axes() }
   if ui.is_pressed(:char('q'), help: "quit") { ui.quit() }
 }
 

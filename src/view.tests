@@ -172,3 +172,33 @@ test "a figure that's typed back to what it was isn't marked" {
   text = screen.press(down.repeat(3) + right + "7\r100\r")
   expect not ["▲", "▼", "~"].any(mark => text.contains(mark))
 }
+
+test "x swaps the rows and columns, and the cursor stays on its total" {
+  var screen = Screen.new()
+  before = screen.press(down + down + right)
+  text = screen.press("x")
+  expect text.contains("Q1 2027 │ 415 410 400 100 300\n") and text.contains("Road, Q1 2027: 400")
+  expect screen.press("x") == before
+}
+
+test "g chooses the groupings, and locks and edits carry over" {
+  var screen = Screen.new()
+  _ = screen.press(down + down + "lga" + down + "c" + down.repeat(3) + "a" + down + "a")
+  text = screen.press(escape)
+  expect text.contains("Region │ Total Road Cargo Bell\n")
+  expect text.contains("South │ 730 □ 700 ■ 30 ·\n")
+  expect screen.press("b740\r").contains("South │ 740▲□ 700 ■ 40▲ ·\n")
+}
+
+test "categories aren't offered for a file that has none" {
+  var screen = Screen.new()
+  screen.app = App.new(forecast_file.parse("product,region,month,units\nA,N,2027-01,1"))
+  text = screen.press("g")
+  expect text.contains("Product in the rows") and not text.contains("Category")
+}
+
+test "after regrouping, the cursor is on the narrowest total that includes its cell" {
+  var screen = Screen.new()
+  _ = screen.press(down.repeat(4) + end + "g" + down + "a")
+  expect screen.press(escape).contains("Bikes, South, Apr 2027: 430")
+}
