@@ -145,6 +145,14 @@ pub fn App.unlock(edit self, scope: Scope) {
   @notice = :done("Unlocked {@names.describe(scope)}.{rest}")
 }
 
+pub fn App.undo(edit self) {
+  @notice = if @book.undo() { :done("Undone.") } else { :refused("There's nothing to undo.") }
+}
+
+pub fn App.redo(edit self) {
+  @notice = if @book.redo() { :done("Redone.") } else { :refused("There's nothing to redo.") }
+}
+
 fn App.refuse(edit self, reason: Str) { @notice = :refused(reason) }
 
 // Commas have to be in their usual places, since someone who types 1,5 may mean one and a half.

@@ -70,6 +70,8 @@ fn command_keys(edit app: App) {
   if ui.is_pressed(:char('L')) { app.mode = :listing_locks(0) }
   if ui.is_pressed(:char('g'), help: "group") { app.mode = :grouping(0) }
   if ui.is_pressed(:char('x'), help: "swap") { app.swap_axes() }
+  if ui.is_pressed(:char('z'), help: "undo") { app.undo() }
+  if ui.is_pressed(:char('y')) { app.redo() }
   if ui.is_pressed(:char('q'), help: "quit") { ui.quit() }
 }
 

@@ -202,3 +202,13 @@ test "after regrouping, the cursor is on the narrowest total that includes its c
   _ = screen.press(down.repeat(4) + end + "g" + down + "a")
   expect screen.press(escape).contains("Bikes, South, Apr 2027: 430")
 }
+
+test "z undoes a step at a time, and y redoes it" {
+  var screen = Screen.new()
+  expect screen.press("z").contains("There's nothing to undo.")
+  expect screen.press("2090\rl").contains("Total │ 2,090▲■")
+  expect screen.press("z").contains("Total │ 2,090▲ ")
+  expect screen.press("z").contains("Total │ 1,045 415")
+  expect screen.press("yy").contains("Total │ 2,090▲■")
+  expect screen.press("zz5\ry").contains("There's nothing to redo.")
+}

@@ -8,6 +8,9 @@ pub type Workbook {
   pub readonly totals: Frozen<Totals>,
   // The plan as the file has it.
   saved: Plan,
+  // Locks are steps too. So undo removes a lock before it reaches an edit that came before it.
+  past: List<Plan> = [],
+  undone: List<Plan> = [],
 }
   // No total is ever out of date.
   claim every scope: Scope { @totals.get(scope).units == @plan.total(scope) }
@@ -22,19 +25,42 @@ pub fn Workbook.set_total(edit self, scope: Scope, target: Units, pattern: Patte
 
   var plan = @plan
   basis = plan.set_total(scope, target, pattern)
-  @show(plan)
+  @take_step(plan)
   basis
 }
 
 pub fn Workbook.lock(edit self, scope: Scope) {
   var plan = @plan
   plan.lock(scope)
-  @show(plan)
+  @take_step(plan)
 }
 
 pub fn Workbook.unlock(edit self, scope: Scope) {
   var plan = @plan
   plan.unlock(scope)
+  @take_step(plan)
+}
+
+// Returns false if there's nothing to undo.
+pub fn Workbook.undo(edit self) -> Bool {
+  earlier = @past.pop() else return false
+  @undone.push(@plan)
+  @show(earlier)
+  true
+}
+
+// Returns false if there's nothing to redo.
+pub fn Workbook.redo(edit self) -> Bool {
+  later = @undone.pop() else return false
+  @past.push(@plan)
+  @show(later)
+  true
+}
+
+fn Workbook.take_step(edit self, take plan: Plan) {
+  if plan == @plan { return }
+  @past.push(@plan)
+  @undone.clear()
   @show(plan)
 }
 

@@ -1,0 +1,80 @@
+import ./samples { Row, Spot, plan_of }
+import ./scope { Place }
+
+type ScopeChoice = Int where 0 <= it < 24
+
+// One of the totals above a place.
+data Cell { spot: Spot, choice: ScopeChoice }
+
+fn Cell.scope(self) -> Scope { @spot.place().scopes()[@choice] }
+
+type Step = type_over(Cell, u16, Pattern) | lock(Cell) | unlock(u8) | undo | redo
+
+// What the user can see of a workbook.
+data Snapshot { units: List<Units>, locks: Set<Scope> }
+
+fn snapshot(book: Workbook) -> Snapshot {
+  Snapshot { units: book.plan.units.value, locks: book.plan.locks.value }
+}
+
+fn sum_where(plan: Plan, is_counted: fn(Place) -> Bool) -> Int {
+  var total = 0
+  for i, place in plan.places.value {
+    if is_counted(place) { total += plan.units[i] }
+  }
+
+  total
+}
+
+fn expect_edit(edit book: Workbook, scope: Scope, target: Units, pattern: Pattern) {
+  before = book.plan
+  locks = before.locks.keys()
+  frozen = sum_where(before, place => scope.covers(place) and locks.any(lock => lock.covers(place)))
+  has_free =
+    before.places.any(place => scope.covers(place) and not locks.any(lock => lock.covers(place)))
+  is_possible = target == frozen or (has_free and target > frozen)
+
+  _ = book.set_total(scope, target, pattern) catch _ {
+    expect not is_possible and book.plan == before
+    return
+  }
+
+  expect is_possible and sum_where(book.plan, place => scope.covers(place)) == target
+  for i, place in before.places.value {
+    if not scope.covers(place) or locks.any(lock => lock.covers(place)) {
+      expect book.plan.units[i] == before.units[i]
+    }
+  }
+}
+
+test "any run of steps respects the locks, and can be undone" (rows: List<Row>, steps: List<Step>) {
+  var book = Workbook.new(plan_of(rows))
+  var versions: List<Snapshot> = [snapshot(book)], at = 0
+  for step in steps {
+    match step {
+      :type_over(cell, target, pattern) => expect_edit(edit book, cell.scope(), target, pattern)
+      :lock(cell) => book.lock(cell.scope())
+      :unlock(choice) => {
+        locks = book.plan.locks.keys()
+        if not locks.is_empty() { book.unlock(locks[choice % locks.size]) }
+      }
+      :undo => {
+        expect book.undo() == (at > 0)
+        at = max(at - 1, 0)
+      }
+      :redo => {
+        expect book.redo() == (at < versions.size - 1)
+        at = min(at + 1, versions.size - 1)
+      }
+    }
+
+    if step is not (:undo | :redo) and snapshot(book) != versions[at] {
+      at += 1
+      versions.truncate(at)
+      versions.push(snapshot(book))
+    }
+
+    expect snapshot(book) == versions[at]
+    expect book.totals.get(Scope {}).units == book.plan.units.sum()
+  }
+}
