@@ -2,23 +2,27 @@
 import csv
 import time
 import unicode
+import ./layout { Grouping }
 import ./names { Names }
 import ./plan { Figure, Plan, Units, max_total }
-import ./scope { Place }
+import ./scope { Place, Scope, grand_total }
 
-pub data Forecast { plan: Plan, names: Names }
+// `text` is the file that the others were read from.
+pub data Forecast { plan: Plan, names: Names, text: Text }
 
 // Why a file can't be loaded.
 pub data Invalid { message: Text }
 
 const required_columns = ["product", "region", "month", "units"]
+const separators: [csv.Separator; 3] = [',', ';', '\t']
+const byte_order_mark = "\u{feff}"
 
 pub fn parse(text: Str) -> Forecast {
   read_rows(text) catch csv.ParseError(e) { fail Invalid { message: "{e}" } }
 }
 
 fn read_rows(text: Str) -> Forecast {
-  var reader = csv.named_reader(text, csv.guess_separator(text))
+  var reader = csv.named_reader(text, separator_of(text))
   reader.rename_columns(column_key)
   for column in required_columns {
     if not reader.names.has(column) {
@@ -27,6 +31,7 @@ fn read_rows(text: Str) -> Forecast {
   }
 
   var catalog = Catalog {}, figures = List<Figure>(), lines = Map<Place, Size>()
+  var locks = Set<Scope>()
   while reader.next() {
     if is_blank(reader.row) { continue }
     place = catalog.place(reader)
@@ -38,12 +43,105 @@ fn read_rows(text: Str) -> Forecast {
     has_last_year = not cell(reader, "last_year").is_empty()
     last_year = if has_last_year { count(reader, "last_year") } else { 0 }
     figures.push(Figure { place, units: count(reader, "units"), last_year })
+    locks.extend(locks_in_row(reader, place))
   }
 
   if figures.is_empty() { fail Invalid { message: "it has no figures" } }
-  plan = Plan.of(figures)
+  var plan = Plan.of(figures)
     else fail Invalid { message: "its figures add up to more than {max_total.with_commas()}" }
-  Forecast { plan, names: catalog.names() }
+  for lock in locks { plan.lock(lock) }
+  Forecast { plan, names: catalog.names(), text }
+}
+
+// Returns the file that a plan was read from, with the plan's units and locks in it. The rows keep
+// their order, and the other columns are left as they were.
+pub fn updated(text: Str, plan: Plan) -> Text {
+  write_rows(text, plan) catch e { panic("the file was read once already: {e}") }
+}
+
+fn write_rows(text: Str, plan: Plan) -> Text {
+  separator = separator_of(text)
+  var reader = csv.named_reader(text, separator), headings = copy reader.names
+  reader.rename_columns(column_key)
+  units_at = reader.names.find("units") else panic("the column is required")
+  locks_at = reader.names.find("locks") else headings.size
+  if locks_at == headings.size and not plan.locks.is_empty() { headings.push("locks") }
+
+  line_ending: csv.LineEnding = if text.cut('\n').0.ends_with("\r") { :crlf } else { :lf }
+  var writer = csv.Writer.for_programs(separator, line_ending), at = 0
+  writer.write_row(headings)
+  while reader.next() {
+    var row = copy reader.row
+    row.grow_to(headings.size, "")
+    if not is_blank(reader.row) {
+      row[units_at] = "{plan.units[at]}"
+      if locks_at < row.size { row[locks_at] = lock_words(plan, plan.places[at]) }
+      at += 1
+    }
+
+    writer.write_row(row)
+  }
+
+  mark = if text.starts_with(byte_order_mark) { byte_order_mark } else { "" }
+  mark + writer.take_text()
+}
+
+// A row lists the locks that are over it, each by the groupings that it shares with the row. So
+// "product+quarter" is a lock on the total of this row's product and quarter, in all regions.
+fn lock_words(plan: Plan, place: Place) -> Text {
+  place.scopes().filter(scope => plan.locks.has(scope)).map(lock_word).join(" ")
+}
+
+fn lock_word(lock: Scope) -> Text {
+  var groupings = List<Grouping>()
+  match lock.goods {
+    :all => {}
+    :category(_) => groupings.push(:category)
+    :product(_, _) => groupings.push(:product)
+  }
+
+  if lock.area is :region(_) { groupings.push(:region) }
+  match lock.period {
+    :all => {}
+    :year(_) => groupings.push(:year)
+    :quarter(_) => groupings.push(:quarter)
+    :month(_) => groupings.push(:month)
+  }
+
+  if groupings.is_empty() { "all" } else { groupings.map(grouping => grouping.name).join("+") }
+}
+
+fn locks_in_row(reader: csv.Reader, place: Place) -> List<Scope> {
+  cell(reader, "locks")
+    .words()
+    .map(
+      word => read_lock(word, place, reader.names.has("category")) else fail invalid(
+        reader,
+        "locks has \"{word}\", which isn't \"all\" or like product+quarter",
+      )
+    )
+}
+
+fn read_lock(word: Str, place: Place, has_categories: Bool) -> Scope? {
+  if word == "all" { return grand_total }
+  var lock = grand_total
+  for name in word.split('+') {
+    grouping = try Grouping.from_name(name)
+    if grouping is :category and not has_categories { return none }
+    lock = grouping.narrow(lock, place)
+  }
+
+  lock
+}
+
+// Goes by the headings alone, so that nothing in the rows can change the answer after a save.
+fn separator_of(text: Str) -> csv.Separator {
+  for separator in separators {
+    reader = csv.named_reader(text, separator) catch _ { continue }
+    if reader.names.any(heading => required_columns.has(column_key(heading))) { return separator }
+  }
+
+  ','
 }
 
 // "Last Year" is as good a heading as "last_year".

@@ -1,3 +1,5 @@
+import ./samples { Row, north, shop, shop_text }
+
 const header = "product,region,month,units\n"
 
 fn problem(text: Str) -> Text {
@@ -22,6 +24,10 @@ test "a spreadsheet's export is read, whatever the order of its columns" {
   forecast = parse(text)
   expect forecast.plan.units.value == [5] and forecast.plan.last_year.value == [4]
   expect forecast.names == Names { categories: [], products: ["A;B"], regions: ["Süd"] }
+}
+
+test "what's in a name isn't taken for the separator" {
+  expect parse("{header}\"p\t\n\t\n\t0\",N,2027-01,1\n").names.products == ["p\t\n\t\n\t0"]
 }
 
 test "a figure has to be a whole number" {
@@ -52,3 +58,67 @@ test "the grand total has to fit in 64 bits" {
 }
 
 test "no text makes the reader panic" (text: Text) { _ = problem(each("", header) + text) }
+
+test "a file that's saved with no changes is the same" {
+  expect updated(shop_text, shop().plan) == shop_text
+}
+
+test "saving keeps a spreadsheet's own columns, separator and line endings" {
+  text = "\u{feff}Units;Note;Month;Region;Product\r\n5;\"x;\ny\";2027-03;Süd;A\r\n;;;;\r\n5;;2027-04;Süd;A\r\n"
+  var plan = parse(text).plan
+  _ = plan.set_total(grand_total, 15, :current)
+  expect updated(text, plan)
+    == "\u{feff}Units;Note;Month;Region;Product\r\n8;\"x;\ny\";2027-03;Süd;A\r\n;;;;\r\n7;;2027-04;Süd;A\r\n"
+}
+
+test "a lock is written on each row beneath it, and erased when it's removed" {
+  text = "{header}A,N,2027-01,1\nA,N,2027-04,2\nA,S,2027-01,3\n"
+  var plan = parse(text).plan
+  plan.lock(north)
+  plan.lock(Scope { goods: :product(0, 0), period: :quarter(2027 * 4) })
+  saved = updated(text, plan)
+  expect saved.lines() == [
+    "product,region,month,units,locks",
+    "A,N,2027-01,1,region product+quarter",
+    "A,N,2027-04,2,region",
+    "A,S,2027-01,3,product+quarter",
+  ]
+  expect parse(updated(saved, parse(text).plan)).plan.locks.is_empty()
+}
+
+test "a lock that can't be understood is a mistake" {
+  word = each("yes", "product+", "category")
+  expect problem("locks,{header}{word},A,N,2027-01,1")
+    == "line 2: locks has \"{word}\", which isn't \"all\" or like product+quarter"
+}
+
+test "what's saved is what's read back" (rows: List<(Row, u8)>, name: Text, target: u32) {
+  var writer = csv.Writer.for_programs(each(',', ';', '\t'))
+  var seen = Set<Place>()
+  var choices = List<u8>()
+  writer.write_row(["category", "product", "region", "month", "units", "last_year"])
+  for (row, choice) in rows {
+    place = row.spot.place()
+    if not seen.add(place) { continue }
+    choices.push(choice)
+    month = "{place.month / 12}-{(place.month % 12 + 1).zero_pad(2)}"
+    writer.write_row([
+      "c{place.category}",
+      "p{name}{place.product}",
+      "r{place.region}",
+      month,
+      "{row.units}",
+      "{row.last_year}",
+    ])
+  }
+
+  if seen.is_empty() { return }
+  var forecast = parse(writer.take_text())
+  _ = forecast.plan.set_total(grand_total, target, :last_year)
+  for i, choice in choices {
+    if choice < 24 { forecast.plan.lock(forecast.plan.places[i].scopes()[choice]) }
+  }
+
+  again = parse(updated(forecast.text, forecast.plan))
+  expect again.plan == forecast.plan and again.names == forecast.names
+}

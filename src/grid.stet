@@ -51,7 +51,7 @@ fn headers(places: [Place], groupings: [Grouping]) -> List<Header> {
   for place in places {
     var scope = grand_total
     for depth, grouping in groupings {
-      scope = scope.crossing(grouping.group_of(place)) else panic("both cover the place")
+      scope = grouping.narrow(scope, place)
       if seen.has(scope) { continue }
       seen.add(scope)
       levels = groupings[..depth + 1]

@@ -27,6 +27,13 @@ pub fn Grouping.group_of(self, place: Place) -> Scope {
   }
 }
 
+// Returns the part of a total that's in the same group as a place beneath it.
+pub fn Grouping.narrow(self, scope: Scope, place: Place) -> Scope {
+  require scope.covers(place)
+
+  scope.crossing(@group_of(place)) else panic("both cover the place")
+}
+
 // Returns where a place's group comes among the others. Names keep the order of the file.
 pub fn Grouping.rank(self, place: Place) -> Size {
   match self {
