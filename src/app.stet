@@ -11,7 +11,12 @@ import ./workbook { Workbook }
 pub data Position { row: Size = 0, column: Size = 0 }
 
 // What the keys are going to.
-pub type Mode = browsing | typing(Text) | grouping(selected: Size) | listing_locks(selected: Size)
+pub type Mode =
+  | browsing
+  | typing(Text)
+  | grouping(selected: Size)
+  | listing_locks(selected: Size)
+  | confirming_replace
 
 // What the last command did, or why it did nothing.
 pub type Notice = done(Text) | refused(Text)
@@ -21,6 +26,8 @@ const no_figures = "There are no figures here."
 // The state is copied for each key, so all that's large in it is Frozen.
 pub type App {
   pub readonly names: Frozen<Names>,
+  // The file as it was last read or saved.
+  pub readonly file_text: Frozen<Text>,
   pub readonly book: Workbook,
   pub readonly grid: Grid,
   pub readonly cursor: Position = Position {},
@@ -35,6 +42,7 @@ pub fn App.new(forecast: Forecast) -> App {
   layout = Layout.usual(has_categories: not forecast.names.categories.is_empty())
   App {
     names: Frozen.of(forecast.names),
+    file_text: Frozen.of(forecast.text),
     book: Workbook.new(forecast.plan),
     grid: Grid.of(forecast.plan.places.value, layout),
   }
@@ -151,6 +159,12 @@ pub fn App.undo(edit self) {
 
 pub fn App.redo(edit self) {
   @notice = if @book.redo() { :done("Redone.") } else { :refused("There's nothing to redo.") }
+}
+
+pub fn App.mark_saved(edit self, take file_text: Text) {
+  @file_text = Frozen.of(file_text)
+  @book.mark_saved()
+  @notice = :done("Saved.")
 }
 
 fn App.refuse(edit self, reason: Str) { @notice = :refused(reason) }

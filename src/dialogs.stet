@@ -2,6 +2,7 @@
 import extra/term_ui as ui
 import ./app { App }
 import ./layout
+import ./saving
 
 const max_list_rows = 10
 
@@ -57,5 +58,19 @@ pub fn locks(edit app: App, selected: Size) {
     }
 
     footer(edit app)
+  })
+}
+
+pub fn confirm_replace(edit app: App, path: Path) {
+  ui.dialog("replace", "Replace the file?", gap: 1, () => {
+    ui.text(
+      "{path.display()} holds something other than the forecast that you opened or last saved. Replacing it loses that."
+    )
+    if ui.is_pressed(:char('r'), help: "replace") {
+      _ = saving.save(edit app, path, may_replace: true)
+    }
+
+    if ui.is_pressed(:escape, help: "don't save") { app.mode = :browsing }
+    ui.key_help()
   })
 }

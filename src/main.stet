@@ -12,7 +12,10 @@ import ./forecast_file { Forecast }
 import ./view
 
 // Edits the unit forecast in FILE, a CSV file with the columns product, region, month and units.
-data Options { file: cli.File }
+data Options {
+  file: cli.File,
+  out: cli.File?,  // save to this file instead
+}
 
 Options is cli.Cli { file as "FILE" }
 
@@ -26,7 +29,7 @@ fn run_on_screen(edit app: App, path: Path) -> ui.Ending {
   (ending, received) = terminal.full_screen(time_to_stop, screen => with ScreenIo = screen.io() {
     options = ui.Options { uses_mouse: false, uses_alt: false }
     ui.run(edit app, options, (edit draft, edit provider) => with ui.View = edit provider {
-      view.show(edit draft, path.display())
+      view.show(edit draft, path)
     })
   })
 
@@ -47,7 +50,7 @@ fn main() -> u8 {
   }
 
   var app = App.new(forecast)
-  ending = run_on_screen(edit app, path) catch e {
+  ending = run_on_screen(edit app, options.out?.path() else path) catch e {
     return io.report(1, "sales-totals: can't use the terminal: {e}")
   }
 

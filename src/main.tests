@@ -54,3 +54,22 @@ test "it says so if the file is missing" {
   Fs.files.clear()
   expect main() == 1 and Log.lines == [`sales-totals: "shop.csv": no such file or folder`]
 }
+
+test "edits and locks are still there in the next run" {
+  run_as_written()
+  Fs.files["shop.csv"] = copy "\u{feff}{shop_text}".bytes
+  Stdin.after(1s, "2090\rlsq")
+  expect main() == 0 and Fs.files["shop.csv"].starts_with("\u{feff}category")
+  Stdin.after(1s, "5\r")
+  Stdin.after(2s, "q")
+  expect main() == 0 and Stdout.out.contains("every figure here is frozen")
+  expect load("shop.csv").plan.units.sum() == 2090
+}
+
+test "--out leaves the original alone" {
+  run_as_written()
+  Env.arguments = ["shop.csv", "--out", "new.csv"]
+  Stdin.after(1s, "2090\rsq")
+  expect main() == 0 and Fs.files["shop.csv"] == shop_text
+  expect load("new.csv").plan.units.sum() == 2090
+}

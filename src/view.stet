@@ -4,34 +4,39 @@ import extra/tui { Style }
 import ./app { App }
 import ./dialogs
 import ./grid_view { Room }
+import ./saving
 import ./scope { grand_total }
 
+// `path` is where the forecast is saved.
+//
 // This runs again after every key, so change the state only inside a handler, such as
 // `if ui.is_pressed(…)`.
-pub fn show(edit app: App, file_name: Str) {
+pub fn show(edit app: App, path: Path) {
   // A notice lasts until the next key.
   ui.intercept_keys(_ => {
     app.notice = none
     false
   })
 
-  title_bar(app, file_name)
+  title_bar(app, path.display())
   ui.with_size((width, height) => grid_area(edit app, Room.of(app, width, height)))
   ui.separator()
   if app.mode is :typing(_) { entry_line(edit app) } else { ui.label(" {cell_details(app)}") }
   notice_line(app)
-  if app.mode is :browsing { command_keys(edit app) }
+  if app.mode is :browsing { command_keys(edit app, path) }
   ui.row(padding: (1, 0), () => ui.key_help())
   match app.mode {
     :browsing | :typing(_) => {}
     :grouping(selected) => dialogs.groupings(edit app, selected)
     :listing_locks(selected) => dialogs.locks(edit app, selected)
+    :confirming_replace => dialogs.confirm_replace(edit app, path)
   }
 }
 
 fn title_bar(app: App, file_name: Str) {
   ui.row(gap: 2, padding: (1, 0), style: Style { reverse: true }, () => {
     ui.label(file_name, style: Style { bold: true }, width: :fill)
+    if app.book.has_unsaved_changes() { ui.label("Unsaved changes") }
     ui.label("Spread by {app.pattern.title}")
   })
 }
@@ -57,7 +62,7 @@ fn cursor_keys(edit app: App, room: Room) {
   if ui.is_pressed(:char('b')) { app.move(app.grid.rows.size, 0) }
 }
 
-fn command_keys(edit app: App) {
+fn command_keys(edit app: App, path: Path) {
   // A sign or a point starts an entry too. If it were ignored, -5 would be taken for 5.
   for char in "0123456789-+.,".chars {
     if ui.is_pressed(:char(char)) { app.mode = :typing("{char}") }
@@ -72,6 +77,7 @@ fn command_keys(edit app: App) {
   if ui.is_pressed(:char('x'), help: "swap") { app.swap_axes() }
   if ui.is_pressed(:char('z'), help: "undo") { app.undo() }
   if ui.is_pressed(:char('y')) { app.redo() }
+  if ui.is_pressed(:char('s'), help: "save") { _ = saving.save(edit app, path) }
   if ui.is_pressed(:char('q'), help: "quit") { ui.quit() }
 }
 

@@ -1,8 +1,11 @@
 // A Session runs the view with no terminal.
+import system { FakeDisk }
 import ./app { Position }
 import ./forecast_file
 import ./samples { shop }
 import ./scope { Scope }
+
+with Fs, Disk, FileInfo, FileControl = FakeDisk.new()
 
 const down = "\x1b[B"
 const right = "\x1b[C"
@@ -211,4 +214,36 @@ test "z undoes a step at a time, and y redoes it" {
   expect screen.press("z").contains("Total │ 1,045 415")
   expect screen.press("yy").contains("Total │ 2,090▲■")
   expect screen.press("zz5\ry").contains("There's nothing to redo.")
+}
+
+test "s saves, and then nothing is marked as changed" {
+  var screen = Screen.new()
+  expect screen.press("2090\r").contains("Unsaved changes")
+  text = screen.press("s")
+  expect text.contains("Saved.") and not text.contains("Unsaved") and not text.contains("▲")
+  expect Fs.files["shop.csv"].contains("Bikes,Road,North,2027-03,200,10\n")
+  expect screen.press("z").contains("1,045▼")
+}
+
+test "a lock is a change to save" {
+  var screen = Screen.new()
+  expect screen.press("l").contains("Unsaved changes")
+  expect not screen.press("u").contains("Unsaved changes")
+}
+
+test "a file that someone else has changed is replaced only if the user says so" {
+  var screen = Screen.new()
+  Fs.files["shop.csv"] = copy "theirs".bytes
+  expect screen.press("2090\rs").contains("Replace the file?")
+  expect screen.press(escape).contains("Unsaved changes") and Fs.files["shop.csv"] == "theirs"
+  expect screen.press("sr").contains("Saved.") and Fs.files["shop.csv"].starts_with("category,")
+}
+
+test "a save that fails says so, and can be tried again" {
+  var screen = Screen.new()
+  Fs.free_bytes = 0
+  text = screen.press("2090\rs")
+  expect text.contains("Not saved") and text.contains("Unsaved changes")
+  Fs.free_bytes = 1 << 20
+  expect screen.press("s").contains("Saved.")
 }

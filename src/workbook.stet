@@ -1,6 +1,6 @@
 // A plan that's being edited, with its totals kept up to date.
 import ./plan { Basis, Pattern, Plan, Units }
-import ./scope { Scope }
+import ./scope { Scope, grand_total }
 import ./totals { Totals }
 
 pub type Workbook {
@@ -39,6 +39,15 @@ pub fn Workbook.unlock(edit self, scope: Scope) {
   var plan = @plan
   plan.unlock(scope)
   @take_step(plan)
+}
+
+pub fn Workbook.has_unsaved_changes(self) -> Bool {
+  @totals.get(grand_total).unsaved > 0 or @plan.locks != @saved.locks
+}
+
+pub fn Workbook.mark_saved(edit self) {
+  @saved = @plan
+  @show(@plan)
 }
 
 // Returns false if there's nothing to undo.

@@ -1,0 +1,33 @@
+// Saves the forecast. This is the only module that writes a file.
+import io
+import ./app { App }
+import ./forecast_file
+
+// The file holds something that this run neither read nor wrote.
+type Conflict {}
+
+// Returns whether it saved. If not, the screen says why, or asks whether to replace the file.
+pub fn save(edit app: App, path: Path, may_replace: Bool = false) -> Bool {
+  app.mode = :browsing
+  text = forecast_file.updated(app.file_text.value, app.book.plan)
+  write(path, text, app.file_text.value, may_replace) catch e {
+    match e {
+      Conflict(_) => app.mode = :confirming_replace
+      io.Error(problem) => app.notice = :refused("Not saved: {problem}")
+    }
+
+    return false
+  }
+
+  app.mark_saved(text)
+  true
+}
+
+fn write(path: Path, text: Str, known: Str, may_replace: Bool) {
+  io.update(path, wait: 5s, found => {
+    // The file may have the new text already, if an earlier save failed only at its last step.
+    is_foreign = found is some(bytes) and bytes != known.bytes and bytes != text.bytes
+    if is_foreign and not may_replace { fail Conflict {} }
+    copy text.bytes
+  })
+}
