@@ -17,6 +17,7 @@ pub type Mode =
   | grouping(selected: Size)
   | listing_locks(selected: Size)
   | confirming_replace
+  | confirming_quit
 
 // What the last command did, or why it did nothing.
 pub type Notice = done(Text) | refused(Text)

@@ -74,3 +74,16 @@ pub fn confirm_replace(edit app: App, path: Path) {
     ui.key_help()
   })
 }
+
+pub fn confirm_quit(edit app: App, path: Path) {
+  ui.dialog("quit", "Quit?", width: :fixed(54), gap: 1, () => {
+    ui.text("Your changes haven't been saved.")
+    if ui.is_pressed(:char('s'), help: "save and quit") and saving.save(edit app, path) {
+      ui.quit()
+    }
+
+    if ui.is_pressed(:char('d'), help: "discard") { ui.quit() }
+    if ui.is_pressed(:escape, help: "keep editing") { app.mode = :browsing }
+    ui.key_help()
+  })
+}

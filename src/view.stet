@@ -12,10 +12,15 @@ import ./scope { grand_total }
 // This runs again after every key, so change the state only inside a handler, such as
 // `if ui.is_pressed(…)`.
 pub fn show(edit app: App, path: Path) {
-  // A notice lasts until the next key.
-  ui.intercept_keys(_ => {
-    app.notice = none
-    false
+  ui.intercept_keys(event => {
+    app.notice = none  // A notice lasts until the next key.
+
+    // Ctrl-C asks before it loses any work, and a second one goes through.
+    asks = event is :key(:char('c'), :ctrl)
+      and app.book.has_unsaved_changes()
+      and app.mode is not :confirming_quit
+    if asks { app.mode = :confirming_quit }
+    asks
   })
 
   title_bar(app, path.display())
@@ -30,6 +35,7 @@ pub fn show(edit app: App, path: Path) {
     :grouping(selected) => dialogs.groupings(edit app, selected)
     :listing_locks(selected) => dialogs.locks(edit app, selected)
     :confirming_replace => dialogs.confirm_replace(edit app, path)
+    :confirming_quit => dialogs.confirm_quit(edit app, path)
   }
 }
 
@@ -78,7 +84,9 @@ fn command_keys(edit app: App, path: Path) {
   if ui.is_pressed(:char('z'), help: "undo") { app.undo() }
   if ui.is_pressed(:char('y')) { app.redo() }
   if ui.is_pressed(:char('s'), help: "save") { _ = saving.save(edit app, path) }
-  if ui.is_pressed(:char('q'), help: "quit") { ui.quit() }
+  if ui.is_pressed(:char('q'), help: "quit") {
+    if app.book.has_unsaved_changes() { app.mode = :confirming_quit } else { ui.quit() }
+  }
 }
 
 fn entry_line(edit app: App) {

@@ -247,3 +247,19 @@ test "a save that fails says so, and can be tried again" {
   Fs.free_bytes = 1 << 20
   expect screen.press("s").contains("Saved.")
 }
+
+test "quitting with unsaved changes asks first" {
+  var screen = Screen.new()
+  expect screen.press("2090\r" + each("q", "\x03", "12\x03", "g\x03"))
+    .contains("haven't been saved")
+  expect not screen.press(escape).contains("Quit?") and not screen.session.has_quit()
+  answer = each("s", "d", "\x03")
+  _ = screen.press("q" + answer)
+  expect screen.session.has_quit() and Fs.files.has("shop.csv") == (answer == "s")
+}
+
+test "save and quit doesn't quit if the save fails" {
+  var screen = Screen.new()
+  Fs.free_bytes = 0
+  expect screen.press("2090\rqs").contains("Not saved") and not screen.session.has_quit()
+}
