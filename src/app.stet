@@ -18,6 +18,10 @@ pub type Mode =
   | listing_locks(selected: Size)
   | confirming_replace
   | confirming_quit
+  | reading_help
+
+// Whether no dialog is open.
+pub fn Mode.is_on_grid(self) -> Bool { self is :browsing | :typing(_) }
 
 // What the last command did, or why it did nothing.
 pub type Notice = done(Text) | refused(Text)

@@ -6,6 +6,36 @@ import ./saving
 
 const max_list_rows = 10
 
+const help_lines = [
+  ("Arrows", "move, as do Page Up, Page Down, Home and End"),
+  ("t  b", "go to the top or the bottom"),
+  ("0-9  Enter", "type over the cell"),
+  ("p", "spread by current sizes, or by last year's pattern"),
+  ("l  u  L", "lock the cell, unlock it, or list all the locks"),
+  ("g", "choose the groupings of the rows and columns"),
+  ("x", "swap the rows and columns"),
+  ("z  y", "undo or redo"),
+  ("s  q", "save or quit"),
+  ("", ""),
+  ("▲  ▼", "higher or lower than when it was saved"),
+  ("~", "the same total, but its figures have changed"),
+  ("■  □", "wholly or partly frozen by a lock"),
+  ("·", "no figures"),
+]
+
+pub fn help(edit app: App) {
+  ui.dialog("help", "Keys and marks", width: :fixed(68), () => {
+    for (keys, meaning) in help_lines {
+      ui.row(() => {
+        ui.label(keys, style: ui.theme().focus, width: :fixed(12))
+        ui.label(meaning)
+      })
+    }
+
+    footer(edit app)
+  })
+}
+
 // The grid behind this follows each change.
 pub fn groupings(edit app: App, selected: Size) {
   choices = app.groupings()

@@ -29,13 +29,16 @@ pub fn show(edit app: App, path: Path) {
   if app.mode is :typing(_) { entry_line(edit app) } else { ui.label(" {cell_details(app)}") }
   notice_line(app)
   if app.mode is :browsing { command_keys(edit app, path) }
-  ui.row(padding: (1, 0), () => ui.key_help())
+
+  // A dialog lists its own keys.
+  ui.row(padding: (1, 0), () => if app.mode.is_on_grid() { ui.key_help() } else { ui.label("") })
   match app.mode {
     :browsing | :typing(_) => {}
     :grouping(selected) => dialogs.groupings(edit app, selected)
     :listing_locks(selected) => dialogs.locks(edit app, selected)
     :confirming_replace => dialogs.confirm_replace(edit app, path)
     :confirming_quit => dialogs.confirm_quit(edit app, path)
+    :reading_help => dialogs.help(edit app)
   }
 }
 
@@ -74,16 +77,17 @@ fn command_keys(edit app: App, path: Path) {
     if ui.is_pressed(:char(char)) { app.mode = :typing("{char}") }
   }
 
-  if ui.is_pressed(:enter, help: "edit") { app.mode = :typing("") }
+  if ui.is_pressed(:enter) { app.mode = :typing("") }
   if ui.is_pressed(:char('p'), help: "pattern") { app.switch_pattern() }
   if ui.is_pressed(:char('l'), help: "lock") { app.lock_cell() }
-  if ui.is_pressed(:char('u'), help: "unlock") { app.unlock_cell() }
+  if ui.is_pressed(:char('u')) { app.unlock_cell() }
   if ui.is_pressed(:char('L')) { app.mode = :listing_locks(0) }
   if ui.is_pressed(:char('g'), help: "group") { app.mode = :grouping(0) }
   if ui.is_pressed(:char('x'), help: "swap") { app.swap_axes() }
   if ui.is_pressed(:char('z'), help: "undo") { app.undo() }
   if ui.is_pressed(:char('y')) { app.redo() }
   if ui.is_pressed(:char('s'), help: "save") { _ = saving.save(edit app, path) }
+  if ui.is_pressed(:char('?'), help: "help") { app.mode = :reading_help }
   if ui.is_pressed(:char('q'), help: "quit") {
     if app.book.has_unsaved_changes() { app.mode = :confirming_quit } else { ui.quit() }
   }
@@ -105,7 +109,8 @@ fn entry_line(edit app: App) {
 
 fn notice_line(app: App) {
   match app.notice {
-    none => ui.label("")
+    none if not app.mode.is_on_grid() => ui.label("")
+    none => ui.label(" Type a number over any cell, and press Enter.", style: Style { dim: true })
     some(:done(text)) => ui.label(" {text}", style: Style { color: :green })
     some(:refused(text)) => ui.label(" {text}", style: Style { color: :red, bold: true })
   }

@@ -263,3 +263,22 @@ test "save and quit doesn't quit if the save fails" {
   Fs.free_bytes = 0
   expect screen.press("2090\rqs").contains("Not saved") and not screen.session.has_quit()
 }
+
+test "? lists the keys and marks" {
+  var screen = Screen.new()
+  expect screen.press("?").contains("z y undo or redo")
+  expect not screen.press(escape).contains("Keys and marks")
+}
+
+test "whatever keys are pressed, only an entry, undo or redo changes a figure" (choices: List<u8>) {
+  var screen = Screen.new((60, 14))
+  _ = screen.frame("")
+  for choice in choices.first_items(40) {
+    events = screen.session.active_events()
+    event = events[choice % events.size]
+    before = screen.units()
+    screen.session.send_event(event)
+    _ = screen.frame("")
+    expect screen.units() == before or event is :key(:enter | :char('z' | 'y'), _)
+  }
+}
