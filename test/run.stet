@@ -1,41 +1,32 @@
-// Types into the built program, PROGRAM, on a terminal of its own, and checks what it draws.
-//
-// Keep this to starting, a key or two and quitting. Test whole screens with a ui.Session.
-import exec
+// Locks, edits, swaps and saves in the built program, and checks the file that it leaves.
 import io
-import net
-import settings
-import tasks
-import extra/tui
+import ./driver { Driver }
 
-// Plays the program's output on `screen`, which is a terminal emulator, until that shows `text`.
-fn wait_for(terminal: net.Conn, edit screen: tui.Pane, text: Str) {
-  while not screen.frame(0).text().contains(text) {
-    output = tasks.limit_waits(10s, () => terminal.next()) catch _ { none }
-    _ = screen.push(output else panic("it didn't show {text}, but {screen.frame(0).text()}"))
-  }
-}
+const before = """
+  product,region,month,units
+  Road,North,2027-01,10
+  Road,West,2027-01,20
+  Road,South,2027-01,30
+
+  """
+
+const after = """
+  product,region,month,units,locks
+  Road,North,2027-01,20,
+  Road,West,2027-01,40,
+  Road,South,2027-01,30,product+region
+
+  """
 
 fn main() {
-  program = settings.program("PROGRAM") else panic("PROGRAM isn't set")
-  options = exec.Start {
-    input: :terminal,
-    output: :terminal,
-    rows: 24,
-    columns: 80,
-    input_permit: exec.any_input(),
-  }
-
-  io.save("plan.csv", "product,region,month,units\nRoad,North,2027-01,10\nRoad,South,2027-01,30\n")
-  :started(child) = exec.start("{program} plan.csv", options) else panic("it didn't start")
-  terminal = Exec.stream(child, :input) else panic("it has no terminal")
-  var screen = tui.Pane.new(80, 24, 0)
-  wait_for(terminal, edit screen, "Grand total: 40")
-  terminal.add("b".bytes)
-  wait_for(terminal, edit screen, "Road, South: 30")
-  terminal.add("q".bytes)
-
-  // Read to the end, since it can't end while the terminal's buffer is full.
-  while tasks.limit_waits(10s, () => terminal.next()) is not none {}
-  if not exec.wait_for_end(child) is :exited(0) { panic("it didn't end cleanly") }
+  io.save("plan.csv", before)
+  var program = Driver.start()
+  program.wait_for("Grand total: 60")
+  program.press("bl", "Locked Road, South.")
+  program.press("t29\r", "the frozen figures alone add up to 30.")
+  program.press("90\r", "60 → 90")
+  program.press("xs", "Saved.")
+  program.quit()
+  saved = io.read_text("plan.csv")
+  if saved != after { panic("it saved {saved}") }
 }

@@ -1,0 +1,38 @@
+// Runs each command of the built program on 240,000 figures.
+import io
+import ./driver { Driver }
+
+fn forecast() -> Text {
+  var text = "category,product,region,month,units,last_year\n"
+  for product in 0..500 {
+    for region in 0..20 {
+      for month in 0..24 {
+        date = "{2027 + month / 12}-{(month % 12 + 1).zero_pad(2)}"
+        last_year = (product * 31 + region * 17 + month * 7) % 400
+        text.add("C{product % 10},P{product},R{region},{date},100,{last_year}\n")
+      }
+    }
+  }
+
+  text
+}
+
+fn main() {
+  io.save("plan.csv", forecast())
+  var program = Driver.start()
+  program.wait_for("Grand total: 24,000,000")
+  program.press("\x1b[Bl", "Locked C0.")
+  program.press("t99999999\r", "→ 99,999,999")
+  program.press("z", "Undone.")
+
+  // This cut is deep enough to take many figures to zero.
+  program.press("p5000001\r", "→ 5,000,001")
+  program.press("xga\rs", "Saved.")
+  program.quit()
+
+  var again = Driver.start()
+  again.wait_for("Grand total: 5,000,001")
+  again.press("\x1b[B", "C0: 2,400,000")
+  again.wait_for("locked")
+  again.quit()
+}
