@@ -128,6 +128,8 @@ fn Plan.frozen_and_free(self, scope: Scope, is_free: [Bool]) -> (Units, Units) {
 
   var frozen: Units = 0, free: Units = 0
   for i, place in @places.value {
+    invariant frozen + free <= @units[..i].sum()
+
     if is_free[i] { free += @units[i] } else if scope.covers(place) { frozen += @units[i] }
   }
 

@@ -1,4 +1,6 @@
 // The detailed forecast. Totals aren't stored here, since they're always worked out from it.
+must only panic explicitly
+
 part editing
 
 import ./scope { Place, Scope }
@@ -20,7 +22,7 @@ pub type Plan {
 }
   claim @units.size == @places.size and @last_year.size == @places.size
   claim @units.sum() <= max_total and @last_year.sum() <= max_total
-  // No command, present or future, changes a figure that's beneath a lock.
+  // No method, present or future, changes a figure that's beneath a lock.
   claim every method { keeps_frozen_figures(old self, self) }
 
 spec fn keeps_frozen_figures(before: Plan, after: Plan) -> Bool {

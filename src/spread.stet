@@ -1,4 +1,6 @@
 // Shares a change in a total among its whole-number parts.
+must only panic explicitly
+
 import ./plan { Units, max_total }
 
 type Whole = Decimal(0)
