@@ -18,3 +18,26 @@
    nothing, and one that they can absorb is accepted.
 5. Swapping or regrouping rows and columns never changes a figure.
 6. What I save is what I get back, and a save never leaves half a file.
+
+## Other rules that a user would notice
+- Odd units go to the figures whose shares lost most in rounding, and in a tie to the earlier row of
+  the file.
+- If a cut by last year's pattern empties every free figure that sold last year, the rest of it is
+  spread by current sizes.
+- Typing the value that a total already has is accepted, even if it's locked, and changes nothing.
+- An entry is a plain whole number. Commas are allowed only between thousands, and signs aren't.
+- A cell with no figures can't be typed over or locked. The program never adds a row to the forecast.
+- Locks can overlap. A figure stays frozen until every lock over it is removed, and `u` removes only
+  the cell's own lock.
+- Locking and unlocking are steps that undo takes back, in order with the edits. Undo goes back past
+  a save, but not past the start of the run.
+- Quarters and years are those of the calendar. Names keep the order of the file, and are told apart
+  by their exact spelling, apart from spaces around them.
+- A grouping that's moved to the rows or the columns goes innermost, but stays outside a narrower
+  one of its own kind, as a quarter does with a month. The layout isn't saved.
+- A file is refused, with the line at fault, if it repeats a product, region and month, puts a product
+  in two categories or has a cell that can't be read. The exit code is then 1.
+- Saving asks before it replaces a file that holds anything but what this run last read or saved.
+- Nothing is saved unless the user asks. `q` and Ctrl-C ask about unsaved changes, and a second Ctrl-C
+  discards them. So does a signal, or closing the terminal.
+- A number that's too wide for the screen is shown as `#` signs, and never in part.
