@@ -53,7 +53,8 @@ edit that can be undone keeps another 8 MB or so.
   stands for the same total as before.
 
 ## What's only tested
-- Which months make up a quarter or a year, and that a view lists all the parts of each total.
+- Which figures count as beneath a total, such as the months of a quarter, and that a view lists all
+  the parts of each total.
 - The shares in a cut that takes some figures to zero, and which figures get the odd units.
 - That the keys act on the right cell with the number that was typed, and what the screen shows.
 - Undo and redo.
