@@ -25,7 +25,7 @@ pub type Plan {
   // No method, present or future, changes a figure that's beneath a lock.
   claim every method { keeps_frozen_figures(old self, self) }
 
-spec fn keeps_frozen_figures(before: Plan, after: Plan) -> Bool {
+pub spec fn keeps_frozen_figures(before: Plan, after: Plan) -> Bool {
   after.places.value == before.places.value and every i in 0..before.places.size {
     if before.is_under_lock(before.places[i]) { after.units[i] == before.units[i] }
   }
