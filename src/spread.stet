@@ -1,6 +1,8 @@
 // Shares a change in a total among its whole-number parts.
 must only panic explicitly
 
+part proofs/spread
+
 import ./plan { Units, max_total }
 
 type Whole = Decimal(0)
@@ -27,15 +29,24 @@ pub fn spread(sizes: [Units], weights: [Units], target: Units) -> List<Units> {
     }
   }
 
+  claim is_fair_spread(sizes, weights, target, result)
+
   difference = target - sizes.sum()
-  if difference == 0 { return copy sizes }
+  if difference == 0 {
+    proof exact_shares_add_up(sizes, weights, Rate { units: 0, weight: 1 })
+    prove is_spread_at(Rate { units: 0, weight: 1 }, sizes, weights, target, sizes)
+    return copy sizes
+  }
+
   whole = weights.sum()
   if whole == 0 { return spread(sizes, sizes, target) }
 
   // Each round at least halves the weight that's left or the cut that it can't place, so this goes
   // no more than a few hundred calls deep. Testing rounded shares could take a round for each size.
   if without_exhausted(sizes, weights, difference) is some((kept_sizes, kept_weights)) {
-    return spread(kept_sizes, kept_weights, target)
+    spread_sizes = spread(kept_sizes, kept_weights, target)
+    proof dropping_exhausted_is_fair(sizes, weights, kept_sizes, kept_weights, target, spread_sizes)
+    return spread_sizes
   }
 
   shares = Whole.units(difference).split_by_weights(weights) else panic("there's a weight")
@@ -48,12 +59,55 @@ pub fn spread(sizes: [Units], weights: [Units], target: Units) -> List<Units> {
     spread_sizes.push(size + shares[i].units)
   }
 
+  proof plain_shares_are_fair(sizes, weights, target, spread_sizes)
   spread_sizes
 }
 
 // Whether a share is less than one unit from `difference * weight / whole`.
 pub spec fn is_fair_share(share: Int, difference: Int, weight: Int, whole: Int) -> Bool {
   (share - 1) * whole < difference * weight and difference * weight < (share + 1) * whole
+}
+
+// So many units for so much weight. It's negative in a cut.
+pub spec data Rate { units: Int, weight: Int }
+
+// Where a size ends up at this rate, stopping at zero. It's scaled by `@weight` to keep it whole.
+spec fn Rate.level(self, size: Int, weight: Int) -> Int { max(size * @weight + @units * weight, 0) }
+
+spec fn Rate.total(self, sizes: [Int], weights: [Int]) -> Int {
+  range_list(0, min(sizes.size, weights.size)).sum(i => @level(sizes[i], weights[i]))
+}
+
+// Whether the exact levels at this rate add up to the target, and `after` has each of them rounded
+// up or down.
+spec fn is_spread_at(rate: Rate, sizes: [Int], weights: [Int], target: Int, after: [Int]) -> Bool {
+  rate.weight > 0
+    and weights.size == sizes.size
+    and after.size == sizes.size
+    and rate.total(sizes, weights) == target * rate.weight
+    and every i in 0..sizes.size {
+      is_fair_share(after[i], rate.level(sizes[i], weights[i]), 1, rate.weight)
+    }
+}
+
+// How much of the total is in sizes that have no weight.
+spec fn weightless(sizes: [Int], weights: [Int]) -> Int {
+  range_list(0, min(sizes.size, weights.size)).sum(i => if weights[i] == 0 { sizes[i] } else { 0 })
+}
+
+// The whole rule for a spread, however many sizes run out. Every size moves at one rate for each
+// unit of its weight, and stops at zero. If emptying all that have a weight isn't enough, the
+// others share what's left in proportion to their sizes.
+pub spec fn is_fair_spread(sizes: [Int], weights: [Int], target: Int, after: [Int]) -> Bool {
+  if weights.size != sizes.size or after.size != sizes.size { return false }
+  rest = weightless(sizes, weights)
+  if target >= rest {
+    return any rate: Rate { is_spread_at(rate, sizes, weights, target, after) }
+  }
+
+  every i in 0..sizes.size {
+    if weights[i] == 0 { is_fair_share(after[i], target, sizes[i], rest) } else { after[i] == 0 }
+  }
 }
 
 // Whether every size can take its exact share of the difference without going below zero.
@@ -81,12 +135,29 @@ fn without_exhausted(
       and every i in 0..sizes.size { kept_sizes[i] <= sizes[i] }
   }
 
+  claim if result is some((kept_sizes, kept_weights)) {
+    drops_exhausted(
+      Rate { units: difference, weight: weights.sum() },
+      sizes,
+      weights,
+      kept_sizes,
+      kept_weights,
+    )
+  }
+
   if difference >= 0 { return none }
   whole = weights.sum()
   var kept_sizes = List<Units>(), kept_weights = List<Units>(), has_run_out = false
   for i, size in sizes {
     invariant kept_sizes.size == i and kept_weights.size == i
     invariant every j in 0..i { kept_sizes[j] <= sizes[j] }
+    invariant drops_exhausted(
+      Rate { units: difference, weight: whole },
+      sizes[..i],
+      weights[..i],
+      kept_sizes,
+      kept_weights,
+    )
     invariant kept_sizes.sum() <= sizes[..i].sum() and kept_weights.sum() <= weights[..i].sum()
     invariant (sizes[..i].sum() - kept_sizes.sum()) * whole + difference * weights[..i].sum() <= 0
     invariant has_run_out == any j in 0..i { sizes[j] * whole + difference * weights[j] < 0 }

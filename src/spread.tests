@@ -51,3 +51,55 @@ test "a cut leaves each size within a unit of where steady draining would" (
   expect after.sum() == target
   for i, level in drained(sizes, weights, target) { expect (F64(after[i]) - level).abs() < 1.0 }
 }
+
+// Rounds each exact share toward zero, and hands out the odd units one at a time.
+fn apportioned(amount: Int, weights: [Int]) -> List<Int> {
+  whole = weights.sum()
+  var shares = weights.map(weight => amount.abs() * weight / whole)
+  while shares.sum() < amount.abs() {
+    losses = List.filled_by(shares.size, i => amount.abs() * weights[i] - shares[i] * whole)
+    shares[losses.find(losses.max() else 0) else 0] += 1
+  }
+
+  shares.map(share => share * amount.sign())
+}
+
+// The rules in NOTES.md, followed slowly. Sizes are emptied one at a time, as each one runs out.
+fn plain_spread(sizes: [Units], weights: [Units], target: Int) -> List<Int> {
+  var left = sizes.map(size => Int(size)), pattern = weights.map(weight => Int(weight))
+  while left.sum() != target {
+    if pattern.sum() == 0 { pattern = copy left }
+    difference = target - left.sum()
+    positions = List.filled_by(left.size, i => i)
+    empty = positions.find_where(i => -difference * pattern[i] > left[i] * pattern.sum()) else {
+      shares = apportioned(difference, pattern)
+      return positions.map(i => left[i] + shares[i])
+    }
+
+    left[empty] = 0
+    pattern[empty] = 0
+  }
+
+  left
+}
+
+test "every small spread, with zeros and ties, is exactly the plain one" {
+  for code in 0..4.pow(6) {
+    digits = List.filled_by(6, i => code / 4.pow(i) % 4)
+    sizes = digits[..3].map(digit => Units(digit * digit))
+    weights = digits[3..].map(digit => Units(digit))
+    for target in 0..=sizes.sum() + (if weights.sum() > 0 { 4 } else { 0 }) {
+      expect spread(sizes, weights, target) == plain_spread(sizes, weights, target)
+    }
+  }
+}
+
+test "a cut is exactly the plain one, when some sizes have no weight" (
+  parts: List<(u8, u8?)>,
+  kept: u8,
+) {
+  sizes = parts.map(((size, _)) => Units(size))
+  weights = parts.map(((_, weight)) => Units(weight else 0))
+  target = sizes.sum() * kept / 255
+  expect spread(sizes, weights, target) == plain_spread(sizes, weights, target)
+}

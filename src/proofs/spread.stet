@@ -1,0 +1,145 @@
+// Why `spread` is fair when sizes run out.
+part of spread
+
+// Whether the kept lists have zeros for just the sizes that this rate would take below zero.
+spec fn drops_exhausted(
+  rate: Rate,
+  sizes: [Units],
+  weights: [Units],
+  kept_sizes: [Units],
+  kept_weights: [Units],
+) -> Bool {
+  weights.size == sizes.size
+    and kept_sizes.size == sizes.size
+    and kept_weights.size == sizes.size
+    and every i in 0..sizes.size {
+      if sizes[i] * rate.weight + rate.units * weights[i] < 0 {
+        kept_sizes[i] == 0 and kept_weights[i] == 0
+      } else {
+        kept_sizes[i] == sizes[i] and kept_weights[i] == weights[i]
+      }
+    }
+}
+
+// Stopping at zero adds to the total exactly when some size would have gone below it.
+proof fn exact_shares_add_up(sizes: [Units], weights: [Units], rate: Rate) {
+  require weights.size == sizes.size
+
+  spec unstopped = sizes.sum() * rate.weight + rate.units * weights.sum()
+  claim rate.total(sizes, weights) >= unstopped
+  claim (rate.total(sizes, weights) == unstopped)
+    == every i in 0..sizes.size { sizes[i] * rate.weight + rate.units * weights[i] >= 0 }
+
+  if sizes.size > 0 {
+    n = sizes.size - 1
+    exact_shares_add_up(sizes[..n], weights[..n], rate)
+    prove rate.total(sizes, weights)
+      == rate.total(sizes[..n], weights[..n]) + rate.level(sizes[n], weights[n])
+  }
+}
+
+proof fn weightless_sizes_stay(sizes: [Units], weights: [Units], rate: Rate) {
+  require weights.size == sizes.size, rate.weight > 0
+  claim rate.total(sizes, weights) >= weightless(sizes, weights) * rate.weight
+
+  if sizes.size > 0 {
+    n = sizes.size - 1
+    weightless_sizes_stay(sizes[..n], weights[..n], rate)
+    prove rate.total(sizes, weights)
+      == rate.total(sizes[..n], weights[..n]) + rate.level(sizes[n], weights[n])
+    prove weightless(sizes, weights)
+      == weightless(sizes[..n], weights[..n]) + if weights[n] == 0 { sizes[n] } else { 0 }
+  }
+}
+
+proof fn slower_leaves_more(sizes: [Units], weights: [Units], slow: Rate, fast: Rate) {
+  require weights.size == sizes.size, slow.weight > 0, fast.weight > 0
+  require slow.units * fast.weight >= fast.units * slow.weight
+  claim slow.total(sizes, weights) * fast.weight >= fast.total(sizes, weights) * slow.weight
+
+  if sizes.size > 0 {
+    n = sizes.size - 1
+    slower_leaves_more(sizes[..n], weights[..n], slow, fast)
+    slower_leaves_higher(sizes[n], weights[n], slow, fast)
+    prove slow.total(sizes, weights)
+      == slow.total(sizes[..n], weights[..n]) + slow.level(sizes[n], weights[n])
+    prove fast.total(sizes, weights)
+      == fast.total(sizes[..n], weights[..n]) + fast.level(sizes[n], weights[n])
+  }
+}
+
+proof fn slower_leaves_higher(size: Int, weight: Int, slow: Rate, fast: Rate) {
+  require weight >= 0, slow.weight > 0, fast.weight > 0
+  require slow.units * fast.weight >= fast.units * slow.weight
+  claim slow.level(size, weight) * fast.weight >= fast.level(size, weight) * slow.weight
+
+  prove slow.units * fast.weight * weight >= fast.units * slow.weight * weight
+}
+
+proof fn plain_shares_are_fair(sizes: [Units], weights: [Units], target: Int, after: [Units]) {
+  spec rate = Rate { units: target - sizes.sum(), weight: weights.sum() }
+
+  require weights.size == sizes.size, after.size == sizes.size, rate.weight > 0
+  require none_runs_out(sizes, weights, rate.units)
+  require every i in 0..sizes.size {
+    is_fair_share(after[i] - sizes[i], rate.units, weights[i], rate.weight)
+  }
+
+  claim is_fair_spread(sizes, weights, target, after)
+
+  exact_shares_add_up(sizes, weights, rate)
+  weightless_sizes_stay(sizes, weights, rate)
+  prove rate.total(sizes, weights) == target * rate.weight
+  prove target >= weightless(sizes, weights)
+  prove is_spread_at(rate, sizes, weights, target, after)
+}
+
+// The sizes that are left have to take more of the cut, so their rate is faster than the first one.
+// Those that ran out at the first rate have then run out at the final one too.
+proof fn dropping_exhausted_is_fair(
+  sizes: [Units],
+  weights: [Units],
+  kept_sizes: [Units],
+  kept_weights: [Units],
+  target: Int,
+  after: [Units],
+) {
+  spec first = Rate { units: target - sizes.sum(), weight: weights.sum() }
+
+  require first.weight > 0, drops_exhausted(first, sizes, weights, kept_sizes, kept_weights)
+  require not none_runs_out(sizes, weights, first.units)
+  require is_fair_spread(kept_sizes, kept_weights, target, after)
+
+  claim is_fair_spread(sizes, weights, target, after)
+
+  prove every i in 0..sizes.size {
+    if weights[i] == 0 { kept_sizes[i] == sizes[i] and kept_weights[i] == 0 }
+  }
+
+  prove weightless(kept_sizes, kept_weights) == weightless(sizes, weights)
+  exact_shares_add_up(sizes, weights, first)
+  prove every i in 0..sizes.size {
+    first.level(kept_sizes[i], kept_weights[i]) == first.level(sizes[i], weights[i])
+  }
+
+  prove first.total(kept_sizes, kept_weights) == first.total(sizes, weights)
+  prove first.total(kept_sizes, kept_weights) > target * first.weight
+  prove every last: Rate {
+    if is_spread_at(last, kept_sizes, kept_weights, target, after) {
+      is_spread_at(last, sizes, weights, target, after)
+    }
+  } by {
+    if last.units * first.weight >= first.units * last.weight {
+      slower_leaves_more(kept_sizes, kept_weights, last, first)
+    }
+
+    prove last.units * first.weight < first.units * last.weight
+    prove every i in 0..sizes.size {
+      last.level(kept_sizes[i], kept_weights[i]) == last.level(sizes[i], weights[i])
+    } by {
+      slower_leaves_higher(sizes[i], weights[i], first, last)
+    }
+
+    prove last.total(kept_sizes, kept_weights) == last.total(sizes, weights)
+  }
+}
