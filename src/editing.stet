@@ -80,6 +80,26 @@ spec fn Plan.is_in_proportion(
     })
 }
 
+// Whether the free figures share the difference by the whole rule, which also covers a cut that
+// takes some of them to zero. The other figures count as zeros.
+spec fn Plan.is_shared_fairly(
+  self,
+  after: [Units],
+  scope: Scope,
+  basis: Basis,
+  difference: Int,
+) -> Bool {
+  all = range_list(0, @places.size)
+  if difference == 0 { return after == @units.value }
+  after.size == @places.size
+    and is_fair_spread(
+      all.map(i => @weight(scope, :current, i)),
+      all.map(i => @weight(scope, basis, i)),
+      @whole_weight(scope, :current) + difference,
+      all.map(i => if @is_free(scope, i) { after[i] } else { 0 }),
+    )
+}
+
 // Makes a total equal the target, by spreading the difference over the free figures beneath it.
 pub fn Plan.set_total(edit self, scope: Scope, target: Units, pattern: Pattern) -> Basis {
   spec before = old self
@@ -91,6 +111,7 @@ pub fn Plan.set_total(edit self, scope: Scope, target: Units, pattern: Pattern) 
   claim if succeeds {
     result == before.basis_for(scope, pattern)
       and before.is_in_proportion(@units.value, scope, result, difference)
+      and before.is_shared_fairly(@units.value, scope, result, difference)
   }
 
   // Raising a total lowers no figure, and lowering one raises none.
@@ -186,13 +207,17 @@ fn Plan.spread_over(
   }
 
   claim @is_in_proportion(result, scope, basis, difference)
+  claim @is_shared_fairly(result, scope, basis, difference)
 
   sizes = @weights(scope, :current, is_free)
-  spread_sizes = spread(sizes, @weights(scope, basis, is_free), free_target)
+  weights = @weights(scope, basis, is_free)
+  spread_sizes = spread(sizes, weights, free_target)
   var units = List<Units>()
   for i in 0..@places.size {
     units.push(if is_free[i] { spread_sizes[i] } else { @units[i] })
   }
 
+  proof merging_moves_totals(self, scope, sizes, spread_sizes, units)
+  proof merging_keeps_shares(self, scope, basis, sizes, weights, spread_sizes, units)
   units
 }

@@ -1,10 +1,10 @@
 // The detailed forecast. Totals aren't stored here, since they're always worked out from it.
 must only panic explicitly
 
-part editing
+part editing, proofs/editing
 
 import ./scope { Place, Scope }
-import ./spread { is_fair_share, none_runs_out, spread }
+import ./spread { is_fair_share, is_fair_spread, none_runs_out, spread }
 
 pub type Units = Int where it >= 0
 
