@@ -4,7 +4,7 @@ import ./grid { Grid, Header }
 import ./layout { Destination, Grouping, Layout }
 import ./names { Names }
 import ./plan { Basis, Pattern, Refusal, Units, max_total }
-import ./scope { Scope, grand_total }
+import ./scope { Place, Scope, grand_total }
 import ./workbook { Workbook }
 
 // A row and a column of the grid.
@@ -55,6 +55,17 @@ pub fn App.new(forecast: Forecast) -> App {
 
 // Returns the total that a cell shows, or none if there are no figures beneath it.
 pub fn App.scope_at(self, at: Position) -> Scope? {
+  require at.row < @grid.rows.size, at.column < @grid.columns.size
+  spec row = @grid.rows[at.row].scope
+  spec column = @grid.columns[at.column].scope
+  claim (result is not none)
+    == @book.plan.places.any(place => row.covers(place) and column.covers(place))
+  claim if result is some(scope) {
+    every place: Place {
+      scope.covers(place) == (row.covers(place) and column.covers(place))
+    }
+  }
+
   scope = try @grid.cell(at.row, at.column)
   if @book.totals.get(scope).figures > 0 { scope } else { none }
 }
@@ -107,6 +118,17 @@ pub fn App.switch_pattern(edit self) {
 
 // Types over the cell under the cursor.
 pub fn App.enter(edit self, typed: Str) {
+  spec before = old self
+  claim if not typed.is_blank()
+      and before.scope_at(before.cursor) is some(scope)
+      and parse_units(typed.trim()) is some(target)
+      and before.book.plan.can_absorb(scope, target) {
+    @book.plan.is_edit_of(before.book.plan, scope, target, before.pattern)
+      and @book.follows(before.book)
+  } else {
+    identical(@book, before.book) and (typed.is_blank() or @notice is some(:refused(_)))
+  }
+
   @mode = :browsing
   if typed.is_blank() { return }
   scope = @scope_at(@cursor) else return @refuse(no_figures)
@@ -176,8 +198,28 @@ fn App.refuse(edit self, reason: Str) { @notice = :refused(reason) }
 
 // Commas have to be in their usual places, since someone who types 1,5 may mean one and a half.
 fn parse_units(typed: Str) -> Units? {
+  claim if result is some(units) {
+    if typed.has(',') { typed == decimal_with_commas(units) } else { parsed_int(typed) == units }
+  }
+
+  claim every units: Units {
+    if typed == signed_decimal(units) or typed == decimal_with_commas(units) { result == units }
+  } by {
+    commas_are_dropped(typed.bytes)
+    decimal_without_commas(units)
+  }
+
   units = try Units.of(try typed.replace(",", "").to_u64())
   if typed.has(',') and typed != units.with_commas() { none } else { units }
+}
+
+proof fn commas_are_dropped(text: [u8]) {
+  claim text.replace(",", "") == text.filter(c => c != ',')
+
+  if text.find_bytes(",") is some(at) {
+    commas_are_dropped(text[at + 1..])
+    prove text == text[..at] + "," + text[at + 1..]
+  }
 }
 
 fn explain(refusal: Refusal) -> Text {

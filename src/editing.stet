@@ -30,7 +30,7 @@ spec fn Plan.frozen_total(self, scope: Scope) -> Int {
 }
 
 // Whether the figures that aren't frozen can make a total equal the target, with none below zero.
-spec fn Plan.can_absorb(self, scope: Scope, target: Units) -> Bool {
+pub spec fn Plan.can_absorb(self, scope: Scope, target: Units) -> Bool {
   target == @total(scope)
     or (target >= @frozen_total(scope)
       and @units.sum() - @total(scope) + target <= max_total
@@ -52,7 +52,7 @@ spec fn Plan.whole_weight(self, scope: Scope, basis: Basis) -> Int {
 }
 
 // The pattern that was asked for comes first, then the other, and then an even spread.
-spec fn Plan.basis_for(self, scope: Scope, pattern: Pattern) -> Basis {
+pub spec fn Plan.basis_for(self, scope: Scope, pattern: Pattern) -> Basis {
   has_current = @whole_weight(scope, :current) > 0
   has_last_year = @whole_weight(scope, :last_year) > 0
   match pattern {
@@ -100,24 +100,33 @@ spec fn Plan.is_shared_fairly(
     )
 }
 
+// Whether this is what typing over a total of `before` has to give.
+pub spec fn Plan.is_edit_of(
+  self,
+  before: Plan,
+  scope: Scope,
+  target: Units,
+  pattern: Pattern,
+) -> Bool {
+  difference = target - before.total(scope)
+  basis = before.basis_for(scope, pattern)
+  @total(scope) == target
+    and identical((@places, @last_year, @locks), (before.places, before.last_year, before.locks))
+    and (every i in 0..@places.size { before.is_free(scope, i) or @units[i] == before.units[i] })
+    and before.is_in_proportion(@units.value, scope, basis, difference)
+    and before.is_shared_fairly(@units.value, scope, basis, difference)
+    // Raising a total lowers no figure, and lowering one raises none.
+    and every i in 0..@places.size {
+      if difference >= 0 { @units[i] >= before.units[i] } else { @units[i] <= before.units[i] }
+    }
+}
+
 // Makes a total equal the target, by spreading the difference over the free figures beneath it.
 pub fn Plan.set_total(edit self, scope: Scope, target: Units, pattern: Pattern) -> Basis {
   spec before = old self
-  spec difference = target - before.total(scope)
   claim succeeds == before.can_absorb(scope, target)
-  claim if succeeds { @total(scope) == target } else { identical(self, before) }
-  claim identical(self, Plan { ..before, units: @units })
-  claim every i in 0..@places.size { before.is_free(scope, i) or @units[i] == before.units[i] }
-  claim if succeeds {
-    result == before.basis_for(scope, pattern)
-      and before.is_in_proportion(@units.value, scope, result, difference)
-      and before.is_shared_fairly(@units.value, scope, result, difference)
-  }
-
-  // Raising a total lowers no figure, and lowering one raises none.
-  claim every i in 0..@places.size {
-    if difference >= 0 { @units[i] >= before.units[i] } else { @units[i] <= before.units[i] }
-  }
+  claim if succeeds { @is_edit_of(before, scope, target, pattern) } else { identical(self, before) }
+  claim if succeeds { result == before.basis_for(scope, pattern) }
 
   is_free = @free_figures(scope)
   (frozen, free) = @frozen_and_free(scope, is_free)

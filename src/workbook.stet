@@ -62,6 +62,12 @@ pub fn Workbook.new(take plan: Plan) -> Workbook {
 }
 
 pub fn Workbook.set_total(edit self, scope: Scope, target: Units, pattern: Pattern) -> Basis {
+  spec before = old @plan
+  claim succeeds == before.can_absorb(scope, target)
+  claim if succeeds {
+    @plan.is_edit_of(before, scope, target, pattern) and result == before.basis_for(scope, pattern)
+  }
+
   claim if succeeds { @totals.get(scope).units == target } else { identical(self, old self) }
   claim @follows(old self)
 
