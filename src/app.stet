@@ -5,7 +5,7 @@ import ./layout { Destination, Grouping, Layout }
 import ./names { Names }
 import ./plan { Basis, Pattern, Refusal, Units, max_total }
 import ./scope { Place, Scope, grand_total }
-import ./workbook { Workbook }
+import ./workbook { Workbook, is_step }
 
 // A row and a column of the grid.
 pub data Position { row: Size = 0, column: Size = 0 }
@@ -42,6 +42,16 @@ pub type App {
   pub mode: Mode = :browsing,
   pub notice: Notice? = none,
 }
+  // No command, present or future, changes a figure that's beneath a lock.
+  claim every method { is_step(old @book.plan, @book.plan) }
+  // Nothing changes a figure or a lock on the side.
+  claim every method except [enter, undo, redo] { @book.plan.units == old @book.plan.units }
+  claim every method except [lock_cell, unlock_cell, unlock, undo, redo] {
+    @book.plan.locks == old @book.plan.locks
+  }
+  claim every method except [mark_saved] {
+    identical(@book.saved, old @book.saved) and @file_text == old @file_text
+  }
 
 pub fn App.new(forecast: Forecast) -> App {
   layout = Layout.usual(has_categories: not forecast.names.categories.is_empty())
@@ -148,6 +158,11 @@ pub fn App.enter(edit self, typed: Str) {
 }
 
 pub fn App.lock_cell(edit self) {
+  spec cell = (old self).scope_at(old @cursor)
+  claim every scope: Scope {
+    @book.plan.locks.has(scope) == (cell == scope or (old @book).plan.locks.has(scope))
+  }
+
   scope = @scope_at(@cursor) else return @refuse(no_figures)
   if @book.plan.locks.has(scope) {
     return @refuse("This is already locked. Press u to unlock it.")
@@ -158,6 +173,11 @@ pub fn App.lock_cell(edit self) {
 }
 
 pub fn App.unlock_cell(edit self) {
+  spec cell = (old self).scope_at(old @cursor)
+  claim every scope: Scope {
+    @book.plan.locks.has(scope) == (cell != scope and (old @book).plan.locks.has(scope))
+  }
+
   scope = @scope_at(@cursor) else return @refuse(no_figures)
   if @book.plan.locks.has(scope) { return @unlock(scope) }
   if @book.totals.get(scope).frozen == 0 { return @refuse("This isn't locked.") }
@@ -169,6 +189,10 @@ pub fn App.unlock_cell(edit self) {
 }
 
 pub fn App.unlock(edit self, scope: Scope) {
+  claim every other: Scope {
+    @book.plan.locks.has(other) == (other != scope and (old @book).plan.locks.has(other))
+  }
+
   @book.unlock(scope)
   frozen = @book.totals.get(scope).frozen
   rest = if frozen > 0 {
@@ -181,10 +205,22 @@ pub fn App.unlock(edit self, scope: Scope) {
 }
 
 pub fn App.undo(edit self) {
+  claim if (old @book).can_undo() {
+    @book.is_one_step_before(old @book)
+  } else {
+    identical(@book, old @book)
+  }
+
   @notice = if @book.undo() { :done("Undone.") } else { :refused("There's nothing to undo.") }
 }
 
 pub fn App.redo(edit self) {
+  claim if (old @book).can_redo() {
+    (old @book).is_one_step_before(@book)
+  } else {
+    identical(@book, old @book)
+  }
+
   @notice = if @book.redo() { :done("Redone.") } else { :refused("There's nothing to redo.") }
 }
 
