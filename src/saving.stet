@@ -8,6 +8,18 @@ type Conflict {}
 
 // Returns whether it saved. If not, the screen says why, or asks whether to replace the file.
 pub fn save(edit app: App, path: Path, may_replace: Bool = false) -> Bool {
+  spec earlier = old app
+  claim identical(app.book.plan, earlier.book.plan)
+
+  // Work counts as saved only once it's been written.
+  claim if result {
+    identical(app.book.saved, app.book.plan)
+      and app.file_text.value == forecast_file.updated(earlier.file_text.value, earlier.book.plan)
+      and any write(_, written, _, _) returned _ { written == app.file_text.value }
+  } else {
+    identical(app.book, earlier.book) and app.file_text == earlier.file_text
+  }
+
   app.mode = :browsing
   text = forecast_file.updated(app.file_text.value, app.book.plan)
   write(path, text, app.file_text.value, may_replace) catch e {
@@ -24,6 +36,8 @@ pub fn save(edit app: App, path: Path, may_replace: Bool = false) -> Bool {
 }
 
 fn write(path: Path, text: Str, known: Str, may_replace: Bool) {
+  claim if succeeds { io.update returned _ }
+
   io.update(path, wait: 5s, found => {
     // The file may have the new text already, if an earlier save failed only at its last step.
     is_foreign = found is some(bytes) and bytes != known.bytes and bytes != text.bytes

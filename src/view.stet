@@ -6,12 +6,20 @@ import ./dialogs
 import ./grid_view { Room }
 import ./saving
 import ./scope { grand_total }
+import ./workbook { Workbook }
 
 // `path` is where the forecast is saved.
 //
 // This runs again after every key, so change the state only inside a handler, such as
 // `if ui.is_pressed(…)`.
 pub fn show(edit app: App, path: Path) {
+  // It quits only if nothing is unsaved, or it has just saved, or the user chose to discard.
+  claim before ui.quit() {
+    last Workbook.has_unsaved_changes returned false
+      or last saving.save returned true
+      or (last ui.is_pressed(key, _, _) returned true and key == :char('d'))
+  }
+
   ui.intercept_keys(event => {
     app.notice = none  // A notice lasts until the next key.
 
