@@ -134,14 +134,19 @@ fn read_lock(word: Str, place: Place, has_categories: Bool) -> Scope? {
   lock
 }
 
-// Goes by the headings alone, so that nothing in the rows can change the answer after a save.
+// Goes by the headings alone, so that nothing in the rows can change the answer after a save. It
+// takes the separator that finds the most required columns, since a comma finds one in "Stock,
+// units".
 fn separator_of(text: Str) -> csv.Separator {
+  var best = separators[0], most = 0
   for separator in separators {
     reader = csv.named_reader(text, separator) catch _ { continue }
-    if reader.names.any(heading => required_columns.has(column_key(heading))) { return separator }
+    keys = reader.names.map(heading => column_key(heading))
+    found = required_columns.count(column => keys.has(column))
+    if found > most { (best, most) = (separator, found) }
   }
 
-  ','
+  best
 }
 
 // "Last Year" is as good a heading as "last_year".

@@ -122,3 +122,16 @@ test "what's saved is what's read back" (rows: List<(Row, u8)>, name: Text, targ
   again = parse(updated(forecast.text, forecast.plan))
   expect again.plan == forecast.plan and again.names == forecast.names
 }
+
+test "a heading that holds another separator and a column's name survives a save" {
+  separator = each(",", ";", "\t")
+  heading = "Stock{each(",", ";", "\t")} {each("units", "month")}"
+  text = "product,region,month,units,EXTRA\nA,N,2027-01,1,2\n".replace(",", separator)
+  forecast = parse(text.replace("EXTRA", "\"{heading}\""))
+  expect parse(updated(forecast.text, forecast.plan)).plan == forecast.plan
+}
+
+test "a missing column is named, whatever the separator" {
+  expect problem("product;region;Stock, units;month\n")
+    == "the first line doesn't name a units column"
+}
