@@ -1,3 +1,5 @@
+import ./plain_model { plain_spread }
+
 test "the difference is shared in proportion to the weights" {
   expect spread([10, 30], [10, 30], 60) == [15, 45]
   expect spread([10, 30], [10, 30], 20) == [5, 15]
@@ -50,37 +52,6 @@ test "a cut leaves each size within a unit of where steady draining would" (
   after = spread(sizes, weights, target)
   expect after.sum() == target
   for i, level in drained(sizes, weights, target) { expect (F64(after[i]) - level).abs() < 1.0 }
-}
-
-// Rounds each exact share toward zero, and hands out the odd units one at a time.
-fn apportioned(amount: Int, weights: [Int]) -> List<Int> {
-  whole = weights.sum()
-  var shares = weights.map(weight => amount.abs() * weight / whole)
-  while shares.sum() < amount.abs() {
-    losses = List.filled_by(shares.size, i => amount.abs() * weights[i] - shares[i] * whole)
-    shares[losses.find(losses.max() else 0) else 0] += 1
-  }
-
-  shares.map(share => share * amount.sign())
-}
-
-// The rules in NOTES.md, followed slowly. Sizes are emptied one at a time, as each one runs out.
-fn plain_spread(sizes: [Units], weights: [Units], target: Int) -> List<Int> {
-  var left = sizes.map(size => Int(size)), pattern = weights.map(weight => Int(weight))
-  while left.sum() != target {
-    if pattern.sum() == 0 { pattern = copy left }
-    difference = target - left.sum()
-    positions = List.filled_by(left.size, i => i)
-    empty = positions.find_where(i => -difference * pattern[i] > left[i] * pattern.sum()) else {
-      shares = apportioned(difference, pattern)
-      return positions.map(i => left[i] + shares[i])
-    }
-
-    left[empty] = 0
-    pattern[empty] = 0
-  }
-
-  left
 }
 
 test "every small spread, with zeros and ties, is exactly the plain one" {

@@ -2,6 +2,8 @@
 import system { FakeDisk }
 import ./app { Position }
 import ./forecast_file
+import ./layout { Destination, Grouping }
+import ./plain_model { Model, PlainFigure, Version, names_in }
 import ./samples { shop }
 import ./scope { Scope }
 
@@ -280,5 +282,169 @@ test "whatever keys are pressed, only an entry, undo or redo changes a figure" (
     screen.session.send_event(event)
     _ = screen.frame("")
     expect screen.units() == before or event is :key(:enter | :char('z' | 'y'), _)
+  }
+}
+
+// These are spelled out, so that the model doesn't share the program's arithmetic on months.
+const calendar = [
+  ("2026-12", "Dec 2026", "Q4 2026", "2026"),
+  ("2027-01", "Jan 2027", "Q1 2027", "2027"),
+  ("2027-03", "Mar 2027", "Q1 2027", "2027"),
+  ("2027-04", "Apr 2027", "Q2 2027", "2027"),
+]
+
+const goods = [("Bikes", "Road"), ("Parts", "Bell"), ("Bikes", "Cargo")]
+
+type Below24 = Int where 0 <= it < 24
+type Below8 = Int where 0 <= it < 8
+
+// A row of the file. None stands for zero, which makes zeros common.
+data Line { place: Below24, units: u8?, last_year: u8? }
+
+type Action =
+  | type_over(u16)
+  | scale(percent: u8)
+  | lock
+  | unlock
+  | switch_pattern
+  | swap
+  | regroup(Grouping, Destination)
+  | undo
+  | redo
+  | save
+  | quit_and_reopen
+
+// Each action is taken on a cell that's so many rows down and columns across.
+data Turn { row: Below8, column: Below8, action: Action }
+
+// Writes shop.csv, and returns a model of it.
+fn write_forecast(lines: [Line]) -> Model {
+  var text = "category,product,region,month,units,last_year\n", seen = Set<Int>()
+  var figures = List<PlainFigure>(), units = List<Int>()
+  for line in lines {
+    if not seen.add(line.place) { continue }
+    (category, product) = goods[line.place % 3]
+    region = ["North", "South"][line.place % 2]
+    (date, month, quarter, year) = calendar[line.place / 6]
+    text.add("{category},{product},{region},{date},{line.units else 0},{line.last_year else 0}\n")
+    figures.push(PlainFigure {
+      names: [category, product, region, month, quarter, year],
+      last_year: line.last_year else 0,
+    })
+
+    units.push(line.units else 0)
+  }
+
+  Fs.files["shop.csv"] = copy text.bytes
+  Model(figures, Version { units, locks: Set() })
+}
+
+fn open_forecast() -> Screen {
+  app = App.new(forecast_file.parse(Fs.files["shop.csv"].utf8_lossy()))
+  Screen { app, session: ui.Session.new((100, 20)) }
+}
+
+// Returns the names of a cell's row and column.
+fn Screen.names_at(self, at: Position) -> List<Text> {
+  groups = @app.grid.rows[at.row].path + @app.grid.columns[at.column].path
+  groups.map(group => @app.names.describe(group))
+}
+
+// Checks the number, the marks and the color of each cell in view.
+fn Screen.expect_shows(edit self, model: Model) {
+  frame = @frame("")
+  expect @units() == model.now().units
+  expect frame.text().contains("Unsaved changes") == (model.now() != model.saved)
+
+  lines = frame.text().lines().filter_map(line => line.cut_text("│").1)
+  rows = lines[max(@app.grid.layout.columns.size, 1)..]
+  var lit = List<Text>(), yellow = List<Text>()
+  for below, line in rows {
+    words = line.words().list()
+    var cells = List<Text>()
+    for across in 0..words.count(word => word != "■" and word != "□") {
+      at = Position { row: @app.scroll.row + below, column: @app.scroll.column + across }
+      parts = model.beneath(@names_at(at))
+      cell = model.cell_text(parts)
+      cells.push(cell)
+      if at == @app.cursor { continue }
+      if model.has_changed(parts, model.previous) {
+        lit.push(cell)
+      } else if model.has_changed(parts, model.saved.units) {
+        yellow.push(cell)
+      }
+    }
+
+    expect not cells.is_empty() and words.join(" ") == cells.join(" ")
+  }
+
+  expect not rows.is_empty()
+  expect words_in(frame, :black, :yellow) == lit.join(" ")
+  expect words_in(frame, :yellow, :usual) == yellow.join(" ")
+}
+
+fn take_turn(edit screen: Screen, edit model: Model, turn: Turn) {
+  text = screen.press("t" + home + down.repeat(turn.row) + right.repeat(turn.column))
+  names = screen.names_at(screen.app.cursor)
+  parts = model.beneath(names)
+
+  // The line under the grid names the same figures as the row and the column do.
+  total = text.lines().first_where(line => line.contains(" · last year"))?.cut(':').0
+  expect if total is some(name) { model.beneath(names_in(name)) == parts } else { parts.is_empty() }
+
+  match turn.action {
+    :type_over(target) => expect_entry(edit screen, edit model, names, target)
+    :scale(percent) => {
+      target = parts.sum(i => model.now().units[i]) * percent / 100
+      expect_entry(edit screen, edit model, names, target)
+    }
+    :lock | :unlock => {
+      _ = screen.frame(if turn.action is :lock { "l" } else { "u" })
+      if total is some(name) { model.set_lock(name, turn.action is :lock) }
+    }
+    :switch_pattern => {
+      _ = screen.frame("p")
+      model.uses_last_year = not model.uses_last_year
+    }
+    :swap => _ = screen.frame("x")
+    :regroup(grouping, to) =>
+      _ = screen.frame("g" + down.repeat(Int(grouping)) + ["r", "c", "a"][Int(to)] + escape)
+    :undo | :redo => {
+      _ = screen.frame(if turn.action is :undo { "z" } else { "y" })
+      model.go(if turn.action is :undo { -1 } else { 1 })
+    }
+    :save => {
+      expect screen.press("s").contains("Saved.")
+      model.save()
+    }
+    :quit_and_reopen => {
+      _ = screen.frame("q")
+      expect screen.session.has_quit() == (model.now() == model.saved)
+      screen = open_forecast()
+      model = Model(model.figures, model.saved)
+    }
+  }
+
+  screen.expect_shows(model)
+}
+
+fn expect_entry(edit screen: Screen, edit model: Model, names: [Text], target: Int) {
+  _ = screen.frame("{target}\r")
+  expect (screen.app.notice is some(:refused(_))) == not model.type_over(names, target)
+}
+
+// The arrays make every run a long one. Generated lists were too short to meet a change of pattern.
+test "whatever is done, the screen and the file agree with a plain model" (
+  lines: [Line; 16],
+  turns: [Turn; 24],
+) {
+  set_time_limit(120s)
+  run_as_written()  // The tests of saving try a disk that fails.
+  var model = write_forecast(lines), screen = open_forecast()
+  for turn in turns { take_turn(edit screen, edit model, turn) }
+
+  // What's saved at the end is what the next run shows.
+  for action in [Action.save, :quit_and_reopen] {
+    take_turn(edit screen, edit model, Turn { row: 0, column: 0, action })
   }
 }

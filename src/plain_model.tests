@@ -1,0 +1,133 @@
+// A slow, plain forecast to compare the program with. It's written from SPEC.md and NOTES.md, and
+// imports none of the program. A total is known only by its names, such as "Road" and "Q1 2027".
+
+// `names` has every group that the figure is in.
+pub data PlainFigure { names: List<Text>, last_year: Int }
+
+// A lock is a total's name as the screen gives it, such as "Road, Q1 2027".
+pub data Version { units: List<Int>, locks: Set<Text> }
+
+pub data Model {
+  figures: List<PlainFigure>,
+  versions: List<Version>,
+  at: Size = 0,
+  saved: Version,
+  // The units before the latest step.
+  previous: List<Int>,
+  uses_last_year: Bool = false,
+}
+
+pub fn Model.new(take figures: List<PlainFigure>, saved: Version) -> Model {
+  Model { figures, versions: [saved], saved, previous: saved.units }
+}
+
+pub fn Model.now(self) -> read Version { @versions[@at] }
+
+pub fn names_in(total: Str) -> List<Text> {
+  if total == "Grand total" { [] } else { total.split_text(", ").map(name => "{name}") }
+}
+
+// Returns the positions of the figures that have all these names.
+pub fn Model.beneath(self, names: [Text]) -> List<Int> {
+  List.filled_by(@figures.size, i => i).filter(i => names.all(name => @figures[i].names.has(name)))
+}
+
+pub fn Model.is_frozen(self, i: Int) -> Bool {
+  @now().locks.any(lock => names_in(lock).all(name => @figures[i].names.has(name)))
+}
+
+// Returns false if the edit is refused.
+pub fn Model.type_over(edit self, names: [Text], target: Int) -> Bool {
+  var next = copy @now()
+  parts = @beneath(names)
+  free = parts.filter(i => not @is_frozen(i))
+  sizes = free.map(i => next.units[i])
+  difference = target - parts.sum(i => next.units[i])
+  if difference == 0 { return not parts.is_empty() }
+  if free.is_empty() or sizes.sum() + difference < 0 { return false }
+
+  last_year = free.map(i => @figures[i].last_year)
+  patterns = if @uses_last_year { [last_year, sizes] } else { [sizes, last_year] }
+  even = List.filled(free.size, 1)
+  weights = patterns.first_where(pattern => pattern.sum() > 0) else even
+  for k, units in plain_spread(sizes, weights, sizes.sum() + difference) {
+    next.units[free[k]] = units
+  }
+
+  @take_step(next)
+  true
+}
+
+pub fn Model.set_lock(edit self, total: Str, is_locked: Bool) {
+  var next = copy @now()
+  if is_locked { next.locks.add(total) } else { next.locks.retain(lock => lock != total) }
+  if next != @now() { @take_step(next) }
+}
+
+fn Model.take_step(edit self, take next: Version) {
+  @versions.truncate(@at + 1)
+  @versions.push(next)
+  @go(1)
+}
+
+// Undo is -1 and redo is 1.
+pub fn Model.go(edit self, steps: Int) {
+  if not 0 <= @at + steps < @versions.size { return }
+  @previous = @now().units
+  @at += steps
+}
+
+pub fn Model.save(edit self) {
+  @saved = @now()
+  @previous = @now().units
+}
+
+// Returns what a cell with these figures shows: its number, and then its two marks.
+pub fn Model.cell_text(self, parts: [Int]) -> Text {
+  if parts.is_empty() { return "·" }
+  units = parts.sum(i => @now().units[i])
+  change = match (units - parts.sum(i => @saved.units[i])).sign() {
+    1 => "▲"
+    -1 => "▼"
+    else => if @has_changed(parts, @saved.units) { "~" } else { " " }
+  }
+
+  frozen = parts.count(i => @is_frozen(i))
+  lock = if frozen == 0 { "" } else if frozen < parts.size { "□" } else { "■" }
+  "{units.with_commas()}{change}{lock}".trim()
+}
+
+pub fn Model.has_changed(self, parts: [Int], since: [Int]) -> Bool {
+  parts.any(i => @now().units[i] != since[i])
+}
+
+// Rounds each exact share toward zero, and hands out the odd units one at a time.
+fn apportioned(amount: Int, weights: [Int]) -> List<Int> {
+  whole = weights.sum()
+  var shares = weights.map(weight => amount.abs() * weight / whole)
+  while shares.sum() < amount.abs() {
+    losses = List.filled_by(shares.size, i => amount.abs() * weights[i] - shares[i] * whole)
+    shares[losses.find(losses.max() else 0) else 0] += 1
+  }
+
+  shares.map(share => share * amount.sign())
+}
+
+// The rules in NOTES.md, followed slowly. Sizes are emptied one at a time, as each one runs out.
+pub fn plain_spread(sizes: [Int], weights: [Int], target: Int) -> List<Int> {
+  var left = copy sizes, pattern = copy weights
+  while left.sum() != target {
+    if pattern.sum() == 0 { pattern = copy left }
+    difference = target - left.sum()
+    positions = List.filled_by(left.size, i => i)
+    empty = positions.find_where(i => -difference * pattern[i] > left[i] * pattern.sum()) else {
+      shares = apportioned(difference, pattern)
+      return positions.map(i => left[i] + shares[i])
+    }
+
+    left[empty] = 0
+    pattern[empty] = 0
+  }
+
+  left
+}
