@@ -135,3 +135,9 @@ test "a missing column is named, whatever the separator" {
   expect problem("product;region;Stock, units;month\n")
     == "the first line doesn't name a units column"
 }
+
+test "each of the 24 kinds of lock is read back as itself" {
+  var plan = shop().plan
+  plan.lock(plan.places[each(0..8)].scopes()[each(0..24)])
+  expect parse(updated(shop_text, plan)).plan == plan
+}
