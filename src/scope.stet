@@ -16,8 +16,26 @@ pub data Scope { goods: Goods = :all, area: Area = :all, period: Period = :all }
 
 pub const grand_total = Scope {}
 
+// A year is twelve months in a row, and a quarter is three.
+spec fn Period.spans(self, month: Int) -> Bool {
+  match self {
+    :all => true
+    :year(year) => 12 * year <= month <= 12 * year + 11
+    :quarter(quarter) => 3 * quarter <= month <= 3 * quarter + 2
+    :month(only) => month == only
+  }
+}
+
 // Whether a figure at this place is beneath the total.
 pub fn Scope.covers(self, place: Place) -> Bool {
+  // Every other claim rests on this function, so its meaning is stated again in other terms.
+  claim result
+    == ((@goods is :all
+        or @goods == :category(place.category)
+        or @goods == :product(place.category, place.product))
+      and (@area is :all or @area == :region(place.region))
+      and @period.spans(place.month))
+
   has_goods = match @goods {
     :all => true
     :category(category) => place.category == category

@@ -113,6 +113,25 @@ test "an empty cell can't be typed over" {
   expect screen.app.notice == :refused("There are no figures here.")
 }
 
+test "an empty cell can't be locked or unlocked" {
+  var screen = Screen.new()
+  _ = screen.press(down.repeat(7) + right + each("l", "u"))
+  expect screen.app.notice == :refused("There are no figures here.")
+  expect screen.app.book.plan.locks.is_empty()
+}
+
+test "the screen says when a total of zero can't follow the chosen pattern" {
+  var screen = Screen.new()
+  expect screen.press("0\r" + down + down + "10\r").contains("as the current sizes are all zero.")
+  expect screen.press(down.repeat(3) + "5\r").contains("spread evenly, as both patterns are")
+}
+
+test "an edit that would overflow the grand total is refused" {
+  var screen = Screen.new()
+  expect screen.press(down + "{Int.max_value()}\r").contains("the grand total can't pass")
+  expect screen.app.book.plan.units == shop().plan.units
+}
+
 test "a lock is marked on every cell that it freezes, wholly or in part" {
   var screen = Screen.new()
   text = screen.press(down + down + right + "l")
