@@ -1,6 +1,6 @@
 // Every total of a plan, worked out once for all views.
 import ./plan { Plan, Units }
-import ./scope { Scope }
+import ./scope { Scope, grand_total }
 
 // What the figures beneath a total add up to.
 pub data Summary {
@@ -54,6 +54,18 @@ pub spec fn Totals.light_changes_since(self, previous: [Units], plan: Plan) -> B
   every scope: Scope {
     @get(scope).just_changed == count_changes(scope, plan, previous, plan.places.size)
   }
+}
+
+// The grand total counts a figure as unsaved exactly when the two lists differ.
+pub proof fn unsaved_means_different(totals: Totals, plan: Plan, saved: [Units]) {
+  require saved.size == plan.places.size, totals.describe(plan, saved)
+  claim (totals.get(grand_total).unsaved > 0) == (plan.units.value != saved)
+
+  // These spell out the count, which the search doesn't always find by itself.
+  prove totals.get(grand_total).unsaved
+    == range_list(0, saved.size).count(i => plan.units[i] != saved[i])
+  prove (totals.get(grand_total).unsaved > 0)
+    == any i in 0..saved.size { plan.units[i] != saved[i] }
 }
 
 // `saved` and `previous` are the plan's units as they were last saved, and before the latest step.

@@ -1,7 +1,7 @@
 // A plan that's being edited, with its totals kept up to date.
 import ./plan { Basis, Pattern, Plan, Units, keeps_frozen_figures }
 import ./scope { Scope, grand_total }
-import ./totals { Totals }
+import ./totals { Totals, unsaved_means_different }
 
 pub type Workbook {
   pub readonly plan: Plan,
@@ -102,6 +102,8 @@ pub fn Workbook.unlock(edit self, scope: Scope) {
 pub fn Workbook.has_unsaved_changes(self) -> Bool {
   claim result == (@plan.units.value != @saved.units.value or @plan.locks != @saved.locks)
 
+  // The search needs this step to get from the count to the lists.
+  proof unsaved_means_different(@totals.value, @plan, @saved.units.value)
   @totals.get(grand_total).unsaved > 0 or @plan.locks != @saved.locks
 }
 
