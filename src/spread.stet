@@ -149,15 +149,7 @@ fn without_exhausted(
   whole = weights.sum()
   var kept_sizes = List<Units>(), kept_weights = List<Units>(), has_run_out = false
   for i, size in sizes {
-    invariant kept_sizes.size == i and kept_weights.size == i
     invariant every j in 0..i { kept_sizes[j] <= sizes[j] }
-    invariant drops_exhausted(
-      Rate { units: difference, weight: whole },
-      sizes[..i],
-      weights[..i],
-      kept_sizes,
-      kept_weights,
-    )
     invariant kept_sizes.sum() <= sizes[..i].sum() and kept_weights.sum() <= weights[..i].sum()
     invariant (sizes[..i].sum() - kept_sizes.sum()) * whole + difference * weights[..i].sum() <= 0
     invariant has_run_out == any j in 0..i { sizes[j] * whole + difference * weights[j] < 0 }

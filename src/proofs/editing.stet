@@ -54,7 +54,5 @@ proof fn merging_keeps_shares(
   claim plan.is_shared_fairly(units, scope, basis, difference)
 
   spec all = range_list(0, plan.places.size)
-  prove all.map(i => plan.weight(scope, :current, i)) == sizes
-  prove all.map(i => plan.weight(scope, basis, i)) == weights
   prove all.map(i => if plan.is_free(scope, i) { units[i] } else { 0 }) == spread_sizes
 }

@@ -89,9 +89,6 @@ proof fn plain_shares_are_fair(sizes: [Units], weights: [Units], target: Int, af
 
   exact_shares_add_up(sizes, weights, rate)
   weightless_sizes_stay(sizes, weights, rate)
-  prove rate.total(sizes, weights) == target * rate.weight
-  prove target >= weightless(sizes, weights)
-  prove is_spread_at(rate, sizes, weights, target, after)
 }
 
 // The sizes that are left have to take more of the cut, so their rate is faster than the first one.
@@ -112,17 +109,11 @@ proof fn dropping_exhausted_is_fair(
 
   claim is_fair_spread(sizes, weights, target, after)
 
-  prove every i in 0..sizes.size {
-    if weights[i] == 0 { kept_sizes[i] == sizes[i] and kept_weights[i] == 0 }
-  }
-
   prove weightless(kept_sizes, kept_weights) == weightless(sizes, weights)
   exact_shares_add_up(sizes, weights, first)
-  prove every i in 0..sizes.size {
-    first.level(kept_sizes[i], kept_weights[i]) == first.level(sizes[i], weights[i])
-  }
-
   prove first.total(kept_sizes, kept_weights) == first.total(sizes, weights)
+
+  // The first rate leaves too much, since the sizes that ran out couldn't take their shares.
   prove first.total(kept_sizes, kept_weights) > target * first.weight
   prove every last: Rate {
     if is_spread_at(last, kept_sizes, kept_weights, target, after) {
@@ -133,11 +124,10 @@ proof fn dropping_exhausted_is_fair(
       slower_leaves_more(kept_sizes, kept_weights, last, first)
     }
 
+    // So the final rate is the faster one.
     prove last.units * first.weight < first.units * last.weight
     prove every i in 0..sizes.size {
       last.level(kept_sizes[i], kept_weights[i]) == last.level(sizes[i], weights[i])
-    } by {
-      slower_leaves_higher(sizes[i], weights[i], first, last)
     }
 
     prove last.total(kept_sizes, kept_weights) == last.total(sizes, weights)
