@@ -35,6 +35,8 @@
   by their exact spelling, apart from spaces around them.
 - A grouping that's moved to the rows or the columns goes innermost, but stays outside a narrower
   one of its own kind, as a quarter does with a month. The layout isn't saved.
+- A file's separator is the one that finds the most required columns in its first line. In a tie, a
+  comma comes before a semicolon, and that before a tab.
 - A file is refused, with the line at fault, if it repeats a product, region and month, puts a product
   in two categories or has a cell that can't be read. The exit code is then 1.
 - Saving asks before it replaces a file that holds anything but what this run last read or saved.

@@ -41,21 +41,52 @@ An edit takes about 0.1 s with 100,000 figures. With a million it takes 1.3 s an
 edit that can be undone keeps another 8 MB or so.
 
 ## What's proved
-- Every total that's worked out is the sum of the figures beneath it, and is never out of date. A
-  cell stands for exactly the figures that are in both its row and its column.
-- An edit makes the total exactly the new value, and changes no figure that's outside it or beneath
-  a lock. Raising a total lowers no figure, and lowering one raises none. No figure goes below zero.
-- Each free figure moves by its exact share of the difference, rounded up or down, unless one of
-  those shares would take a figure below zero.
-- An edit is refused exactly when the free figures can't absorb it, or the grand total wouldn't fit
-  in 64 bits. It then changes nothing.
+**Totals**
+- Every total that's worked out is the sum of the figures beneath it, and is never out of date. The
+  same goes for its sum last year and when it was saved. A cell stands for exactly the figures that
+  are in both its row and its column, where a quarter is three months in a row and a year is twelve.
+- Each total has the right counts of the figures beneath it that are frozen, that are unsaved and
+  that the last step changed. Turning those counts into marks and colors is only tested.
+
+**An entry,** from the text that's entered to the figures
+- It sets the total under the cursor to exactly the number that was typed, and changes no figure
+  that's outside it or beneath a lock. Raising a total lowers no figure, and lowering one raises
+  none. No figure goes below zero.
+- Each free figure moves by its exact share of the difference, rounded up or down, by the chosen
+  pattern or by the fallback if that's all zeros. A figure that would go below zero stops there, and
+  the others share the rest in the same way. If that empties all that sold last year, the rest of
+  the cut is shared by current sizes. Which figures get the odd units is only tested.
+- A number that's written plainly, with or without commas between the thousands, is refused exactly
+  when the cell has no figures, the free figures can't absorb it, or the grand total wouldn't fit in
+  64 bits. A refused entry changes nothing.
+
+**Locks, undo and views**
+- No command changes a figure that's beneath a lock, and that includes undo and redo.
+- Only an entry, undo or redo changes a figure. Only locking, unlocking, undo or redo changes a lock,
+  and the first two add or remove just the one lock.
+- Undo gives back the figures and locks from before the latest step, and redo gives back what was
+  undone. A new step leaves nothing to redo, and a save keeps the history.
 - Swapping or regrouping the rows and columns changes no figure or lock, and after a swap each cell
   stands for the same total as before.
 
+**Saving and quitting**
+- There are unsaved changes exactly when a figure or a lock differs from what was last opened or
+  saved. Nothing but a save writes a file, and the work counts as saved only if that write succeeded.
+  What the file then holds is only tested.
+- `q` ends the program only if nothing is unsaved, a save has just succeeded or you pressed `d` to
+  discard. That Ctrl-C asks too is only tested.
+
 ## What's only tested
-- Which figures count as beneath a total, such as the months of a quarter, and that a view lists all
-  the parts of each total.
-- The shares in a cut that takes some figures to zero, and which figures get the odd units.
-- That the keys act on the right cell with the number that was typed, and what the screen shows.
-- Undo and redo.
-- Reading and saving, including crashes, a failing disk and two people who save at once.
+Generated sessions of keys are compared with a plain model, which checks each cell in view and what a
+saved file holds when it's opened again. Those and other tests cover:
+- That each key runs the right command, that an entry holds what was typed, and what the screen shows.
+- That a view lists all the parts of each total, and that the names and months in the file become the
+  right products, quarters and years.
+- Which figures get the odd units.
+- Reading and saving, including a kill or a power cut in the middle of a save, a failing disk and two
+  people who save at once.
+
+## What's checked as it runs
+An edit's arithmetic is proved not to overflow. Elsewhere, such as in adding up, drawing and writing
+the file, an overflow or a bad index is checked for at run time. The proofs say nothing about a
+command that fails such a check. The forecast is then put back as it was before that key.
