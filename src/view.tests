@@ -16,6 +16,8 @@ const end = "\x1b[F"
 const escape = "\x1b"
 const page_down = "\x1b[6~"
 
+fn pasted(text: Str) -> Text { "\x1b[200~{text}\x1b[201~" }
+
 type Screen { app: App, session: ui.Session }
 
 fn Screen.new(size: (Int, Int) = (80, 24)) -> Screen {
@@ -99,6 +101,18 @@ test "what isn't a whole number is refused" {
   expect screen.press(each("-5", "+5", ".5", "12.5", "1,5", "5q") + "\r")
     .contains("Refused: type a whole number")
   expect screen.app.book.plan.units == shop().plan.units and not screen.session.has_quit()
+}
+
+test "what's typed or pasted before the first digit isn't dropped" {
+  var screen = Screen.new()
+  expect screen.press(each("*2", "/2", "−500", pasted("-") + "5") + "\r")
+    .contains("Refused: type a whole number")
+  expect screen.app.book.plan.units == shop().plan.units
+}
+
+test "a number can be pasted over a cell" {
+  var screen = Screen.new()
+  expect screen.press(each(pasted("1,200\r\n"), pasted("12") + "00") + "\r").contains("→ 1,200,")
 }
 
 test "an entry that's canceled or left blank changes nothing" {
