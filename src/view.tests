@@ -115,6 +115,19 @@ test "a number can be pasted over a cell" {
   expect screen.press(each(pasted("1,200\r\n"), pasted("12") + "00") + "\r").contains("→ 1,200,")
 }
 
+test "an entry holds all that was typed or pasted, unless its first key is a command" (
+  pieces: List<(Char, Bool)>,
+) {
+  var screen = Screen.new(), expected = ""
+  for (char, is_pasted) in pieces {
+    if char.is_unsafe_to_print() or char.is_space() { continue }
+    if expected.is_empty() and not is_pasted and "tbpluLgxzys?q".contains("{char}") { continue }
+    expected.push_char(char)
+    _ = screen.frame(if is_pasted { pasted("{char}") } else { "{char}" })
+    expect screen.app.mode == :typing(expected)
+  }
+}
+
 test "an entry that's canceled or left blank changes nothing" {
   var screen = Screen.new()
   _ = screen.press(each("5" + escape, "\r\r"))
