@@ -26,6 +26,7 @@
   spread by current sizes.
 - Typing the value that a total already has is accepted, even if it's locked, and changes nothing.
 - An entry is a plain whole number. Commas are allowed only between thousands, and signs aren't.
+  Any character that isn't a command starts one, so `*2` is refused, and isn't taken for 2.
 - A cell with no figures can't be typed over or locked. The program never adds a row to the forecast.
 - Locks can overlap. A figure stays frozen until every lock over it is removed, and `u` removes only
   the cell's own lock.

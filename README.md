@@ -12,7 +12,7 @@ the road bikes. Then press Up, type `10000` and press Enter: the other bikes tak
 | Key | What it does |
 |-|-|
 | Arrows, Page Up, Page Down, Home, End, `t`, `b` | Move. `t` and `b` go to the top and the bottom |
-| A digit, or Enter | Type over the cell. Enter accepts, and Esc cancels |
+| A digit, a paste, or Enter | Type over the cell. Enter accepts, and Esc cancels |
 | `p` | Spread by current sizes, or by last year's pattern |
 | `l`, `u`, `L` | Lock the cell, unlock it, or list all the locks |
 | `g` | Choose the rows and columns from category, product, region, year, quarter and month |

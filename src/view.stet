@@ -80,11 +80,6 @@ fn cursor_keys(edit app: App, room: Room) {
 }
 
 fn command_keys(edit app: App, path: Path) {
-  // A sign or a point starts an entry too. If it were ignored, -5 would be taken for 5.
-  for char in "0123456789-+.,".chars {
-    if ui.is_pressed(:char(char)) { app.mode = :typing("{char}") }
-  }
-
   if ui.is_pressed(:enter) { app.mode = :typing("") }
   if ui.is_pressed(:char('p'), help: "pattern") { app.switch_pattern() }
   if ui.is_pressed(:char('l'), help: "lock") { app.lock_cell() }
@@ -99,6 +94,17 @@ fn command_keys(edit app: App, path: Path) {
   if ui.is_pressed(:char('q'), help: "quit") {
     if app.book.has_unsaved_changes() { app.mode = :confirming_quit } else { ui.quit() }
   }
+
+  // Any other text starts an entry. If some were ignored, -5 would be taken for 5, or *2 for 2.
+  ui.on_event(event => {
+    match event {
+      :key(:char(char), :plain) => app.mode = :typing("{char}")
+      :paste(text) => app.mode = :typing(text.words().list().join(" "))
+      else => return false
+    }
+
+    true
+  })
 }
 
 fn entry_line(edit app: App) {

@@ -322,7 +322,9 @@ test "whatever keys are pressed, only an entry, undo or redo changes a figure" (
   var screen = Screen.new((60, 14))
   _ = screen.frame("")
   for choice in choices.first_items(40) {
-    events = screen.session.active_events()
+    // The session doesn't list the keys that `on_event` takes.
+    var events = screen.session.active_events()
+    for char in "0123456789-+.,".chars { events.push(:key(:char(char), :plain)) }
     event = events[choice % events.size]
     before = screen.units()
     screen.session.send_event(event)
