@@ -69,6 +69,13 @@ test "a number that doesn't fit isn't shown in part" {
   expect screen.press("").contains("Total │ ################\n")
 }
 
+test "a long name doesn't leave part of a number under the grid" {
+  var screen = Screen.new()
+  row = "Carbon road bike with disc brakes 54cm,Europe and Middle East,2027-01,1234567"
+  screen.app = App.new(forecast_file.parse("product,region,month,units\n{row}"))
+  expect screen.press("b" + end).contains("Jan 2027: ####…")
+}
+
 test "any size of screen can be drawn" {
   var screen = Screen.new((each(0, 1, 5, 20, 300), each(0, 1, 4, 8, 100)))
   _ = screen.press("b" + end)
