@@ -76,6 +76,25 @@ test "a long name doesn't leave part of a number under the grid" {
   expect screen.press("b" + end).contains("Jan 2027: ####…")
 }
 
+fn numbers_in(text: Str) -> List<Text> {
+  others = ascii_set_where(c => c is not ('0'..='9' | ','))
+  ascii = text.char_list().map(char => if Int(char) < 128 { "{char}" } else { " " }).join("")
+  runs = ascii.split_in(others).map(run => "{run.trim_chars(",")}")
+  runs.filter(run => not run.is_empty())
+}
+
+test "however narrow the screen is, each number on it is one that a wide screen shows" {
+  keys = each("", "987654321\r", "-\r", "blt1\r", "lL")
+  forecast =
+    forecast_file.parse("product,region,month,units\nA,N,2027-01,5\n自\t車,N,2027-01,7654321")
+  var screen = Screen { app: App.new(forecast), session: ui.Session.new((200, 24)) }
+  whole = numbers_in(screen.press(each("", "b") + keys))
+  for width in 0..90 {
+    screen.session.resize((width, 24))
+    for number in numbers_in(screen.press("")) { expect whole.has(number) }
+  }
+}
+
 test "any size of screen can be drawn" {
   var screen = Screen.new((each(0, 1, 5, 20, 300), each(0, 1, 4, 8, 100)))
   _ = screen.press("b" + end)
