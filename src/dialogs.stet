@@ -1,6 +1,7 @@
 // The boxes that open over the grid.
 import extra/term_ui as ui
 import ./app { App }
+import ./labels
 import ./layout
 import ./saving
 
@@ -80,7 +81,8 @@ pub fn locks(edit app: App, selected: Size) {
       height: ui.Length = :fixed(min(scopes.size, max_list_rows))
       chosen = ui.list("locks", scopes.size, selected, height: height, i => ui.row(gap: 1, () => {
         ui.label(app.names.describe(scopes[i]), width: :fill)
-        ui.label(app.book.totals.get(scopes[i]).units.with_commas())
+        total = app.book.totals.get(scopes[i]).units.with_commas()
+        labels.with_numbers(total, width: :fixed(total.size))
       }))
 
       app.mode = :listing_locks(chosen)

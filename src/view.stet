@@ -4,6 +4,7 @@ import extra/tui { Style }
 import ./app { App }
 import ./dialogs
 import ./grid_view { Room }
+import ./labels
 import ./saving
 import ./scope { grand_total }
 import ./workbook { Workbook }
@@ -34,7 +35,12 @@ pub fn show(edit app: App, path: Path) {
   title_bar(app, path.display())
   ui.with_size((width, height) => grid_area(edit app, Room.of(app, width, height)))
   ui.separator()
-  if app.mode is :typing(_) { entry_line(edit app) } else { ui.label(" {cell_details(app)}") }
+  if app.mode is :typing(_) {
+    entry_line(edit app)
+  } else {
+    labels.with_numbers(" {cell_details(app)}")
+  }
+
   notice_line(app)
   if app.mode is :browsing { command_keys(edit app, path) }
 
@@ -125,8 +131,8 @@ fn notice_line(app: App) {
   match app.notice {
     none if not app.mode.is_on_grid() => ui.label("")
     none => ui.label(" Type a number over any cell, and press Enter.", style: Style { dim: true })
-    some(:done(text)) => ui.label(" {text}", style: Style { color: :green })
-    some(:refused(text)) => ui.label(" {text}", style: Style { color: :red, bold: true })
+    some(:done(text)) => labels.with_numbers(" {text}", style: Style { color: :green })
+    some(:refused(text)) => labels.with_numbers(" {text}", style: Style { color: :red, bold: true })
   }
 }
 
