@@ -141,3 +141,14 @@ test "each of the 24 kinds of lock is read back as itself" {
   plan.lock(plan.places[each(0..8)].scopes()[each(0..24)])
   expect parse(updated(shop_text, plan)).plan == plan
 }
+
+test "a heading that lists the other columns survives a save" {
+  text = "product;region;month;units;\"key,product,region,month,units,id\"\nA;N;2027-01;1;x\n"
+  plan = parse(text).plan
+  expect parse(updated(text, plan)).plan == plan
+}
+
+test "a line break in a heading isn't taken for the file's line ending" {
+  text = "product,region,month,units,\"Stock\ncode\"\r\nA,N,2027-01,1,x\r\n"
+  expect updated(text, parse(text).plan) == text
+}
