@@ -152,3 +152,34 @@ test "a line break in a heading isn't taken for the file's line ending" {
   text = "product,region,month,units,\"Stock\ncode\"\r\nA,N,2027-01,1,x\r\n"
   expect updated(text, parse(text).plan) == text
 }
+
+type Below8 = Int where 0 <= it < 8
+
+// A cell in a column of the user's own, as some other program might write it.
+data Note { pieces: List<Below8>, has_spare_quotes: Bool, is_before_empty_line: Bool }
+
+fn Note.ending_row(self, separator: Str, ending: Str) -> Text {
+  choices = [",", ";", "\t", "\"", "\n", "\r\n", " 007", ",product,region,month,units,"]
+  text = "x" + @pieces.map(piece => choices[piece]).join("")
+  is_quoted = @has_spare_quotes or [separator, "\"", "\n"].any(mark => text.contains(mark))
+  written = if is_quoted { "\"" + text.replace("\"", "\"\"") + "\"" } else { text }
+  written + ending.repeat(if @is_before_empty_line { 2 } else { 1 })
+}
+
+test "a save changes no byte outside the figures that changed" (notes: [Note; 3], target: u32) {
+  separator = each(",", ";", "\t")
+  ending = each("\n", "\r\n")
+  var text: Text = each("", byte_order_mark)
+  for i, row in ["\"product\",region,month,units,", "A,N,2027-01,UNITS,", "B,N,2027-01, 05 ,"] {
+    text += row.replace(",", separator) + notes[i].ending_row(separator, ending)
+  }
+
+  var forecast = parse(text.replace("UNITS", "1"))
+  _ = forecast.plan.set_total(Scope { goods: :product(0, 0) }, target, :current)
+  saved = updated(forecast.text, forecast.plan)
+  expect saved == text.replace("UNITS", "{target}") and parse(saved).plan == forecast.plan
+
+  // A first lock adds a column.
+  forecast.plan.lock(Scope { goods: :product(0, 1) })
+  expect parse(updated(saved, forecast.plan)).plan == forecast.plan
+}
