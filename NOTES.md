@@ -40,6 +40,8 @@
   comma comes before a semicolon, and that before a tab.
 - A file is refused, with the line at fault, if it repeats a product, region and month, puts a product
   in two categories or has a cell that can't be read. The exit code is then 1.
+- A save rewrites only the `units` and `locks` cells that differ. The rest of the file stays as it was
+  written, and gains a `locks` column at the first lock.
 - Saving asks before it replaces a file that holds anything but what this run last read or saved.
 - Nothing is saved unless the user asks. `q` and Ctrl-C ask about unsaved changes, and a second Ctrl-C
   discards them. So does a signal, or closing the terminal.

@@ -15,7 +15,6 @@ pub data Invalid { message: Text }
 
 const required_columns = ["product", "region", "month", "units"]
 const separators: [csv.Separator; 3] = [',', ';', '\t']
-const byte_order_mark = "\u{feff}"
 
 pub fn parse(text: Str) -> Forecast {
   read_rows(text) catch csv.ParseError(e) { fail Invalid { message: "{e}" } }
@@ -53,37 +52,50 @@ fn read_rows(text: Str) -> Forecast {
   Forecast { plan, names: catalog.names(), text }
 }
 
-// Returns the file that a plan was read from, with the plan's units and locks in it. The rows keep
-// their order, and the other columns are left as they were.
+// Returns the file that a plan was read from, with the plan's units and locks in it. The rest is
+// left as it was written, down to its quotes, so that it's read in the same way next time.
 pub fn updated(text: Str, plan: Plan) -> Text {
   write_rows(text, plan) catch e { panic("the file was read once already: {e}") }
 }
 
 fn write_rows(text: Str, plan: Plan) -> Text {
   separator = separator_of(text)
-  var reader = csv.named_reader(text, separator), headings = copy reader.names
+  var reader = csv.named_reader(text, separator), changes = List<csv.Change>(), at = 0
   reader.rename_columns(column_key)
   units_at = reader.names.find("units") else panic("the column is required")
-  locks_at = reader.names.find("locks") else headings.size
-  if locks_at == headings.size and not plan.locks.is_empty() { headings.push("locks") }
+  locks_at = reader.names.find("locks")
+  if locks_at is none and not plan.locks.is_empty() {
+    return updated(with_locks_column(text, separator), plan)
+  }
 
-  line_ending: csv.LineEnding = if text.cut('\n').0.ends_with("\r") { :crlf } else { :lf }
-  var writer = csv.Writer.for_programs(separator, line_ending), at = 0
-  writer.write_row(headings)
   while reader.next() {
-    var row = copy reader.row
-    row.grow_to(headings.size, "")
+    var locks = ""
     if not is_blank(reader.row) {
-      row[units_at] = "{plan.units[at]}"
-      if locks_at < row.size { row[locks_at] = lock_words(plan, plan.places[at]) }
+      if count(reader, "units") != plan.units[at] {
+        changes.push(:set(reader.row_number, units_at, "{plan.units[at]}"))
+      }
+
+      locks = lock_words(plan, plan.places[at])
       at += 1
     }
 
-    writer.write_row(row)
+    if locks_at is some(column) and reader.row[column] != locks {
+      changes.push(:set(reader.row_number, column, locks))
+    }
   }
 
-  mark = if text.starts_with(byte_order_mark) { byte_order_mark } else { "" }
-  mark + writer.take_text()
+  csv.with_changes(text, csv.Writer.for_programs(separator), changes)
+}
+
+// Each new cell holds a space for now, since `with_changes` won't add one that's empty.
+fn with_locks_column(text: Str, separator: csv.Separator) -> Text {
+  var reader = csv.reader(text, separator), changes = List<csv.Change>()
+  while reader.next() {
+    value = if changes.is_empty() { "locks" } else { " " }
+    changes.push(:set(reader.row_number, reader.row.size, value))
+  }
+
+  csv.with_changes(text, csv.Writer.for_programs(separator), changes)
 }
 
 // A row lists the locks that are over it, each by the groupings that it shares with the row. So

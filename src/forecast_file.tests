@@ -86,6 +86,14 @@ test "a lock is written on each row beneath it, and erased when it's removed" {
   expect parse(updated(saved, parse(text).plan)).plan.locks.is_empty()
 }
 
+test "a first lock gives every row a cell, even an empty row or one with no line ending" {
+  text = "\n{header},,,\n\nA,S,2027-01,\"2\"\nA,N,2027-01,1"
+  var plan = parse(text).plan
+  plan.lock(Scope { area: :region(1) })
+  expect updated(text, plan)
+    == "\nproduct,region,month,units,locks\n,,,,\n\nA,S,2027-01,\"2\",\nA,N,2027-01,1,region"
+}
+
 test "a lock that can't be understood is a mistake" {
   word = each("yes", "product+", "category")
   expect problem("locks,{header}{word},A,N,2027-01,1")
@@ -169,7 +177,7 @@ fn Note.ending_row(self, separator: Str, ending: Str) -> Text {
 test "a save changes no byte outside the figures that changed" (notes: [Note; 3], target: u32) {
   separator = each(",", ";", "\t")
   ending = each("\n", "\r\n")
-  var text: Text = each("", byte_order_mark)
+  var text: Text = each("", "\u{feff}")
   for i, row in ["\"product\",region,month,units,", "A,N,2027-01,UNITS,", "B,N,2027-01, 05 ,"] {
     text += row.replace(",", separator) + notes[i].ending_row(separator, ending)
   }
