@@ -144,6 +144,11 @@ test "a missing column is named, whatever the separator" {
     == "the first line doesn't name a units column"
 }
 
+test "a repeated heading isn't reported as a missing one" {
+  expect problem("product;region;month;units;note;note\n")
+    == "two columns have the same name, on line 1"
+}
+
 test "each of the 24 kinds of lock is read back as itself" {
   var plan = shop().plan
   plan.lock(plan.places[each(0..8)].scopes()[each(0..24)])
