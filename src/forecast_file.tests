@@ -196,3 +196,10 @@ test "a save changes no byte outside the figures that changed" (notes: [Note; 3]
   forecast.plan.lock(Scope { goods: :product(0, 1) })
   expect parse(updated(saved, forecast.plan)).plan == forecast.plan
 }
+
+test "a file gets the same verdict, whatever its separator" (columns: List<Below8>) {
+  headings = ["product", "region", "month", "units", "Units", "last_year", "locks", "note"]
+  cells = ["A", "N", "2027-01", "1", "2", "x", "all", ""]
+  text = columns.map(i => headings[i]).join(",") + "\n" + columns.map(i => cells[i]).join(",")
+  expect problem(text.replace(",", each(";", "\t"))) == problem(text)
+}
