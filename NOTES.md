@@ -38,8 +38,8 @@
   one of its own kind, as a quarter does with a month. The layout isn't saved.
 - A file's separator is the one that finds the most required columns in its first line. In a tie, a
   comma comes before a semicolon, and that before a tab.
-- A file is refused, with the line at fault, if it repeats a product, region and month, puts a product
-  in two categories or has a cell that can't be read. The exit code is then 1.
+- A file is refused, with the line at fault, if it repeats a heading or a product, region and month,
+  puts a product in two categories or has a cell that can't be read. The exit code is then 1.
 - A save rewrites only the `units` and `locks` cells that differ. The rest of the file stays as it was
   written, and gains a `locks` column at the first lock.
 - Saving asks before it replaces a file that holds anything but what this run last read or saved.

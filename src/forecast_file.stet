@@ -21,14 +21,16 @@ pub fn parse(text: Str) -> Forecast {
 }
 
 fn read_rows(text: Str) -> Forecast {
-  var reader = csv.named_reader(text, separator_of(text))
-  reader.rename_columns(column_key)
+  separator = separator_of(text)
+  keys = column_keys(text, separator)
   for column in required_columns {
-    if not reader.names.has(column) {
+    if not keys.has(column) {
       fail Invalid { message: "the first line doesn't name a {column} column" }
     }
   }
 
+  var reader = csv.named_reader(text, separator)
+  reader.rename_columns(column_key)
   var catalog = Catalog {}, figures = List<Figure>(), lines = Map<Place, Size>()
   var locks = Set<Scope>()
   while reader.next() {
@@ -152,13 +154,18 @@ fn read_lock(word: Str, place: Place, has_categories: Bool) -> Scope? {
 fn separator_of(text: Str) -> csv.Separator {
   var best = separators[0], most = 0
   for separator in separators {
-    reader = csv.named_reader(text, separator) catch _ { continue }
-    keys = reader.names.map(heading => column_key(heading))
+    keys = column_keys(text, separator) catch _ { continue }
     found = required_columns.count(column => keys.has(column))
     if found > most { (best, most) = (separator, found) }
   }
 
   best
+}
+
+// Unlike `csv.named_reader`, this reads a first line that repeats a heading.
+fn column_keys(text: Str, separator: csv.Separator) -> List<Text> {
+  var reader = csv.reader(text, separator)
+  if reader.next() { reader.row.map(heading => column_key(heading)) } else { [] }
 }
 
 // "Last Year" is as good a heading as "last_year".
