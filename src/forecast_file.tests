@@ -26,6 +26,12 @@ test "a spreadsheet's export is read, whatever the order of its columns" {
   expect forecast.names == Names { categories: [], products: ["A;B"], regions: ["Süd"] }
 }
 
+test "a heading may have any kind of space around it, as a cell may" {
+  space = each(" ", "\u{a0}", "\u{3000}")
+  plan = parse("last_year{space},{space}locks,{header}7,all,A,N,2027-01,1").plan
+  expect plan.last_year.value == [7] and plan.locks.has(grand_total)
+}
+
 test "what's in a name isn't taken for the separator" {
   expect parse("{header}\"p\t\n\t\n\t0\",N,2027-01,1\n").names.products == ["p\t\n\t\n\t0"]
 }
