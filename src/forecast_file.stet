@@ -169,7 +169,7 @@ fn column_keys(text: Str, separator: csv.Separator) -> List<Text> {
 }
 
 // "Last Year" is as good a heading as "last_year".
-fn column_key(heading: Str) -> Text { heading.trim().lower_ascii().replace(" ", "_") }
+fn column_key(heading: Str) -> Text { unicode.trim(heading).lower_ascii().replace(" ", "_") }
 
 // A spreadsheet writes an empty row as a line of commas.
 fn is_blank(row: [Text]) -> Bool { row.all(text => text.is_blank()) }
