@@ -179,6 +179,15 @@ test "the screen says when a total of zero can't follow the chosen pattern" {
   expect screen.press(down.repeat(3) + "5\r").contains("spread evenly, as both patterns are")
 }
 
+test "the screen says when a cut goes beyond what last year's pattern can take" {
+  var screen = Screen.new()
+  expect screen.press("p40\r").contains("1,045 → 40, spread by last year's pattern.")
+  expect screen.press("z20\r").contains("spread by last year's pattern, and then by current sizes.")
+  expect screen.press("8\r")
+    .contains("spread by current sizes, as all that sold last year are at 0.")
+  expect screen.units() == [0, 0, 0, 0, 2, 6, 0, 0]
+}
+
 test "an edit that would overflow the grand total is refused" {
   var screen = Screen.new()
   expect screen.press(down + "{Int.max_value()}\r").contains("the grand total can't pass")
