@@ -15,6 +15,8 @@ pub data Model {
   // The units before the latest step.
   previous: List<Int>,
   uses_last_year: Bool = false,
+  // What the latest edit's units were spread by, in order. It's empty if there was no choice.
+  followed: List<Text> = [],
 }
 
 pub fn Model.new(take figures: List<PlainFigure>, saved: Version) -> Model {
@@ -38,6 +40,7 @@ pub fn Model.is_frozen(self, i: Int) -> Bool {
 
 // Returns false if the edit is refused.
 pub fn Model.type_over(edit self, names: [Text], target: Int) -> Bool {
+  @followed = []
   var next = copy @now()
   parts = @beneath(names)
   free = parts.filter(i => not @is_frozen(i))
@@ -54,8 +57,22 @@ pub fn Model.type_over(edit self, names: [Text], target: Int) -> Bool {
     next.units[free[k]] = units
   }
 
+  if free.size > 1 { @followed = @patterns_followed(sizes, last_year, difference) }
   @take_step(next)
   true
+}
+
+fn Model.patterns_followed(self, sizes: [Int], last_year: [Int], difference: Int) -> List<Text> {
+  if sizes.sum() == 0 and last_year.sum() == 0 { return ["evenly"] }
+  if last_year.sum() == 0 or (sizes.sum() > 0 and not @uses_last_year) {
+    return ["by current sizes"]
+  }
+
+  room = List.filled_by(sizes.size, i => if last_year[i] > 0 { sizes[i] } else { 0 }).sum()
+  var followed = List<Text>()
+  if difference > 0 or room > 0 { followed.push("by last year's pattern") }
+  if -difference > room { followed.push("by current sizes") }
+  followed
 }
 
 pub fn Model.set_lock(edit self, total: Str, is_locked: Bool) {

@@ -514,6 +514,14 @@ fn take_turn(edit screen: Screen, edit model: Model, turn: Turn) {
 fn expect_entry(edit screen: Screen, edit model: Model, names: [Text], target: Int) {
   _ = screen.frame("{target}\r")
   expect (screen.app.notice is some(:refused(_))) == not model.type_over(names, target)
+
+  said = if screen.app.notice is some(:done(text)) {
+    text.cut_text("spread ").1 else ""
+  } else {
+    ""
+  }
+
+  expect said.cut_text(", as ").0.trim_suffix(".") == model.followed.join(", and then ")
 }
 
 // The arrays make every run a long one. Generated lists were too short to meet a change of pattern.
