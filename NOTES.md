@@ -23,7 +23,7 @@
 - Odd units go to the figures whose shares lost most in rounding, and in a tie to the earlier row of
   the file.
 - If a cut by last year's pattern empties every free figure that sold last year, the rest of it is
-  spread by current sizes.
+  spread by current sizes, and the screen says so.
 - Typing the value that a total already has is accepted, even if it's locked, and changes nothing.
 - An entry is a plain whole number. Commas are allowed only between thousands, and signs aren't.
   Any character that isn't a command starts one, so `*2` is refused, and isn't taken for 2.

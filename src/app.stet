@@ -3,7 +3,7 @@ import ./forecast_file { Forecast }
 import ./grid { Grid, Header }
 import ./layout { Destination, Grouping, Layout }
 import ./names { Names }
-import ./plan { Basis, Pattern, Refusal, Units, max_total }
+import ./plan { Basis, Pattern, Plan, Refusal, Units, max_total }
 import ./scope { Place, Scope, grand_total }
 import ./workbook { Workbook, is_step }
 
@@ -146,6 +146,7 @@ pub fn App.enter(edit self, typed: Str) {
     else return @refuse("Refused: type a whole number from 0 to {max_total.with_commas()}.")
 
   before = @book.totals.get(scope)
+  earlier = @book.plan
   basis = @book.set_total(scope, target, @pattern) catch refusal {
     return @refuse(explain(refusal))
   }
@@ -154,7 +155,8 @@ pub fn App.enter(edit self, typed: Str) {
 
   change = "{before.units.with_commas()} → {target.with_commas()}"
   free = before.figures - before.frozen
-  @notice = :done(if free == 1 { "{change}." } else { "{change}, {how_spread(basis, @pattern)}." })
+  how = how_spread(basis, @pattern, earlier, @book.plan)
+  @notice = :done(if free == 1 { "{change}." } else { "{change}, {how}." })
 }
 
 pub fn App.lock_cell(edit self) {
@@ -266,7 +268,22 @@ fn explain(refusal: Refusal) -> Text {
   }
 }
 
-fn how_spread(basis: Basis, asked: Pattern) -> Str {
+fn how_spread(basis: Basis, asked: Pattern, before: Plan, after: Plan) -> Str {
+  var has_moved_sold = false, has_moved_unsold = false
+  for i, sold in before.last_year.value {
+    if after.units[i] == before.units[i] { continue }
+    if sold > 0 { has_moved_sold = true } else { has_moved_unsold = true }
+  }
+
+  // Last year's pattern moves a figure that didn't sell only once it has emptied the others.
+  if basis is :last_year and has_moved_unsold {
+    if has_moved_sold {
+      return "spread by last year's pattern, and then by current sizes"
+    }
+
+    return "spread by current sizes, as all that sold last year are at 0"
+  }
+
   match (basis, asked) {
     (:current, :current) => "spread by current sizes"
     (:current, :last_year) => "spread by current sizes, as last year's are all zero"
