@@ -18,7 +18,7 @@ const page_down = "\x1b[6~"
 
 fn pasted(text: Str) -> Text { "\x1b[200~{text}\x1b[201~" }
 
-type Screen { app: App, session: ui.Session }
+type Screen { app: App, session: ui.Session, path: Path = "shop.csv" }
 
 fn Screen.new(size: (Int, Int) = (80, 24)) -> Screen {
   Screen { app: App.new(shop()), session: ui.Session.new(size) }
@@ -26,7 +26,7 @@ fn Screen.new(size: (Int, Int) = (80, 24)) -> Screen {
 
 fn Screen.frame(edit self, keys: Str) -> tui.Frame {
   @session.send_keys(keys, uses_alt: false)
-  @session.render((edit provider) => with ui.View = edit provider { show(edit @app, "shop.csv") })
+  @session.render((edit provider) => with ui.View = edit provider { show(edit @app, @path) })
 }
 
 // Types the keys, and returns the text on the screen with each run of spaces as one.
@@ -329,6 +329,12 @@ test "a save that fails says so, and can be tried again" {
   expect text.contains("Not saved") and text.contains("Unsaved changes")
   Fs.free_bytes = 1 << 20
   expect screen.press("s").contains("Saved.")
+}
+
+test "a save that fails says why, even if its path is long" {
+  var screen = Screen.new()
+  screen.path = "shared-drive/sales-and-marketing/forecasts/2027/regional-planning/shop.csv"
+  expect screen.press("s").contains("no such file or folder")
 }
 
 test "quitting with unsaved changes asks first" {
