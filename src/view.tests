@@ -337,6 +337,17 @@ test "a save that fails says why, even if its path is long" {
   expect screen.press("s").contains("no such file or folder")
 }
 
+test "the reason for a failed save is on the screen, whatever the path" (length: u8) {
+  run_as_written()  // Another fault would give another reason.
+  var screen = Screen.new()
+  name = "x".repeat(length / 2 + 1)
+  is_full = each(false, true)
+  screen.path = if is_full { "./{name}" } else { "gone/{name}" }
+  if is_full { Fs.free_bytes = 0 }
+  reason: system.FsError = if is_full { :full } else { :missing }
+  expect screen.press(each("s", "lqs")).contains("{reason}")
+}
+
 test "quitting with unsaved changes asks first" {
   var screen = Screen.new()
   expect screen.press("2090\r" + each("q", "\x03", "12\x03", "g\x03"))
