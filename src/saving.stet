@@ -25,7 +25,8 @@ pub fn save(edit app: App, path: Path, may_replace: Bool = false) -> Bool {
   write(path, text, app.file_text.value, may_replace) catch e {
     match e {
       Conflict(_) => app.mode = :confirming_replace
-      io.Error(problem) => app.notice = :refused("Not saved: {problem}")
+      // The reason comes first, since a long path would push it off the screen.
+      io.Error(problem) => app.notice = :refused("Not saved: {problem.reason}: {problem.path}")
     }
 
     return false
