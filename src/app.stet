@@ -52,8 +52,15 @@ pub type App {
   claim every method except [mark_saved] {
     identical(@book.saved, old @book.saved) and @file_text == old @file_text
   }
+  // Nor does any other command touch what can be undone.
+  claim every method except [enter, lock_cell, unlock_cell, unlock, undo, redo, mark_saved] {
+    identical(@book, old @book)
+  }
 
 pub fn App.new(forecast: Forecast) -> App {
+  claim identical(result.book.plan, forecast.plan) and identical(result.book.saved, forecast.plan)
+  claim result.file_text.value == forecast.text
+
   layout = Layout.usual(has_categories: not forecast.names.categories.is_empty())
   App {
     names: Frozen.of(forecast.names),
@@ -89,7 +96,8 @@ pub fn App.move(edit self, rows: Int, columns: Int) {
 }
 
 pub fn App.swap_axes(edit self) {
-  claim identical(@book, old @book)
+  claim identical(@book, old @book) and identical(@grid, (old @grid).swapped())
+  claim @cursor.row == old @cursor.column and @cursor.column == old @cursor.row
 
   @grid = @grid.swapped()
   @cursor = Position { row: @cursor.column, column: @cursor.row }
@@ -104,6 +112,7 @@ pub fn App.groupings(self) -> List<Grouping> {
 // The cursor goes to the narrowest total that includes the one that it was on.
 pub fn App.regroup(edit self, grouping: Grouping, to: Destination) {
   claim identical(@book, old @book)
+  claim @grid.layout == (old @grid).layout.moved(grouping, to)
 
   scope = @scope_at(@cursor) else grand_total
   @grid = Grid.of(@book.plan.places.value, @grid.layout.moved(grouping, to))
@@ -135,6 +144,7 @@ pub fn App.enter(edit self, typed: Str) {
       and before.book.plan.can_absorb(scope, target) {
     @book.plan.is_edit_of(before.book.plan, scope, target, before.pattern)
       and @book.follows(before.book)
+      and (@notice == before.notice or @notice is some(:done(_)))
   } else {
     identical(@book, before.book) and (typed.is_blank() or @notice is some(:refused(_)))
   }
@@ -161,6 +171,7 @@ pub fn App.enter(edit self, typed: Str) {
 
 pub fn App.lock_cell(edit self) {
   spec cell = (old self).scope_at(old @cursor)
+  claim @book.follows(old @book)
   claim every scope: Scope {
     @book.plan.locks.has(scope) == (cell == scope or (old @book).plan.locks.has(scope))
   }
@@ -176,6 +187,7 @@ pub fn App.lock_cell(edit self) {
 
 pub fn App.unlock_cell(edit self) {
   spec cell = (old self).scope_at(old @cursor)
+  claim @book.follows(old @book)
   claim every scope: Scope {
     @book.plan.locks.has(scope) == (cell != scope and (old @book).plan.locks.has(scope))
   }
@@ -191,6 +203,7 @@ pub fn App.unlock_cell(edit self) {
 }
 
 pub fn App.unlock(edit self, scope: Scope) {
+  claim @book.follows(old @book)
   claim every other: Scope {
     @book.plan.locks.has(other) == (other != scope and (old @book).plan.locks.has(other))
   }

@@ -16,6 +16,8 @@ pub type Grid {
 }
 
 pub fn Grid.of(places: [Place], take layout: Layout) -> Grid {
+  claim result.layout == layout
+
   rows = Frozen.of(headers(places, layout.rows))
   columns = Frozen.of(headers(places, layout.columns))
   Grid { layout, rows, columns }

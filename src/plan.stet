@@ -35,6 +35,16 @@ pub data Figure { place: Place, units: Units, last_year: Units }
 
 // Returns none if the forecast or last year's sales add up to more than `max_total`.
 pub fn Plan.of(figures: [Figure]) -> Plan? {
+  claim (result is not none)
+    == (figures.sum(figure => figure.units) <= max_total
+      and figures.sum(figure => figure.last_year) <= max_total)
+  claim if result is some(plan) {
+    plan.locks.is_empty() and plan.places.size == figures.size and every i in 0..figures.size {
+      figures[i]
+        == Figure { place: plan.places[i], units: plan.units[i], last_year: plan.last_year[i] }
+    }
+  }
+
   units = figures.map(figure => figure.units)
   last_year = figures.map(figure => figure.last_year)
   if not fits(units) or not fits(last_year) { return none }
