@@ -10,6 +10,9 @@ type Conflict {}
 pub fn save(edit app: App, path: Path, may_replace: Bool = false) -> Bool {
   spec earlier = old app
   claim identical(app.book.plan, earlier.book.plan)
+  claim before write(to, _, known, replaces) {
+    identical(to, path) and known == earlier.file_text.value and replaces == may_replace
+  }
 
   // Work counts as saved only once it's been written.
   claim if result {
@@ -38,8 +41,14 @@ pub fn save(edit app: App, path: Path, may_replace: Bool = false) -> Bool {
 
 fn write(path: Path, text: Str, known: Str, may_replace: Bool) {
   claim if succeeds { io.update returned _ }
+  claim before io.update(to) { identical(to, path) }
 
   io.update(path, wait: 5s, found => {
+    claim if succeeds { result == text.bytes }
+
+    // Nobody else's work is lost without leave, and nothing else stops the save.
+    claim succeeds == (may_replace or found is none or found == known.bytes or found == text.bytes)
+
     // The file may have the new text already, if an earlier save failed only at its last step.
     is_foreign = found is some(bytes) and bytes != known.bytes and bytes != text.bytes
     if is_foreign and not may_replace { fail Conflict {} }

@@ -21,6 +21,14 @@ pub fn show(edit app: App, path: Path) {
       or (last ui.is_pressed(key, _, _) returned true and key == :char('d'))
   }
 
+  claim never uses ui.quit except [command_keys, dialogs.confirm_quit]
+
+  // It saves only to `path`, and over someone else's work only if the user chose to replace it.
+  claim before saving.save(_, to, may_replace) {
+    identical(to, path)
+      and (not may_replace or (last ui.is_pressed(key, _, _) returned true and key == :char('r')))
+  }
+
   ui.intercept_keys(event => {
     app.notice = none  // A notice lasts until the next key.
 
@@ -86,6 +94,10 @@ fn cursor_keys(edit app: App, room: Room) {
 }
 
 fn command_keys(edit app: App, path: Path) {
+  // No key loses work without a question first.
+  claim before ui.quit() { last Workbook.has_unsaved_changes returned false }
+  claim before saving.save(_, _, may_replace) { not may_replace }
+
   if ui.is_pressed(:enter) { app.mode = :typing("") }
   if ui.is_pressed(:char('p'), help: "pattern") { app.switch_pattern() }
   if ui.is_pressed(:char('l'), help: "lock") { app.lock_cell() }
