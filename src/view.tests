@@ -9,11 +9,14 @@ import ./scope { Scope }
 
 with Fs, Disk, FileInfo, FileControl = FakeDisk.new()
 
+const up = "\x1b[A"
 const down = "\x1b[B"
 const right = "\x1b[C"
+const left = "\x1b[D"
 const home = "\x1b[H"
 const end = "\x1b[F"
 const escape = "\x1b"
+const page_up = "\x1b[5~"
 const page_down = "\x1b[6~"
 
 fn pasted(text: Str) -> Text { "\x1b[200~{text}\x1b[201~" }
@@ -61,6 +64,22 @@ test "the grid scrolls to keep the cursor in view" {
   expect screen.app.cursor == Position { row: 10, column: 4 }
   expect text.contains("Bell │ 0 0") and text.contains("◀") and not text.contains("▶")
   expect screen.press("t").contains("Total │ 630 630")
+}
+
+test "Up, Left and Page Up go back the way that Down, Right and Page Down came" {
+  var screen = Screen.new((80, 12))
+  (there, back) = each((down, up), (right, left), (page_down, page_up))
+  _ = screen.press(down + right + there)
+  expect screen.app.cursor != Position { row: 1, column: 1 }
+  _ = screen.press(back)
+  expect screen.app.cursor == Position { row: 1, column: 1 }
+}
+
+test "the headings scroll with their columns" {
+  var screen = Screen.new((45, 12))
+  expect screen.press(right.repeat(3)).lines()[1..3]
+    == ["│ Q1 2027 Q2 2027", "Category›Prod…│ Mar 2027 Total"]
+  expect screen.press("").contains("Total │ 415 630\n")
 }
 
 test "a number that doesn't fit isn't shown in part" {
@@ -194,6 +213,14 @@ test "an edit that would overflow the grand total is refused" {
   expect screen.app.book.plan.units == shop().plan.units
 }
 
+test "the largest grand total can be added up, drawn, saved and cut again" {
+  var screen = Screen.new()
+  largest = Int.max_value().with_commas()
+  expect screen.press(each("", "p") + largest + "\rs").contains("Total │ {largest}")
+  expect open_forecast().units() == screen.units() and screen.units().sum() == Int.max_value()
+  expect screen.press("p1\r").contains("Grand total: 1 (was {largest})")
+}
+
 test "a lock is marked on every cell that it freezes, wholly or in part" {
   var screen = Screen.new()
   text = screen.press(down + down + right + "l")
@@ -251,6 +278,12 @@ test "the latest change lights up, and earlier ones stay colored" {
   expect words_in(second, :black, :yellow)
     == "1,045~ 415~ 415~ 1,040~ 410~ 410~ 1,000~ 400~ 400~ 699▼ 299▼"
   expect words_in(second, :yellow, :usual) == "301▲ 101▲ 101▲"
+}
+
+test "only the cells that are wholly frozen have the color of a lock" {
+  var screen = Screen.new()
+  frame = screen.frame(down.repeat(3) + right + "lt")
+  expect words_in(frame, :magenta, :usual) == "100 ■ 100 ■"
 }
 
 test "a figure that's typed back to what it was isn't marked" {
