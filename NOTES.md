@@ -8,6 +8,10 @@
   go through. It follows the other pattern, or else is spread evenly, and the screen says so.
 - **Is a lock part of the saved forecast?** We assume so, so that a colleague who opens the file is
   held to it too. Anyone can remove a lock.
+- **Should Up, Down or Tab accept an entry and move on, as in a spreadsheet?** We assume not. They do
+  nothing in an entry, so 100, Down, 200 is one entry of 100200, which waits for Enter.
+- **Should unsaved work outlive a closed terminal or a dropped connection?** We assume not, since
+  that would take a recovery file that the user didn't ask for. It's lost without a question.
 
 ## Rules that must always hold
 1. Every total is the sum of the whole-number figures beneath it, in every view.
@@ -43,6 +47,11 @@
 - A save rewrites only the `units` and `locks` cells that differ. The rest of the file stays as it was
   written, and gains a `locks` column at the first lock.
 - Saving asks before it replaces a file that holds anything but what this run last read or saved.
+  The program stays open after that question, even if the save was to quit.
+- If the disk fails at the very end of a save, the screen says "Not saved", but the file may already
+  hold the new forecast.
+- A lock in the file holds if any one row names it, and covers rows that were added beneath it later.
 - Nothing is saved unless the user asks. `q` and Ctrl-C ask about unsaved changes, and a second Ctrl-C
   discards them. So does a signal, or closing the terminal.
-- A number that's too wide for the screen is shown as `#` signs, and never in part.
+- A number that's too wide for the screen is shown as `#` signs, and never in part. Only an
+  entry that's being typed scrolls instead. A name that's too wide is cut short, and ends in `…`.

@@ -67,14 +67,16 @@ edit that can be undone keeps another 8 MB or so.
 - Undo gives back the figures and locks from before the latest step, and redo gives back what was
   undone. A new step leaves nothing to redo, and a save keeps the history.
 - Swapping or regrouping the rows and columns changes no figure or lock, and after a swap each cell
-  stands for the same total as before.
+  stands for the same total as before, and the cursor is on the same one.
 
 **Saving and quitting**
 - There are unsaved changes exactly when a figure or a lock differs from what was last opened or
   saved. Nothing but a save writes a file, and the work counts as saved only if that write succeeded.
-  What the file then holds is only tested.
+  That the text it writes reads back as the same forecast is only tested.
+- A save writes to one path, and replaces different contents only if they're what this run last read
+  or saved, or you pressed `r`. That the path is the one on the command line is only tested.
 - `q` ends the program only if nothing is unsaved, a save has just succeeded or you pressed `d` to
-  discard. That Ctrl-C asks too is only tested.
+  discard when it asked. That Ctrl-C asks too is only tested.
 
 ## What's only tested
 Generated sessions of keys are compared with a plain model, which checks each cell in view and what a
