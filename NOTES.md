@@ -1,17 +1,8 @@
 # Notes
 
 ## Open questions about the spec
-- **Should a cut by last year's pattern be refused when it would take one figure below zero?** We
-  assume not, since the other figures can still absorb it. That figure stops at zero, and the rest
-  of the cut falls on the others.
-- **What if the pattern is all zeros, as for a new product?** We assume that the edit should still
-  go through. It follows the other pattern, or else is spread evenly, and the screen says so.
-- **Is a lock part of the saved forecast?** We assume so, so that a colleague who opens the file is
-  held to it too. Anyone can remove a lock.
 - **Should Up, Down or Tab accept an entry and move on, as in a spreadsheet?** We assume not. They do
   nothing in an entry, so 100, Down, 200 is one entry of 100200, which waits for Enter.
-- **Should unsaved work outlive a closed terminal or a dropped connection?** We assume not, since
-  that would take a recovery file that the user didn't ask for. It's lost without a question.
 
 ## Rules that must always hold
 1. Every total is the sum of the whole-number figures beneath it, in every view.
@@ -26,8 +17,11 @@
 ## Other rules that a user would notice
 - Odd units go to the figures whose shares lost most in rounding, and in a tie to the earlier row of
   the file.
+- A cut by last year's pattern stops a figure at zero, and the rest of the cut falls on the others.
 - If a cut by last year's pattern empties every free figure that sold last year, the rest of it is
   spread by current sizes, and the screen says so.
+- A pattern that's all zeros falls back on the other one, and then on an even spread. The screen
+  says so.
 - Typing the value that a total already has is accepted, even if it's locked, and changes nothing.
 - An entry is a plain whole number. Commas are allowed only between thousands, and signs aren't.
   Any character that isn't a command starts one, so `*2` is refused, and isn't taken for 2.
@@ -50,8 +44,9 @@
   The program stays open after that question, even if the save was to quit.
 - If the disk fails at the very end of a save, the screen says "Not saved", but the file may already
   hold the new forecast.
+- Locks are saved with the forecast, so they hold for whoever opens it. Anyone can remove one.
 - A lock in the file holds if any one row names it, and covers rows that were added beneath it later.
 - Nothing is saved unless the user asks. `q` and Ctrl-C ask about unsaved changes, and a second Ctrl-C
-  discards them. So does a signal, or closing the terminal.
+  discards them. So does a signal, or closing the terminal, and there's no recovery file.
 - A number that's too wide for the screen is shown as `#` signs, and never in part. Only an
   entry that's being typed scrolls instead. A name that's too wide is cut short, and ends in `…`.
