@@ -18,6 +18,8 @@ const end = "\x1b[F"
 const escape = "\x1b"
 const page_up = "\x1b[5~"
 const page_down = "\x1b[6~"
+const tab = "\t"
+const shift_tab = "\x1b[Z"
 
 fn pasted(text: Str) -> Text { "\x1b[200~{text}\x1b[201~" }
 
@@ -177,6 +179,56 @@ test "an entry that's canceled or left blank changes nothing" {
   var screen = Screen.new()
   _ = screen.press(each("5" + escape, "\r\r"))
   expect screen.app.mode is :browsing and screen.app.book.plan.units == shop().plan.units
+}
+
+const bike_shop_text: [u8] = embed "../examples/bike-shop.csv"
+
+fn open_bike_shop() -> Screen {
+  Fs.files["shop.csv"] = copy bike_shop_text
+  open_forecast((80, 24))
+}
+
+// Road bike, North, Jan 2027, which is 90.
+const first_figure = Position { row: 3, column: 2 }
+const to_first_figure = down.repeat(3) + right.repeat(2)
+
+test "Down ends an entry, and each entry is a step to undo" {
+  var screen = open_bike_shop()
+  text = screen.press(to_first_figure + "100" + down + "200\r")
+  expect text.contains("Road bike, South, Jan 2027: 200 (was 125)")
+  expect screen.units()[0] == 100 and screen.units().sum() == 27_000
+  expect screen.press("z").contains("Road bike, South, Jan 2027: 125 ·")
+  expect screen.units()[0] == 100 and screen.units().sum() == 26_925
+}
+
+test "Right, Tab and Shift-Tab end an entry, and its message stays" {
+  var screen = open_bike_shop()
+  text = screen.press(to_first_figure + "100" + right + "110" + tab + "130" + shift_tab)
+  expect text.contains("340▲ 100▲ 110▲ 130▲") and screen.units().sum() == 26_945
+  expect text.contains("Road bike, North, Feb 2027: 110") and text.contains("\n120 → 130.\n")
+
+  before = screen.units()
+  expect screen.press("\r" + down).contains("Road bike, South, Feb 2027: 140")
+  expect screen.units() == before and screen.app.mode is :browsing
+}
+
+test "a refused entry closes, and the cursor stays on its cell" {
+  var screen = open_bike_shop()
+  expect screen.press(to_first_figure + "l100" + down)
+    .contains("Refused: every figure here is frozen by a lock.")
+  expect screen.units()[0] == 90 and screen.app.cursor == first_figure
+  expect screen.app.mode is :browsing
+  expect screen.press("u*2" + tab).contains("Refused: type a whole number")
+  expect screen.units()[0] == 90 and screen.app.cursor == first_figure
+  expect screen.app.mode is :browsing
+}
+
+test "a key ends an entry even at the edge of the grid" {
+  var screen = open_bike_shop()
+  expect screen.press("30000" + up).contains("Grand total: 30,000")
+  _ = screen.press("28000" + end)
+  expect screen.units().sum() == 28_000
+  expect screen.app.cursor == Position { row: 0, column: screen.app.grid.columns.size - 1 }
 }
 
 test "an empty cell can't be typed over" {
@@ -472,9 +524,9 @@ fn write_forecast(lines: [Line]) -> Model {
   Model(figures, Version { units, locks: Set() })
 }
 
-fn open_forecast() -> Screen {
+fn open_forecast(size: (Int, Int) = (100, 20)) -> Screen {
   app = App.new(forecast_file.parse(Fs.files["shop.csv"].utf8_lossy()))
-  Screen { app, session: ui.Session.new((100, 20)) }
+  Screen { app, session: ui.Session.new(size) }
 }
 
 // Returns the names of a cell's row and column.
