@@ -21,6 +21,9 @@ const page_down = "\x1b[6~"
 const tab = "\t"
 const shift_tab = "\x1b[Z"
 
+const moving_keys = [up, down, left, right, page_up, page_down, home, end, tab, shift_tab]
+type Below10 = Int where 0 <= it < 10
+
 fn pasted(text: Str) -> Text { "\x1b[200~{text}\x1b[201~" }
 
 type Screen { app: App, session: ui.Session, path: Path = "shop.csv" }
@@ -74,6 +77,25 @@ test "Up, Left and Page Up go back the way that Down, Right and Page Down came" 
   _ = screen.press(down + right + there)
   expect screen.app.cursor != Position { row: 1, column: 1 }
   _ = screen.press(back)
+  expect screen.app.cursor == Position { row: 1, column: 1 }
+}
+
+test "Tab and Shift-Tab move one cell across, and stop at the edges" {
+  var screen = Screen.new()
+  for column in [1, 2, 3, 4, 4] {
+    _ = screen.frame(tab)
+    expect screen.app.cursor == Position { column }
+  }
+
+  for column in [3, 2, 1, 0, 0] {
+    _ = screen.frame(shift_tab)
+    expect screen.app.cursor == Position { column }
+  }
+}
+
+test "no key moves the cursor behind a dialog" {
+  var screen = Screen.new()
+  _ = screen.frame(down + right + "l" + each("g", "L", "?", "q") + moving_keys[each(0..10)])
   expect screen.app.cursor == Position { row: 1, column: 1 }
 }
 
@@ -229,6 +251,34 @@ test "a key ends an entry even at the edge of the grid" {
   _ = screen.press("28000" + end)
   expect screen.units().sum() == 28_000
   expect screen.app.cursor == Position { row: 0, column: screen.app.grid.columns.size - 1 }
+}
+
+type Entry = number(u16) | empty | not_a_number | over_a_lock(u8)
+
+fn Entry.keys(self) -> Text {
+  match self {
+    :number(units) => "{units}"
+    :empty => "\r"
+    :not_a_number => "*2"
+    :over_a_lock(units) => "l{units}"
+  }
+}
+
+test "a key that moves accepts an entry as Enter does, and then moves unless it was refused" (
+  steps: [(Entry, Below10); 12],
+) {
+  var screen = Screen.new((80, 12)), with_enter = Screen.new((80, 12))
+  for (entry, key) in steps {
+    cell = with_enter.app.cursor
+    _ = with_enter.frame(entry.keys() + "\r")
+    expect with_enter.app.cursor == cell
+    notice = with_enter.app.notice
+    if notice is not some(:refused(_)) { _ = with_enter.frame(moving_keys[key]) }
+
+    _ = screen.frame(entry.keys() + moving_keys[key])
+    expect screen.app.mode is :browsing and screen.app.notice == notice
+    expect screen.app.cursor == with_enter.app.cursor and screen.app.book == with_enter.app.book
+  }
 }
 
 test "an empty cell can't be typed over" {
@@ -499,8 +549,9 @@ type Action =
   | save
   | quit_and_reopen
 
-// Each action is taken on a cell that's so many rows down and columns across.
-data Turn { row: Below8, column: Below8, action: Action }
+// Each action is taken on a cell that's so many rows down and columns across. An entry ends with
+// one of the `moving_keys`, or else with Enter.
+data Turn { row: Below8, column: Below8, action: Action, moving_key: Below10? = none }
 
 // Writes shop.csv, and returns a model of it.
 fn write_forecast(lines: [Line]) -> Model {
@@ -577,11 +628,12 @@ fn take_turn(edit screen: Screen, edit model: Model, turn: Turn) {
   total = text.lines().first_where(line => line.contains(" · last year"))?.cut(':').0
   expect if total is some(name) { model.beneath(names_in(name)) == parts } else { parts.is_empty() }
 
+  ending = if turn.moving_key is some(key) { moving_keys[key] } else { "\r" }
   match turn.action {
-    :type_over(target) => expect_entry(edit screen, edit model, names, target)
+    :type_over(target) => expect_entry(edit screen, edit model, names, target, ending)
     :scale(percent) => {
       target = parts.sum(i => model.now().units[i]) * percent / 100
-      expect_entry(edit screen, edit model, names, target)
+      expect_entry(edit screen, edit model, names, target, ending)
     }
     :lock | :unlock => {
       _ = screen.frame(if turn.action is :lock { "l" } else { "u" })
@@ -613,8 +665,8 @@ fn take_turn(edit screen: Screen, edit model: Model, turn: Turn) {
   screen.expect_shows(model)
 }
 
-fn expect_entry(edit screen: Screen, edit model: Model, names: [Text], target: Int) {
-  _ = screen.frame("{target}\r")
+fn expect_entry(edit screen: Screen, edit model: Model, names: [Text], target: Int, ending: Str) {
+  _ = screen.frame("{target}{ending}")
   expect (screen.app.notice is some(:refused(_))) == not model.type_over(names, target)
 
   said = if screen.app.notice is some(:done(text)) {
