@@ -1,8 +1,7 @@
 # Notes
 
 ## Open questions about the spec
-- **Should Up, Down or Tab accept an entry and move on, as in a spreadsheet?** We assume not. They do
-  nothing in an entry, so 100, Down, 200 is one entry of 100200, which waits for Enter.
+None.
 
 ## Rules that must always hold
 1. Every total is the sum of the whole-number figures beneath it, in every view.
@@ -13,6 +12,7 @@
    nothing, and one that they can absorb is accepted.
 5. Swapping or regrouping rows and columns never changes a figure.
 6. What I save is what I get back, and a save never leaves half a file.
+7. An entry applies to the cell where I typed it, and a key that moves always ends it.
 
 ## Other rules that a user would notice
 - Odd units go to the figures whose shares lost most in rounding, and in a tie to the earlier row of
@@ -25,6 +25,8 @@
 - Typing the value that a total already has is accepted, even if it's locked, and changes nothing.
 - An entry is a plain whole number. Commas are allowed only between thousands, and signs aren't.
   Any character that isn't a command starts one, so `*2` is refused, and isn't taken for 2.
+- In an entry, `t` and `b` are text and don't move, so `5b` is refused, and isn't taken for 5.
+- An entry's message stays on the screen after the key that ended it has moved the cursor.
 - A cell with no figures can't be typed over or locked. The program never adds a row to the forecast.
 - Locks can overlap. A figure stays frozen until every lock over it is removed, and `u` removes only
   the cell's own lock.

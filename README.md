@@ -11,7 +11,9 @@ the road bikes. Then press Up, type `10000` and press Enter: the other bikes tak
 
 | Key | What it does |
 |-|-|
-| Arrows, Page Up, Page Down, Home, End, `t`, `b` | Move. `t` and `b` go to the top and the bottom |
+| Arrows, Page Up, Page Down, Home, End | Move |
+| Tab, Shift-Tab | Move one cell right or left, and stop at the edge |
+| `t`, `b` | Go to the top or the bottom |
 | A digit, a paste, or Enter | Type over the cell. Enter accepts, and Esc cancels |
 | `p` | Spread by current sizes, or by last year's pattern |
 | `l`, `u`, `L` | Lock the cell, unlock it, or list all the locks |
@@ -19,6 +21,10 @@ the road bikes. Then press Up, type `10000` and press Enter: the other bikes tak
 | `x` | Swap the rows and columns |
 | `z`, `y` | Undo or redo |
 | `s`, `q`, `?` | Save, quit, or show help |
+
+In an entry, the arrows, Page Up, Page Down, Home, End, Tab and Shift-Tab accept it just as Enter
+does, for the cell where you typed it, and then move. Enter doesn't move. If the entry is refused, it
+closes, the screen says why and the cursor stays. An empty entry just closes, and the cursor moves.
 
 Cells that your last step changed light up, and stay yellow until you save. `▲` and `▼` mean higher
 or lower than when it was saved, and `~` means the same total with different figures beneath it.

@@ -89,6 +89,9 @@ pub fn App.scope_at(self, at: Position) -> Scope? {
 
 // Moves the cursor, which stops at the edges of the grid.
 pub fn App.move(edit self, rows: Int, columns: Int) {
+  // An open entry would follow the cursor to another cell.
+  proved require @mode is not :typing(_)
+
   @cursor = Position {
     row: (@cursor.row + rows).clamp(0, @grid.rows.size - 1),
     column: (@cursor.column + columns).clamp(0, @grid.columns.size - 1),

@@ -9,8 +9,11 @@ const max_list_rows = 10
 
 const help_lines = [
   ("Arrows", "move, as do Page Up, Page Down, Home and End"),
+  ("Tab", "move right, or left with Shift-Tab"),
   ("t  b", "go to the top or the bottom"),
-  ("0-9  Enter", "type over the cell"),
+  ("0-9  Enter", "type over the cell. Enter accepts, and Esc cancels"),
+  ("", "Arrows, Page Up, Page Down, Home, End, Tab and"),
+  ("", "Shift-Tab accept it too, and then move"),
   ("p", "spread by current sizes, or by last year's pattern"),
   ("l  u  L", "lock the cell, unlock it, or list all the locks"),
   ("g", "choose the groupings of the rows and columns"),

@@ -3,6 +3,7 @@ import extra/term_ui as ui
 import extra/tui { Style }
 import ./app { App }
 import ./dialogs
+import ./grid { Grid }
 import ./grid_view { Room }
 import ./labels
 import ./saving
@@ -73,7 +74,7 @@ fn title_bar(app: App, file_name: Str) {
 }
 
 fn grid_area(edit app: App, room: Room) {
-  if app.mode is :browsing { cursor_keys(edit app, room) }
+  if app.mode.is_on_grid() { cursor_keys(edit app, room) }
 
   // This gives the same answer in every pass, so it needn't be in a handler.
   app.scroll = grid_view.scroll_to_cursor(app, room)
@@ -81,16 +82,43 @@ fn grid_area(edit app: App, room: Room) {
 }
 
 fn cursor_keys(edit app: App, room: Room) {
-  if ui.is_pressed(:up) { app.move(-1, 0) }
-  if ui.is_pressed(:down) { app.move(1, 0) }
-  if ui.is_pressed(:left) { app.move(0, -1) }
-  if ui.is_pressed(:right) { app.move(0, 1) }
-  if ui.is_pressed(:page_up) { app.move(-room.rows, 0) }
-  if ui.is_pressed(:page_down) { app.move(room.rows, 0) }
-  if ui.is_pressed(:home) { app.move(0, -app.grid.columns.size) }
-  if ui.is_pressed(:end) { app.move(0, app.grid.columns.size) }
+  // These are intercepted, or the entry's input would take some, and Tab would move the focus.
+  ui.intercept_keys(event => {
+    motion = motion_for(event, app.grid, room) else return false
+    enter_and_move(edit app, motion)
+    true
+  })
+
+  // In an entry, a letter is text.
+  if app.mode is not :browsing { return }
   if ui.is_pressed(:char('t')) { app.move(-app.grid.rows.size, 0) }
   if ui.is_pressed(:char('b')) { app.move(app.grid.rows.size, 0) }
+}
+
+data Motion { rows: Int = 0, columns: Int = 0 }
+
+fn motion_for(event: tui.Event, grid: Grid, room: Room) -> Motion? {
+  match event {
+    :key(:up, :plain) => Motion { rows: -1 }
+    :key(:down, :plain) => Motion { rows: 1 }
+    :key(:left, :plain) | :key(:tab, :shift) => Motion { columns: -1 }
+    :key(:right | :tab, :plain) => Motion { columns: 1 }
+    :key(:page_up, :plain) => Motion { rows: -room.rows }
+    :key(:page_down, :plain) => Motion { rows: room.rows }
+    :key(:home, :plain) => Motion { columns: -grid.columns.size }
+    :key(:end, :plain) => Motion { columns: grid.columns.size }
+    else => none
+  }
+}
+
+fn enter_and_move(edit app: App, motion: Motion) {
+  // An open entry is accepted as it was typed, for the cell where it was typed.
+  claim if old app.mode is :typing(_) { App.enter.calls.size == 1 and app.mode is :browsing }
+  claim before App.enter(at, typed) { identical(at, old app) and old app.mode == :typing(typed) }
+  claim if app.notice is some(:refused(_)) { app.cursor == old app.cursor }
+
+  if app.mode is :typing(typed) { app.enter(typed) }
+  if app.notice is not some(:refused(_)) { app.move(motion.rows, motion.columns) }
 }
 
 fn command_keys(edit app: App, path: Path) {

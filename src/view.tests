@@ -253,6 +253,11 @@ test "a key ends an entry even at the edge of the grid" {
   expect screen.app.cursor == Position { row: 0, column: screen.app.grid.columns.size - 1 }
 }
 
+test "Backspace takes back the last character of an entry" {
+  var screen = Screen.new()
+  expect screen.press("20905\x7f" + down).contains("1,045 → 2,090")
+}
+
 type Entry = number(u16) | empty | not_a_number | over_a_lock(u8)
 
 fn Entry.keys(self) -> Text {
@@ -501,22 +506,27 @@ test "save and quit doesn't quit if the save fails" {
 
 test "? lists the keys and marks" {
   var screen = Screen.new()
-  expect screen.press("?").contains("z y undo or redo")
+  text = screen.press("?")
+  expect text.contains("z y undo or redo") and text.contains("move right, or left with Shift-Tab")
+  expect text.contains("accept it too, and then move") and text.contains("escape close")
   expect not screen.press(escape).contains("Keys and marks")
 }
 
 test "whatever keys are pressed, only an entry, undo or redo changes a figure" (choices: List<u8>) {
+  keys: List<tui.Key> = [:up, :down, :left, :right, :page_up, :page_down, :home, :end, :tab]
+  moves = keys.map(key => tui.Event.key(key, :plain)) + [tui.Event.key(:tab, :shift)]
   var screen = Screen.new((60, 14))
   _ = screen.frame("")
   for choice in choices.first_items(40) {
-    // The session doesn't list the keys that `on_event` takes.
-    var events = screen.session.active_events()
+    // The session doesn't list the keys that `on_event` or `intercept_keys` takes.
+    var events = screen.session.active_events() + moves
     for char in "0123456789-+.,".chars { events.push(:key(:char(char), :plain)) }
     event = events[choice % events.size]
     before = screen.units()
+    ends_entry = screen.app.mode is :typing(_) and moves.has(event)
     screen.session.send_event(event)
     _ = screen.frame("")
-    expect screen.units() == before or event is :key(:enter | :char('z' | 'y'), _)
+    expect screen.units() == before or ends_entry or event is :key(:enter | :char('z' | 'y'), _)
   }
 }
 

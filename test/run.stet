@@ -24,7 +24,7 @@ fn main() {
   program.wait_for("Grand total: 60")
   program.press("bl", "Locked Road, South.")
   program.press("t29\r", "the frozen figures alone add up to 30.")
-  program.press("90\r", "60 → 90")
+  program.press("90\t", "60 → 90")
   program.press("xs", "Saved.")
   program.quit()
   saved = io.read_text("plan.csv")
