@@ -119,6 +119,47 @@ test "a long name doesn't leave part of a number under the grid" {
   expect screen.press("b" + end).contains("Jan 2027: ####…")
 }
 
+const medium_bike = "Trailblazer full-suspension mountain bike 29in, medium"
+const large_bike = "Trailblazer full-suspension mountain bike 29in, large"
+const baltics = "Northern Europe and the Baltics"
+
+// Opens a forecast for a quarter, in which each figure is 1,200 and was 1,100 last year.
+fn open_named(products: [Str], regions: [Str], size: (Int, Int)) -> Screen {
+  var text = "category,product,region,month,units,last_year\n"
+  for product in products {
+    for region in regions {
+      for month in 1..=3 {
+        text.add("Mountain bikes,\"{product}\",\"{region}\",2027-0{month},1200,1100\n")
+      }
+    }
+  }
+
+  Screen { app: App.new(forecast_file.parse(text)), session: ui.Session.new(size) }
+}
+
+fn open_look_alikes(size: (Int, Int) = (80, 24)) -> Screen {
+  open_named([medium_bike, large_bike], [baltics, "Northern Europe and Iceland"], size)
+}
+
+test "the details tell apart names that begin alike" {
+  var screen = open_look_alikes()
+  expect screen.press(to_first_figure).lines()[20..22]
+    == ["{medium_bike},", "{baltics}, Jan 2027: 1,200 · last year 1,100 · 1 figure"]
+}
+
+test "the list of locks tells apart names that begin alike" {
+  var screen = open_look_alikes()
+  first = ui.highlighted_text(screen.frame(to_first_figure + "l" + down.repeat(3) + "ltL"))
+  medium_lock = screen.app.book.plan.locks.keys()[0]
+  second = ui.highlighted_text(screen.frame(down))
+  for (selected, product) in [(first, medium_bike), (second, large_bike)] {
+    expect selected.words().list().join(" ").contains("{product}, {baltics}, Jan 2027 1,200")
+  }
+
+  _ = screen.frame("u")
+  expect screen.app.book.plan.locks.keys() == [medium_lock]
+}
+
 fn numbers_in(text: Str) -> List<Text> {
   others = ascii_set_where(c => c is not ('0'..='9' | ','))
   ascii = text.char_list().map(char => if Int(char) < 128 { "{char}" } else { " " }).join("")
