@@ -167,6 +167,115 @@ fn numbers_in(text: Str) -> List<Text> {
   runs.filter(run => not run.is_empty())
 }
 
+// Names have words, numbers, wide characters and tabs, and may go on for lines without a space.
+type NamePart = word(Below24) | number(u16) | wide(Below8) | space | comma | tab
+
+fn name_from(parts: [NamePart]) -> Text {
+  texts: List<Text> = parts.map(part => match part {
+    :word(size) => "m".repeat(size + 1)
+    :number(value) => "v{Int(value).with_commas()}"
+    :wide(size) => "車".repeat(size + 1)
+    :space => " "
+    :comma => ", "
+    :tab => "\t"
+  })
+
+  "A{texts.join("")}z"
+}
+
+fn without_spaces(text: Str) -> Text { text.words().list().join("") }
+
+// Checks the lines that show `whole`, where a line has room for so many columns.
+fn expect_wrapped(lines: [Str], whole: Str, columns: Int) {
+  expect 1 <= lines.size <= 3
+  for line in lines {
+    expect numbers_in(line).all(number => numbers_in(whole).has(number))
+  }
+
+  // This counts a tab at its widest.
+  width = tui.display_width(whole.replace("\t", " ".repeat(8)))
+  if width <= columns { expect lines.size == 1 }
+  shown = without_spaces(lines.join(""))
+  if shown == without_spaces(whole) { return }
+
+  // It's cut only if three lines are too few. Two of them may end early, before a number.
+  (kept, rest) = shown.cut_text("…")
+  expect rest is not none and lines.size == 3 and width > 3 * columns - 2 * "65,535,".size
+  expect without_spaces(whole).starts_with(kept.trim_end_chars("#"))
+}
+
+// Returns the lines between the rule under the grid and the notice.
+fn details_in(frame: tui.Frame) -> List<Text> {
+  lines = frame.text().lines()
+  rule = lines.find_last_where(line => line.starts_with("─")) else panic("there's a rule")
+  notice =
+    lines.find_last_where(line => line.contains("Type a number")) else panic("there's a hint")
+  lines[rule + 1..notice].map(line => "{line}")
+}
+
+type Columns = Int where 30 <= it <= 120
+
+test "whatever the names, the details and the selected lock are whole if three lines can hold them" (
+  product_parts: [NamePart; 12],
+  region_parts: List<NamePart>,
+  columns: Columns,
+) {
+  product = name_from(product_parts)
+  region = name_from(region_parts)
+  name = "{product}, {region}, Jan 2027"
+  var screen = open_named([product], [region], (columns, 24))
+  details = details_in(screen.frame(to_first_figure))
+  expect_wrapped(
+    details.map(line => line[..]),
+    "{name}: 1,200 · last year 1,100 · 1 figure",
+    columns - 1,
+  )
+
+  // The title bar, a column's heading and the cursor's row are highlighted too.
+  selected = ui.highlighted_text(screen.frame("ltL")).lines()[3..].map(line => "{line}")
+  expect selected.last()?.trim_end().ends_with(" 1,200") == true
+  expect_wrapped(selected.map(line => line[..]), "{name} 1,200", min(columns, 60) - 5)
+}
+
+test "however few lines there are, long details leave the cursor's cell in view" {
+  // These are the shortest screens that have a row of the grid.
+  (columns, rows) = each((45, 10), (80, 9))
+  var screen = open_look_alikes((columns, rows + each(0..4)))
+  _ = screen.frame(right + right + down + down)
+  for key in [down, down, down, down, down, up, page_up, page_down, "b"] {
+    expect ui.highlighted_text(screen.frame(key)).lines().last()?.contains("00") == true
+    expect ui.highlighted_text(screen.frame("77")).lines().last()?.contains("77") == true
+    _ = screen.frame(escape)
+  }
+}
+
+test "however many locks and few lines there are, the selected lock is in view" {
+  regions = ["Northern Europe and Iceland", baltics, "Iberia", "Alps"]
+  var screen = open_named([medium_bike, large_bike], regions.map(r => r), (80, each(6, 9, 13, 24)))
+  _ = screen.frame(right + right + ("l" + down).repeat(12) + "L")
+  locks = screen.app.book.plan.locks.keys()
+  for (key, at) in List.filled_by(11, i => (down, i + 1)) + [(home, 0), (end, 11), (up, 10)] {
+    words =
+      screen.press(key).lines().map(line => line.split_text("│").list().reversed().get(1) else "")
+    total = screen.app.book.totals.get(locks[at]).units.with_commas()
+    expect without_spaces(words.join("").replace("┃", ""))
+      .contains(without_spaces(screen.app.names.describe(locks[at]) + total))
+  }
+}
+
+test "paging passes no row unseen, though the details change in height" {
+  var screen = open_named([medium_bike, "B", large_bike, "D"], [baltics, "N"], (45, each(11..16)))
+  (start, key) = each(("t", page_down), ("b", page_up))
+  var seen = Set<Int>(), keys = "{start}"
+  for _ in screen.app.grid.rows.value {
+    in_view = screen.press(keys).lines().count(line => line.contains("│")) - 2
+    for below in 0..in_view { seen.add(screen.app.scroll.row + below) }
+    keys = key
+  }
+
+  expect seen.size == screen.app.grid.rows.size
+}
+
 test "however narrow the screen is, each number on it is one that a wide screen shows" {
   keys = each("", "987654321\r", "-\r", "blt1\r", "lL")
   forecast =
@@ -312,8 +421,11 @@ fn Entry.keys(self) -> Text {
 
 test "a key that moves accepts an entry as Enter does, and then moves unless it was refused" (
   steps: [(Entry, Below10); 12],
+  has_long_names: Bool,
 ) {
-  var screen = Screen.new((80, 12)), with_enter = Screen.new((80, 12))
+  // With long names, an entry can change how many rows there are to a page.
+  var screen = if has_long_names { open_look_alikes((80, 12)) } else { Screen.new((80, 12)) }
+  var with_enter = Screen { app: screen.app, session: ui.Session.new((80, 12)) }
   for (entry, key) in steps {
     cell = with_enter.app.cursor
     _ = with_enter.frame(entry.keys() + "\r")
