@@ -52,3 +52,8 @@ None.
   discards them. So does a signal, or closing the terminal, and there's no recovery file.
 - A number that's too wide for the screen is shown as `#` signs, and never in part. Only an
   entry that's being typed scrolls instead. A name that's too wide is cut short, and ends in `…`.
+- The details and the selected lock break their lines between names and facts if that shows them
+  whole, or else between words, or else inside a word. On a short screen the details take fewer than
+  three lines, so that the cursor's row stays in view. An entry takes as many lines as they do.
+- Page Up and Page Down move by as many rows as are in view, or by fewer if the new cell's details
+  leave fewer, so no row is passed unseen.

@@ -30,6 +30,10 @@ Cells that your last step changed light up, and stay yellow until you save. `▲
 or lower than when it was saved, and `~` means the same total with different figures beneath it.
 `■` is wholly frozen by a lock, `□` is partly frozen, and `·` has no figures.
 
+The details under the grid take up to three lines, and so does the selected lock in the list of
+locks. That's at most 237 columns of details on a screen that's 80 wide, and 165 for a lock with its
+total. What doesn't fit is cut short, and ends in `…`. A number is never split between lines.
+
 ## The file
 It's a UTF-8 CSV file, separated by commas, semicolons or tabs, with one row for each product, region
 and month that has a forecast. The first line names the columns, in any order. Others are kept.

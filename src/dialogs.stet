@@ -81,18 +81,38 @@ pub fn locks(edit app: App, selected: Size) {
     if scopes.is_empty() {
       ui.label("Nothing is locked.")
     } else {
-      height: ui.Length = :fixed(min(scopes.size, max_list_rows))
-      chosen = ui.list("locks", scopes.size, selected, height: height, i => ui.row(gap: 1, () => {
-        ui.label(app.names.describe(scopes[i]), width: :fill)
+      chosen = ui.list("locks", scopes.size, selected, height: :at_most(max_list_rows), i => {
+        name = app.names.describe(scopes[i])
         total = app.book.totals.get(scopes[i]).units.with_commas()
-        labels.with_numbers(total, width: :fixed(total.size))
-      }))
+        if i == selected {
+          selected_lock(name, total)
+        } else {
+          beside_total(total, () => ui.label(name, width: :fill))
+        }
+      })
 
       app.mode = :listing_locks(chosen)
       if ui.is_pressed(:char('u'), help: "unlock") { app.unlock(scopes[chosen]) }
     }
 
     footer(edit app)
+  })
+}
+
+fn beside_total(total: Str, draw_name: fn()) {
+  ui.row(gap: 1, () => {
+    draw_name()
+    labels.with_numbers(total, width: :fixed(total.size))
+  })
+}
+
+fn selected_lock(name: Str, total: Str) {
+  ui.with_size(height: :fit, (columns, _) => {
+    // The total is wrapped with the name, so that the last line has room for it.
+    var lines = labels.wrap("{name} {total}", columns)
+    last = lines.pop() else panic("there's always a line")
+    for line in lines { labels.with_numbers(line) }
+    beside_total(total, () => labels.with_numbers(last.trim_suffix(total).trim_suffix(" ")))
   })
 }
 

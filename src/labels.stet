@@ -1,8 +1,12 @@
-// A line of text that may have numbers in it.
+// Lines of text that may have numbers in them.
+import unicode
 import extra/term_ui as ui
 import extra/tui { Style }
 
 const number_chars = ascii_set("0123456789,")
+
+// How many lines the details of a cell, or the name of a lock, may take.
+pub const max_lines = 3
 
 // Like `ui.label`, but it never shows part of a number, which would read as a smaller one.
 pub fn with_numbers(text: Str, style: Style = Style {}, width: ui.Length = :fill) {
@@ -22,8 +26,74 @@ fn shortened(text: Str, columns: Size) -> Text {
   words + "#".repeat(kept.size - words.size) + "…"
 }
 
+// Where a line may end, from the easiest to read to the one that fits the most.
+type Break = after_phrase | after_word | outside_number
+
+fn Break.is_between(self, before: Str, after: Str) -> Bool {
+  if after.starts_with(" ") { return false }
+  match self {
+    :after_phrase => [", ", ": ", " · "].any(mark => before.ends_with(mark))
+    :after_word => before.ends_with(" ")
+    :outside_number => not (is_in_number(before.bytes.last()) and is_in_number(after.get(0)))
+  }
+}
+
+// A name may have a number such as 27.5 in it.
+fn is_in_number(byte: u8?) -> Bool { byte is some('0'..='9' | ',' | '.') }
+
+// Splits the text into at most `max_count` lines, each of which starts with the indent, and never
+// in the middle of a number. The caller has to cut a line that's too wide. That's either the last,
+// which holds all that's left, or one with a number that no line could hold.
+pub fn wrap(text: Str, columns: Size, max_count: Size = max_lines, indent: Str = "") -> List<Text> {
+  var lines = List<Text>()
+  for at in Break.all {
+    lines = wrap_at(at, text, columns, max_count, indent)
+    if lines.all(line => tui.display_width(line) <= columns) { break }
+  }
+
+  lines
+}
+
+fn wrap_at(at: Break, text: Str, columns: Size, max_count: Size, indent: Str) -> List<Text> {
+  var lines = List<Text>(), start = 0
+  while lines.size < max_count - 1 and tui.display_width(indent + text[start..]) > columns {
+    end = start + (line_end(at, text[start..], columns, indent) else break)
+    lines.push(indent + text[start..end].trim_end_chars(" "))
+    start = end
+  }
+
+  lines.push(indent + text[start..])
+  lines
+}
+
+// Returns the last break that fits on the line, or else the first one.
+fn line_end(at: Break, text: Str, columns: Size, indent: Str) -> Size? {
+  var end: Size? = none, offset = 0
+  for grapheme in unicode.graphemes(text) {
+    offset += grapheme.size
+    if offset == text.size or not at.is_between(text[..offset], text[offset..]) { continue }
+    if tui.display_width(indent + text[..offset].trim_end_chars(" ")) > columns {
+      return end else offset
+    }
+
+    end = offset
+  }
+
+  end
+}
+
 test "only a number that's cut is hidden" {
   text = "to 1,200, spread"
   expect [4, 5, 6, 8, 9, 10, 15, 16].map(columns => shortened(text, columns))
     == ["to …", "to #…", "to ##…", "to ####…", "to 1,200…", "to 1,200,…", "to 1,200, spre…", text]
+}
+
+test "a line ends after a phrase if it can, or else after a word, and never in a number" {
+  text = "Bike 27.5, Far North: 1,200 · 1 figure"
+  expect wrap(text, 38) == [text]
+  expect wrap(text, 19) == ["Bike 27.5,", "Far North: 1,200 ·", "1 figure"]
+  expect wrap(text, 21, max_count: 2) == ["Bike 27.5, Far North:", "1,200 · 1 figure"]
+  expect wrap("Far North East: 1,200", 9) == ["Far North", "East:", "1,200"]
+  expect wrap("Frame27.5x1,200", 7) == ["Frame", "27.5x", "1,200"]
+  expect wrap("a 1,234,567 b c d e", 5, indent: " ") == [" a", " 1,234,567", " b c d e"]
 }

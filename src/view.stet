@@ -42,14 +42,7 @@ pub fn show(edit app: App, path: Path) {
   })
 
   title_bar(app, path.display())
-  ui.with_size((width, height) => grid_area(edit app, Room.of(app, width, height)))
-  ui.separator()
-  if app.mode is :typing(_) {
-    entry_line(edit app)
-  } else {
-    labels.with_numbers(" {cell_details(app)}")
-  }
-
+  ui.with_size((width, height) => grid_and_details(edit app, Area { width, height }))
   notice_line(app)
   if app.mode is :browsing { command_keys(edit app, path) }
 
@@ -73,19 +66,39 @@ fn title_bar(app: App, file_name: Str) {
   })
 }
 
-fn grid_area(edit app: App, room: Room) {
-  if app.mode.is_on_grid() { cursor_keys(edit app, room) }
+// The part of the screen that the grid shares with a separator and the details of a cell.
+data Area { width: Size, height: Size }
+
+// Returns the lines of details for the cursor's cell, and the room that they leave for the grid.
+fn Area.share(self, app: App) -> (List<Text>, Room) {
+  // Each line after the first costs the grid a row, and it needs one for the cursor.
+  most_rows = Room.of(app, @width, max(@height - 2, 0)).rows
+  details = labels.wrap(cell_details(app), @width, min(labels.max_lines, most_rows), indent: " ")
+  (details, Room.of(app, @width, max(@height - 1 - details.size, 0)))
+}
+
+fn grid_and_details(edit app: App, area: Area) {
+  if app.mode.is_on_grid() { cursor_keys(edit app, area) }
+  (details, room) = area.share(app)
 
   // This gives the same answer in every pass, so it needn't be in a handler.
   app.scroll = grid_view.scroll_to_cursor(app, room)
   ui.canvas((edit frame) => grid_view.draw(edit frame, app, room))
+  ui.separator()
+
+  // An entry takes as many lines as the details, so that starting one doesn't scroll the grid.
+  ui.column(height: :fixed(details.size), () => if app.mode is :typing(_) {
+    entry_line(edit app)
+  } else {
+    for line in details { labels.with_numbers(line) }
+  })
 }
 
-fn cursor_keys(edit app: App, room: Room) {
+fn cursor_keys(edit app: App, area: Area) {
   // These are intercepted, or the entry's input would take some, and Tab would move the focus.
   ui.intercept_keys(event => {
-    motion = motion_for(event, app.grid, room) else return false
-    enter_and_move(edit app, motion)
+    motion = motion_for(event, app.grid) else return false
+    enter_and_move(edit app, motion, area)
     true
   })
 
@@ -95,30 +108,41 @@ fn cursor_keys(edit app: App, room: Room) {
   if ui.is_pressed(:char('b')) { app.move(app.grid.rows.size, 0) }
 }
 
-data Motion { rows: Int = 0, columns: Int = 0 }
+type Motion = rows(Int) | columns(Int) | page(direction: Int)
 
-fn motion_for(event: tui.Event, grid: Grid, room: Room) -> Motion? {
+fn motion_for(event: tui.Event, grid: Grid) -> Motion? {
   match event {
-    :key(:up, :plain) => Motion { rows: -1 }
-    :key(:down, :plain) => Motion { rows: 1 }
-    :key(:left, :plain) | :key(:tab, :shift) => Motion { columns: -1 }
-    :key(:right | :tab, :plain) => Motion { columns: 1 }
-    :key(:page_up, :plain) => Motion { rows: -room.rows }
-    :key(:page_down, :plain) => Motion { rows: room.rows }
-    :key(:home, :plain) => Motion { columns: -grid.columns.size }
-    :key(:end, :plain) => Motion { columns: grid.columns.size }
+    :key(:up, :plain) => :rows(-1)
+    :key(:down, :plain) => :rows(1)
+    :key(:left, :plain) | :key(:tab, :shift) => :columns(-1)
+    :key(:right | :tab, :plain) => :columns(1)
+    :key(:page_up, :plain) => :page(-1)
+    :key(:page_down, :plain) => :page(1)
+    :key(:home, :plain) => :columns(-grid.columns.size)
+    :key(:end, :plain) => :columns(grid.columns.size)
     else => none
   }
 }
 
-fn enter_and_move(edit app: App, motion: Motion) {
+fn enter_and_move(edit app: App, motion: Motion, area: Area) {
   // An open entry is accepted as it was typed, for the cell where it was typed.
   claim if old app.mode is :typing(_) { App.enter.calls.size == 1 and app.mode is :browsing }
   claim before App.enter(at, typed) { identical(at, old app) and old app.mode == :typing(typed) }
   claim if app.notice is some(:refused(_)) { app.cursor == old app.cursor }
 
   if app.mode is :typing(typed) { app.enter(typed) }
-  if app.notice is not some(:refused(_)) { app.move(motion.rows, motion.columns) }
+  if app.notice is some(:refused(_)) { return }
+  match motion {
+    :rows(count) => app.move(count, 0)
+    :columns(count) => app.move(0, count)
+    :page(direction) => {
+      from = app.cursor.row
+      app.move(direction * area.share(app).1.rows, 0)
+
+      // The new cell's details may leave fewer rows in view, and none may be passed unseen.
+      while (app.cursor.row - from).abs() > area.share(app).1.rows { app.move(-direction, 0) }
+    }
+  }
 }
 
 fn command_keys(edit app: App, path: Path) {

@@ -112,9 +112,9 @@ test "a number that doesn't fit isn't shown in part" {
   expect screen.press("").contains("Total │ ################\n")
 }
 
-test "a long name doesn't leave part of a number under the grid" {
+test "a name that fills three lines doesn't leave part of a number under the grid" {
   var screen = Screen.new()
-  row = "Carbon road bike with disc brakes 54cm,Europe and Middle East,2027-01,1234567"
+  row = "{"m".repeat(196)},Europe and Middle East,2027-01,1234567"
   screen.app = App.new(forecast_file.parse("product,region,month,units\n{row}"))
   expect screen.press("b" + end).contains("Jan 2027: ####…")
 }
@@ -235,6 +235,11 @@ test "whatever the names, the details and the selected lock are whole if three l
   selected = ui.highlighted_text(screen.frame("ltL")).lines()[3..].map(line => "{line}")
   expect selected.last()?.trim_end().ends_with(" 1,200") == true
   expect_wrapped(selected.map(line => line[..]), "{name} 1,200", min(columns, 60) - 5)
+}
+
+test "a lock's name that fills three lines leaves its total, and no part of a number" {
+  var screen = open_named(["m".repeat(148)], ["N"], (80, 24))
+  expect screen.press(to_first_figure + "lL").contains("m, N, Jan #… 1,200")
 }
 
 test "however few lines there are, long details leave the cursor's cell in view" {
