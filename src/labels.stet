@@ -4,6 +4,7 @@ import extra/term_ui as ui
 import extra/tui { Style }
 
 const number_chars = ascii_set("0123456789,")
+const blanks = ascii_set(" \t")
 
 // How many lines the details of a cell, or the name of a lock, may take.
 pub const max_lines = 3
@@ -30,7 +31,7 @@ fn shortened(text: Str, columns: Size) -> Text {
 type Break = after_phrase | after_word | outside_number
 
 fn Break.is_between(self, before: Str, after: Str) -> Bool {
-  if after.starts_with(" ") { return false }
+  if after.skip(0, blanks) > 0 { return false }
   match self {
     :after_phrase => [", ", ": ", " · "].any(mark => before.ends_with(mark))
     :after_word => before.ends_with(" ")
@@ -58,7 +59,7 @@ fn wrap_at(at: Break, text: Str, columns: Size, max_count: Size, indent: Str) ->
   var lines = List<Text>(), start = 0
   while lines.size < max_count - 1 and tui.display_width(indent + text[start..]) > columns {
     end = start + (line_end(at, text[start..], columns, indent) else break)
-    lines.push(indent + text[start..end].trim_end_chars(" "))
+    lines.push(indent + text[start..end].trim_end_chars(blanks))
     start = end
   }
 
@@ -72,7 +73,7 @@ fn line_end(at: Break, text: Str, columns: Size, indent: Str) -> Size? {
   for grapheme in unicode.graphemes(text) {
     offset += grapheme.size
     if offset == text.size or not at.is_between(text[..offset], text[offset..]) { continue }
-    if tui.display_width(indent + text[..offset].trim_end_chars(" ")) > columns {
+    if tui.display_width(indent + text[..offset].trim_end_chars(blanks)) > columns {
       return end else offset
     }
 
@@ -96,4 +97,8 @@ test "a line ends after a phrase if it can, or else after a word, and never in a
   expect wrap("Far North East: 1,200", 9) == ["Far North", "East:", "1,200"]
   expect wrap("Frame27.5x1,200", 7) == ["Frame", "27.5x", "1,200"]
   expect wrap("a 1,234,567 b c d e", 5, indent: " ") == [" a", " 1,234,567", " b c d e"]
+}
+
+test "no line is spent on blanks" {
+  expect wrap("A{"\t".repeat(6)}      z, 1,200", 25) == ["A", "z, 1,200"]
 }

@@ -233,7 +233,7 @@ test "whatever the names, the details and the selected lock are whole if three l
 
   // The title bar, a column's heading and the cursor's row are highlighted too.
   selected = ui.highlighted_text(screen.frame("ltL")).lines()[3..].map(line => "{line}")
-  expect selected.last()?.trim_end().ends_with(" 1,200") == true
+  expect selected.last()?.words().list().last() == "1,200"
   expect_wrapped(selected.map(line => line[..]), "{name} 1,200", min(columns, 60) - 5)
 }
 
