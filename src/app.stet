@@ -10,6 +10,9 @@ import ./workbook { Workbook, is_step }
 // A row and a column of the grid.
 pub data Position { row: Size = 0, column: Size = 0 }
 
+// The part of the screen that the grid shares with a separator and the details of a cell.
+pub data Area { width: Size = 0, height: Size = 0 }
+
 // What the keys are going to.
 pub type Mode =
   | browsing
@@ -38,6 +41,8 @@ pub type App {
   pub readonly cursor: Position = Position {},
   // The cell at the top left of the screen.
   pub scroll: Position = Position {},
+  // Pages are measured by this, since an entry's shorter list of keys can leave the grid more room.
+  pub browsing_area: Area = Area {},
   pub readonly pattern: Pattern = :current,
   pub mode: Mode = :browsing,
   pub notice: Notice? = none,

@@ -1,7 +1,7 @@
 // What the screen shows, and what each key does.
 import extra/term_ui as ui
 import extra/tui { Style }
-import ./app { App }
+import ./app { App, Area }
 import ./dialogs
 import ./grid { Grid }
 import ./grid_view { Room }
@@ -66,20 +66,19 @@ fn title_bar(app: App, file_name: Str) {
   })
 }
 
-// The part of the screen that the grid shares with a separator and the details of a cell.
-data Area { width: Size, height: Size }
-
 // Returns the lines of details for the cursor's cell, and the room that they leave for the grid.
-fn Area.share(self, app: App) -> (List<Text>, Room) {
+fn share(area: Area, app: App) -> (List<Text>, Room) {
   // Each line after the first costs the grid a row, and it needs one for the cursor.
-  most_rows = Room.of(app, @width, max(@height - 2, 0)).rows
-  details = labels.wrap(cell_details(app), @width, min(labels.max_lines, most_rows), indent: " ")
-  (details, Room.of(app, @width, max(@height - 1 - details.size, 0)))
+  most_rows = Room.of(app, area.width, max(area.height - 2, 0)).rows
+  details =
+    labels.wrap(cell_details(app), area.width, min(labels.max_lines, most_rows), indent: " ")
+  (details, Room.of(app, area.width, max(area.height - 1 - details.size, 0)))
 }
 
 fn grid_and_details(edit app: App, area: Area) {
-  if app.mode.is_on_grid() { cursor_keys(edit app, area) }
-  (details, room) = area.share(app)
+  if app.mode is :browsing { app.browsing_area = area }
+  if app.mode.is_on_grid() { cursor_keys(edit app) }
+  (details, room) = share(area, app)
 
   // This gives the same answer in every pass, so it needn't be in a handler.
   app.scroll = grid_view.scroll_to_cursor(app, room)
@@ -94,11 +93,11 @@ fn grid_and_details(edit app: App, area: Area) {
   })
 }
 
-fn cursor_keys(edit app: App, area: Area) {
+fn cursor_keys(edit app: App) {
   // These are intercepted, or the entry's input would take some, and Tab would move the focus.
   ui.intercept_keys(event => {
     motion = motion_for(event, app.grid) else return false
-    enter_and_move(edit app, motion, area)
+    enter_and_move(edit app, motion)
     true
   })
 
@@ -124,7 +123,7 @@ fn motion_for(event: tui.Event, grid: Grid) -> Motion? {
   }
 }
 
-fn enter_and_move(edit app: App, motion: Motion, area: Area) {
+fn enter_and_move(edit app: App, motion: Motion) {
   // An open entry is accepted as it was typed, for the cell where it was typed.
   claim if old app.mode is :typing(_) { App.enter.calls.size == 1 and app.mode is :browsing }
   claim before App.enter(at, typed) { identical(at, old app) and old app.mode == :typing(typed) }
@@ -137,13 +136,15 @@ fn enter_and_move(edit app: App, motion: Motion, area: Area) {
     :columns(count) => app.move(0, count)
     :page(direction) => {
       from = app.cursor.row
-      app.move(direction * area.share(app).1.rows, 0)
+      app.move(direction * page_size(app), 0)
 
       // The new cell's details may leave fewer rows in view, and none may be passed unseen.
-      while (app.cursor.row - from).abs() > area.share(app).1.rows { app.move(-direction, 0) }
+      while (app.cursor.row - from).abs() > page_size(app) { app.move(-direction, 0) }
     }
   }
 }
+
+fn page_size(app: App) -> Size { share(app.browsing_area, app).1.rows }
 
 fn command_keys(edit app: App, path: Path) {
   // No key loses work without a question first.

@@ -408,6 +408,12 @@ test "a key ends an entry even at the edge of the grid" {
   expect screen.app.cursor == Position { row: 0, column: screen.app.grid.columns.size - 1 }
 }
 
+test "a page is as long from an entry as from the grid, though the list of keys is shorter" {
+  var screen = Screen.new((60, 12))
+  _ = screen.press(each("", "\r", "5") + page_down + each("", "\r") + page_down)
+  expect screen.app.cursor.row == 6
+}
+
 test "Backspace takes back the last character of an entry" {
   var screen = Screen.new()
   expect screen.press("20905\x7f" + down).contains("1,045 → 2,090")
@@ -427,10 +433,12 @@ fn Entry.keys(self) -> Text {
 test "a key that moves accepts an entry as Enter does, and then moves unless it was refused" (
   steps: [(Entry, Below10); 12],
   has_long_names: Bool,
+  is_narrow: Bool,
 ) {
-  // With long names, an entry can change how many rows there are to a page.
-  var screen = if has_long_names { open_look_alikes((80, 12)) } else { Screen.new((80, 12)) }
-  var with_enter = Screen { app: screen.app, session: ui.Session.new((80, 12)) }
+  // With long names, or on a narrow screen, an entry can change how many rows are in view.
+  size = (if is_narrow { 45 } else { 80 }, 12)
+  var screen = if has_long_names { open_look_alikes(size) } else { Screen.new(size) }
+  var with_enter = Screen { app: screen.app, session: ui.Session.new(size) }
   for (entry, key) in steps {
     cell = with_enter.app.cursor
     _ = with_enter.frame(entry.keys() + "\r")
