@@ -670,6 +670,43 @@ test "save and quit doesn't quit if the save fails" {
   expect screen.press("2090\rqs").contains("Not saved") and not screen.session.has_quit()
 }
 
+test "a save that fails at its last step leaves the work unsaved, even if it's undone" {
+  run_as_written()
+  var screen = open_bike_shop()
+  Fs.syncs_before_failure = 1  // The new file is synced, and its folder isn't.
+  expect screen.press("30000\rs").contains("Not saved") and open_forecast().units().sum() == 30_000
+  text = screen.press("z")
+  expect text.contains("Grand total: 26,915 ·") and text.contains("Unsaved changes")
+  expect not text.contains("▼") and not text.contains("~")
+  expect screen.press("q").contains("Quit?") and not screen.session.has_quit()
+
+  Fs.syncs_before_failure = none
+  expect screen.press(escape + "s").contains("Replace the file?")
+  expect screen.press(escape).contains("Unsaved changes")
+  expect screen.press("sr").contains("Saved.") and open_forecast().units().sum() == 26_915
+  _ = screen.press("q")
+  expect screen.session.has_quit()
+}
+
+test "after a save to a missing folder, Ctrl-C and q ask, even if the work is undone" {
+  var screen = open_bike_shop()
+  screen.path = "gone/plan.csv"
+  expect screen.press("30000\rsz\x03").contains("Quit?") and not screen.session.has_quit()
+  expect screen.press(escape + "q").contains("Quit?") and not screen.session.has_quit()
+  _ = screen.press("d")
+  expect screen.session.has_quit()
+}
+
+test "declining to replace a file isn't a failed save" {
+  run_as_written()
+  var screen = Screen.new()
+  Fs.files["shop.csv"] = copy "theirs".bytes
+  expect screen.press("2090\rs").contains("Replace the file?")
+  expect not screen.press(escape + "z").contains("Unsaved changes")
+  _ = screen.press("q")
+  expect screen.session.has_quit()
+}
+
 test "? lists the keys and marks" {
   var screen = Screen.new()
   text = screen.press("?")
