@@ -12,6 +12,8 @@ pub data Model {
   versions: List<Version>,
   at: Size = 0,
   saved: Version,
+  // Whether a save has said "Not saved" since the last one that succeeded.
+  has_failed_to_save: Bool = false,
   // The units before the latest step.
   previous: List<Int>,
   uses_last_year: Bool = false,
@@ -97,7 +99,10 @@ pub fn Model.go(edit self, steps: Int) {
 pub fn Model.save(edit self) {
   @saved = @now()
   @previous = @now().units
+  @has_failed_to_save = false
 }
+
+pub fn Model.is_unsaved(self) -> Bool { @has_failed_to_save or @now() != @saved }
 
 // Returns what a cell with these figures shows: its number, and then its two marks.
 pub fn Model.cell_text(self, parts: [Int]) -> Text {

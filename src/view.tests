@@ -4,7 +4,7 @@ import ./app { Position }
 import ./forecast_file
 import ./layout { Destination, Grouping }
 import ./plain_model { Model, PlainFigure, Version, names_in }
-import ./samples { shop }
+import ./samples { shop, shop_text }
 import ./scope { Scope }
 
 with Fs, Disk, FileInfo, FileControl = FakeDisk.new()
@@ -707,6 +707,45 @@ test "declining to replace a file isn't a failed save" {
   expect screen.session.has_quit()
 }
 
+// A failing save lets so many changes to the disk through, and fails the next.
+type SavingStep = type_over(u8) | lock | undo | save(failing_at: Below8?, replaces: Bool)
+
+test "whichever step of a save fails, the program quits unasked only if the file is as on the screen" (
+  steps: [SavingStep; 8],
+  undoes_all: Bool,
+  uses_ctrl_c: Bool,
+  power_cut: Below10,
+) {
+  run_as_written()  // The steps choose the faults.
+  Fs.files["shop.csv"] = copy shop_text.bytes
+  var screen = open_forecast()
+  for step in steps {
+    match step {
+      :type_over(units) => _ = screen.frame("{units}\r")
+      :lock => _ = screen.frame("l")
+      :undo => _ = screen.frame("z")
+      :save(failing_at, replaces) => {
+        Fs.failing_changes = if failing_at is some(count) { [count] } else { [] }
+        if screen.press("s").contains("Replace the file?") {
+          _ = screen.frame(if replaces { "r" } else { escape })
+        }
+
+        Fs.failing_changes = []
+      }
+    }
+  }
+
+  if undoes_all { _ = screen.frame("z".repeat(steps.size)) }
+  is_marked = screen.press("").contains("Unsaved changes")
+  expect screen.press(if uses_ctrl_c { "\x03" } else { "q" }).contains("Quit?") == is_marked
+  expect screen.session.has_quit() == not is_marked
+  if is_marked { return }
+
+  expect open_forecast().app.book.plan == screen.app.book.plan
+  Disk.restart(power_cut)
+  expect open_forecast().app.book.plan == screen.app.book.plan
+}
+
 test "? lists the keys and marks" {
   var screen = Screen.new()
   text = screen.press("?")
@@ -760,6 +799,7 @@ type Action =
   | undo
   | redo
   | save
+  | fail_to_save
   | quit_and_reopen
 
 // Each action is taken on a cell that's so many rows down and columns across. An entry ends with
@@ -803,7 +843,7 @@ fn Screen.names_at(self, at: Position) -> List<Text> {
 fn Screen.expect_shows(edit self, model: Model) {
   frame = @frame("")
   expect @units() == model.now().units
-  expect frame.text().contains("Unsaved changes") == (model.now() != model.saved)
+  expect frame.text().contains("Unsaved changes") == model.is_unsaved()
 
   lines = frame.text().lines().filter_map(line => line.cut_text("│").1)
   rows = lines[max(@app.grid.layout.columns.size, 1)..]
@@ -867,9 +907,15 @@ fn take_turn(edit screen: Screen, edit model: Model, turn: Turn) {
       expect screen.press("s").contains("Saved.")
       model.save()
     }
+    :fail_to_save => {
+      path = replace(edit screen.path, "gone/shop.csv")
+      expect screen.press("s").contains("Not saved")
+      screen.path = path
+      model.has_failed_to_save = true
+    }
     :quit_and_reopen => {
       _ = screen.frame("q")
-      expect screen.session.has_quit() == (model.now() == model.saved)
+      expect screen.session.has_quit() == not model.is_unsaved()
       screen = open_forecast()
       model = Model(model.figures, model.saved)
     }
