@@ -13,6 +13,8 @@ None.
 5. Swapping or regrouping rows and columns never changes a figure.
 6. What I save is what I get back, and a save never leaves half a file.
 7. An entry applies to the cell where I typed it, and a key that moves always ends it.
+8. Unless I choose to discard, `q` never quits while a failed save may have left other figures in the
+   file than those on my screen.
 
 ## Other rules that a user would notice
 - Odd units go to the figures whose shares lost most in rounding, and in a tie to the earlier row of
@@ -45,7 +47,7 @@ None.
 - Saving asks before it replaces a file that holds anything but what this run last read or saved.
   The program stays open after that question, even if the save was to quit.
 - If the disk fails at the very end of a save, the screen says "Not saved", but the file may already
-  hold the new forecast.
+  hold the new forecast. A later save of other figures then asks before it replaces that.
 - Locks are saved with the forecast, so they hold for whoever opens it. Anyone can remove one.
 - A lock in the file holds if any one row names it, and covers rows that were added beneath it later.
 - Nothing is saved unless the user asks. `q` and Ctrl-C ask about unsaved changes, and a second Ctrl-C

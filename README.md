@@ -30,6 +30,10 @@ Cells that your last step changed light up, and stay yellow until you save. `▲
 or lower than when it was saved, and `~` means the same total with different figures beneath it.
 `■` is wholly frozen by a lock, `□` is partly frozen, and `·` has no figures.
 
+After a save that says "Not saved", the work counts as unsaved until a save succeeds, even if you undo
+every step, so `q` and Ctrl-C ask. Declining to replace a file isn't a failed save. The marks on cells
+still compare with what was last opened or successfully saved.
+
 The details under the grid take up to three lines, and so does the selected lock in the list of
 locks. That's at most 237 columns of details on a screen that's 80 wide, and 165 for a lock with its
 total. What doesn't fit is cut short, and ends in `…`. A number is never split between lines.
@@ -81,7 +85,8 @@ edit that can be undone keeps another 8 MB or so.
 
 **Saving and quitting**
 - There are unsaved changes exactly when a figure or a lock differs from what was last opened or
-  saved. Nothing but a save writes a file, and the work counts as saved only if that write succeeded.
+  saved, or a save has failed since then. Stopping to ask about replacing the file isn't a failure.
+  Nothing but a save writes a file, and the work counts as saved only if that write succeeded.
   That the text it writes reads back as the same forecast is only tested.
 - A save writes to one path, and replaces different contents only if they're what this run last read
   or saved, or you pressed `r`. That the path is the one on the command line is only tested.

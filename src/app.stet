@@ -36,6 +36,8 @@ pub type App {
   pub readonly names: Frozen<Names>,
   // The file as it was last read or saved.
   pub readonly file_text: Frozen<Text>,
+  // Whether a save has failed since then. If so, the file may hold what that save was writing.
+  pub readonly has_failed_save: Bool = false,
   pub readonly book: Workbook,
   pub readonly grid: Grid,
   pub readonly cursor: Position = Position {},
@@ -57,6 +59,9 @@ pub type App {
   claim every method except [mark_saved] {
     identical(@book.saved, old @book.saved) and @file_text == old @file_text
   }
+  claim every method except [mark_saved, mark_not_saved] {
+    @has_failed_save == old @has_failed_save
+  }
   // Nor does any other command touch what can be undone.
   claim every method except [enter, lock_cell, unlock_cell, unlock, undo, redo, mark_saved] {
     identical(@book, old @book)
@@ -64,7 +69,7 @@ pub type App {
 
 pub fn App.new(forecast: Forecast) -> App {
   claim identical(result.book.plan, forecast.plan) and identical(result.book.saved, forecast.plan)
-  claim result.file_text.value == forecast.text
+  claim result.file_text.value == forecast.text and not result.has_failed_save
 
   layout = Layout.usual(has_categories: not forecast.names.categories.is_empty())
   App {
@@ -249,8 +254,24 @@ pub fn App.redo(edit self) {
 
 pub fn App.mark_saved(edit self, take file_text: Text) {
   @file_text = Frozen.of(file_text)
+  @has_failed_save = false
   @book.mark_saved()
   @notice = :done("Saved.")
+}
+
+pub fn App.mark_not_saved(edit self, reason: Str) {
+  @has_failed_save = true
+  @refuse("Not saved: {reason}")
+}
+
+// Whether there's a reason to ask before quitting.
+pub fn App.has_unsaved_changes(self) -> Bool {
+  claim result
+    == (@has_failed_save
+      or @book.plan.units.value != @book.saved.units.value
+      or @book.plan.locks != @book.saved.locks)
+
+  @has_failed_save or @book.differs_from_saved()
 }
 
 fn App.refuse(edit self, reason: Str) { @notice = :refused(reason) }

@@ -12,9 +12,10 @@ import ./forecast_file { Forecast }
 import ./saving
 import ./view
 
-// Only a save writes a file, or has the forecast count as saved.
+// Only a save writes a file, or has the forecast count as saved or not.
 claim never uses files except [files.read, saving.save]
 claim never uses App.mark_saved except [saving.save]
+claim never uses App.mark_not_saved except [saving.save]
 
 // Edits the unit forecast in FILE, a CSV file with the columns product, region, month and units.
 data Options {

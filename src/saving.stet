@@ -23,13 +23,20 @@ pub fn save(edit app: App, path: Path, may_replace: Bool = false) -> Bool {
     identical(app.book, earlier.book) and app.file_text == earlier.file_text
   }
 
+  // A write that fails may have replaced the file all the same. One that stops to ask hasn't.
+  claim app.has_failed_save
+    == (not result and (earlier.has_failed_save or write failed io.Error(_)))
+
+  // So once the disk has been touched, nothing but success lets the user quit unasked.
+  claim result or write failed Conflict(_) or app.has_unsaved_changes()
+
   app.mode = :browsing
   text = forecast_file.updated(app.file_text.value, app.book.plan)
   write(path, text, app.file_text.value, may_replace) catch e {
     match e {
       Conflict(_) => app.mode = :confirming_replace
       // The reason comes first, since a long path would push it off the screen.
-      io.Error(problem) => app.notice = :refused("Not saved: {problem.reason}: {problem.path}")
+      io.Error(problem) => app.mark_not_saved("{problem.reason}: {problem.path}")
     }
 
     return false

@@ -8,7 +8,6 @@ import ./grid_view { Room }
 import ./labels
 import ./saving
 import ./scope { grand_total }
-import ./workbook { Workbook }
 
 // `path` is where the forecast is saved.
 //
@@ -17,7 +16,7 @@ import ./workbook { Workbook }
 pub fn show(edit app: App, path: Path) {
   // It quits only if nothing is unsaved, or it has just saved, or the user chose to discard.
   claim before ui.quit() {
-    last Workbook.has_unsaved_changes returned false
+    last App.has_unsaved_changes returned false
       or last saving.save returned true
       or (last ui.is_pressed(key, _, _) returned true and key == :char('d'))
   }
@@ -35,7 +34,7 @@ pub fn show(edit app: App, path: Path) {
 
     // Ctrl-C asks before it loses any work, and a second one goes through.
     asks = event is :key(:char('c'), :ctrl)
-      and app.book.has_unsaved_changes()
+      and app.has_unsaved_changes()
       and app.mode is not :confirming_quit
     if asks { app.mode = :confirming_quit }
     asks
@@ -61,7 +60,7 @@ pub fn show(edit app: App, path: Path) {
 fn title_bar(app: App, file_name: Str) {
   ui.row(gap: 2, padding: (1, 0), style: Style { reverse: true }, () => {
     ui.label(file_name, style: Style { bold: true }, width: :fill)
-    if app.book.has_unsaved_changes() { ui.label("Unsaved changes") }
+    if app.has_unsaved_changes() { ui.label("Unsaved changes") }
     ui.label("Spread by {app.pattern.title}")
   })
 }
@@ -148,7 +147,7 @@ fn page_size(app: App) -> Size { share(app.browsing_area, app).1.rows }
 
 fn command_keys(edit app: App, path: Path) {
   // No key loses work without a question first.
-  claim before ui.quit() { last Workbook.has_unsaved_changes returned false }
+  claim before ui.quit() { last App.has_unsaved_changes returned false }
   claim before saving.save(_, _, may_replace) { not may_replace }
 
   if ui.is_pressed(:enter) { app.mode = :typing("") }
@@ -163,7 +162,7 @@ fn command_keys(edit app: App, path: Path) {
   if ui.is_pressed(:char('s'), help: "save") { _ = saving.save(edit app, path) }
   if ui.is_pressed(:char('?'), help: "help") { app.mode = :reading_help }
   if ui.is_pressed(:char('q'), help: "quit") {
-    if app.book.has_unsaved_changes() { app.mode = :confirming_quit } else { ui.quit() }
+    if app.has_unsaved_changes() { app.mode = :confirming_quit } else { ui.quit() }
   }
 
   // Any other text starts an entry. If some were ignored, -5 would be taken for 5, or *2 for 2.

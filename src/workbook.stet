@@ -6,7 +6,7 @@ import ./totals { Totals, unsaved_means_different }
 pub type Workbook {
   pub readonly plan: Plan,
   pub readonly totals: Frozen<Totals>,
-  // The plan as the file has it.
+  // The plan as it was last opened or successfully saved.
   pub readonly saved: Plan,
   // Locks are steps too. So undo removes a lock before it reaches an edit that came before it.
   past: List<Plan> = [],
@@ -99,7 +99,7 @@ pub fn Workbook.unlock(edit self, scope: Scope) {
   @take_step(plan)
 }
 
-pub fn Workbook.has_unsaved_changes(self) -> Bool {
+pub fn Workbook.differs_from_saved(self) -> Bool {
   claim result == (@plan.units.value != @saved.units.value or @plan.locks != @saved.locks)
 
   // The search needs this step to get from the count to the lists.
