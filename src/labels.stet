@@ -31,7 +31,7 @@ fn shortened(text: Str, columns: Size) -> Text {
 type Break = after_phrase | after_word | outside_number
 
 fn Break.is_between(self, before: Str, after: Str) -> Bool {
-  if after.skip(0, blanks) > 0 { return false }
+  if after.get(0) is some(byte) and blanks.has(byte) { return false }
   match self {
     :after_phrase => [", ", ": ", " · "].any(mark => before.ends_with(mark))
     :after_word => before.ends_with(" ")
