@@ -73,6 +73,9 @@ edit that can be undone keeps another 8 MB or so.
 - A number that's written plainly, with or without commas between the thousands, is refused exactly
   when the cell has no figures, the free figures can't absorb it, or the grand total wouldn't fit in
   64 bits. A refused entry changes nothing.
+- When a move ends an entry, the entry is accepted once, as it stands, for the cell under the cursor
+  before the move. If it's refused, the cursor stays. No move happens while an entry is still open.
+  Which keys move, and how far, is only tested.
 
 **Locks, undo and views**
 - No command changes a figure that's beneath a lock, and that includes undo and redo.
@@ -97,11 +100,14 @@ edit that can be undone keeps another 8 MB or so.
 Generated sessions of keys are compared with a plain model, which checks each cell in view and what a
 saved file holds when it's opened again. Those and other tests cover:
 - That each key runs the right command, that an entry holds what was typed, and what the screen shows.
+- That the details and the selected lock are whole if they fit, with no number split, and that the
+  cursor's cell stays in view.
 - That a view lists all the parts of each total, and that the names and months in the file become the
   right products, quarters and years.
 - Which figures get the odd units.
 - Reading and saving, including a kill or a power cut in the middle of a save, a failing disk and two
-  people who save at once.
+  people who save at once. Whichever step of a save fails, the program quits unasked only if the file
+  holds what's on the screen.
 
 ## What's checked as it runs
 An edit's arithmetic is proved not to overflow. Elsewhere, such as in adding up, drawing and writing

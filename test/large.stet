@@ -24,6 +24,8 @@ fn main() {
   program.press("\x1b[Bl", "Locked C0.")
   program.press("t99999999\r", "→ 99,999,999")
   program.press("z", "Undone.")
+  program.press("30000000\x1b[6~", "→ 30,000,000")
+  program.press("tz", "Undone.")
 
   // This cut is deep enough to take many figures to zero.
   program.press("p5000001\r", "→ 5,000,001")
