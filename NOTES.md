@@ -15,10 +15,21 @@ None.
 7. An entry applies to the cell where I typed it, and a key that moves always ends it.
 8. Unless I choose to discard, `q` never quits while a failed save may have left other figures in the
    file than those on my screen.
+9. After any entry, every figure and every kept total is less than one unit from its exact value.
+10. The view that I type in never affects the figures that I get.
 
 ## Other rules that a user would notice
 - Odd units go to the figures whose shares lost most in rounding, and in a tie to the earlier row of
-  the file.
+  the file, if that satisfies every kept total. Otherwise they may go to any figures that do.
+- The same file, figures, locks, pattern, choice of kept totals and entry give the same figures in
+  any run.
+- Like `p`, `k` affects only later entries. It isn't a step to undo and isn't saved, and redo gives
+  back the same figures after it.
+- If several regions are equally far from their shares, an entry's message names the first in the
+  file, and of months it names the earliest. The distance is to the nearest tenth, so 1.25 is 1.3.
+- An accepted entry's message takes a second line if it needs one, whether or not it speaks of
+  rounding. If two are too few, the name is cut, and then the words before it, so that the distance
+  stays. On the shortest screens the second line takes the place of the details.
 - A cut by last year's pattern stops a figure at zero, and the rest of the cut falls on the others.
 - If a cut by last year's pattern empties every free figure that sold last year, the rest of it is
   spread by current sizes, and the screen says so.
@@ -27,7 +38,7 @@ None.
 - Typing the value that a total already has is accepted, even if it's locked, and changes nothing.
 - An entry is a plain whole number. Commas are allowed only between thousands, and signs aren't.
   Any character that isn't a command starts one, so `*2` is refused, and isn't taken for 2.
-- In an entry, `t` and `b` are text and don't move, so `5b` is refused, and isn't taken for 5.
+- In an entry, `t`, `b` and `k` are text, so `5b` is refused, and isn't taken for 5.
 - An entry's message stays on the screen after the key that ended it has moved the cursor.
 - A cell with no figures can't be typed over or locked. The program never adds a row to the forecast.
 - Locks can overlap. A figure stays frozen until every lock over it is removed, and `u` removes only
@@ -58,4 +69,4 @@ None.
   whole, or else between words, or else inside a word. On a short screen the details take fewer than
   three lines, so that the cursor's row stays in view. An entry takes as many lines as they do.
 - Page Up and Page Down move by as many rows as are in view, or by fewer if the new cell's details
-  leave fewer, so no row is passed unseen.
+  or an entry's message leave fewer, so no row is passed unseen.
