@@ -91,13 +91,14 @@ spec fn Plan.is_shared_fairly(
 ) -> Bool {
   all = range_list(0, @places.size)
   if difference == 0 { return after == @units.value }
-  after.size == @places.size
-    and is_fair_spread(
-      all.map(i => @weight(scope, :current, i)),
-      all.map(i => @weight(scope, basis, i)),
-      @whole_weight(scope, :current) + difference,
-      all.map(i => if @is_free(scope, i) { after[i] } else { 0 }),
-    )
+  if after.size != @places.size { return false }
+  sizes = all.map(i => @weight(scope, :current, i))
+  weights = all.map(i => @weight(scope, basis, i))
+  free_after = all.map(i => if @is_free(scope, i) { after[i] } else { 0 })
+  any exact: Fractions {
+    is_fair_spread(sizes, weights, @whole_weight(scope, :current) + difference, exact)
+      and exact.round_to(free_after)
+  }
 }
 
 // Whether this is what typing over a total of `before` has to give.
@@ -220,13 +221,22 @@ fn Plan.spread_over(
 
   sizes = @weights(scope, :current, is_free)
   weights = @weights(scope, basis, is_free)
-  spread_sizes = spread(sizes, weights, free_target)
+  rounded = spread(sizes, weights, free_target)
   var units = List<Units>()
   for i in 0..@places.size {
-    units.push(if is_free[i] { spread_sizes[i] } else { @units[i] })
+    units.push(if is_free[i] { rounded.units[i] } else { @units[i] })
   }
 
-  proof merging_moves_totals(self, scope, sizes, spread_sizes, units)
-  proof merging_keeps_shares(self, scope, basis, sizes, weights, spread_sizes, units)
+  proof merging_moves_totals(self, scope, sizes, rounded.units, units)
+  proof merging_keeps_shares(
+    self,
+    scope,
+    basis,
+    sizes,
+    weights,
+    rounded.exact(),
+    rounded.units,
+    units,
+  )
   units
 }

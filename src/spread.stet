@@ -4,6 +4,7 @@ must only panic explicitly
 part proofs/spread
 
 import ./plan { Units, max_total }
+import ./rounding { Fractions, Rounded }
 
 type Whole = Decimal(0)
 
@@ -11,31 +12,31 @@ type Whole = Decimal(0)
 // proportion to its weight. A size that would go below zero stops there, and the others share the
 // rest of the cut. If only sizes with no weight are left, they share it in proportion to their
 // size.
-pub fn spread(sizes: [Units], weights: [Units], target: Units) -> List<Units> {
+pub fn spread(sizes: [Units], weights: [Units], target: Units) -> Rounded {
   proved require weights.size == sizes.size
   proved require sizes.sum() <= max_total and weights.sum() <= max_total
   proved require weights.sum() > 0 or target <= sizes.sum()
-  claim result.size == sizes.size and result.sum() == target
+  spec exact = result.exact()
+  claim result.units.size == sizes.size and result.units.sum() == target and result.is_close()
 
   // Nothing moves against the change, and nothing rises without a weight.
   claim every i in 0..sizes.size {
-    (target < sizes.sum() or result[i] >= sizes[i])
-      and ((target > sizes.sum() and weights[i] > 0) or result[i] <= sizes[i])
+    (target < sizes.sum() or exact.scaled[i] >= sizes[i] * exact.scale)
+      and ((target > sizes.sum() and weights[i] > 0) or exact.scaled[i] <= sizes[i] * exact.scale)
   }
 
-  claim if weights.sum() > 0 and none_runs_out(sizes, weights, target - sizes.sum()) {
-    every i in 0..sizes.size {
-      is_fair_share(result[i] - sizes[i], target - sizes.sum(), weights[i], weights.sum())
-    }
+  claim if target != sizes.sum()
+      and weights.sum() > 0
+      and none_runs_out(sizes, weights, target - sizes.sum()) {
+    is_plain_spread(sizes, weights, target, exact)
   }
 
-  claim is_fair_spread(sizes, weights, target, result)
+  claim is_fair_spread(sizes, weights, target, exact)
 
   difference = target - sizes.sum()
   if difference == 0 {
     proof exact_shares_add_up(sizes, weights, Rate { units: 0, weight: 1 })
-    prove is_spread_at(Rate { units: 0, weight: 1 }, sizes, weights, target, sizes)
-    return copy sizes
+    return Rounded { units: copy sizes, errors: List.filled(sizes.size, 0), scale: 1 }
   }
 
   whole = weights.sum()
@@ -44,23 +45,36 @@ pub fn spread(sizes: [Units], weights: [Units], target: Units) -> List<Units> {
   // Each round at least halves the weight that's left or the cut that it can't place, so this goes
   // no more than a few hundred calls deep. Testing rounded shares could take a round for each size.
   if without_exhausted(sizes, weights, difference) is some((kept_sizes, kept_weights)) {
-    spread_sizes = spread(kept_sizes, kept_weights, target)
-    proof dropping_exhausted_is_fair(sizes, weights, kept_sizes, kept_weights, target, spread_sizes)
-    return spread_sizes
+    rounded = spread(kept_sizes, kept_weights, target)
+    proof dropping_exhausted_is_fair(
+      sizes,
+      weights,
+      kept_sizes,
+      kept_weights,
+      target,
+      rounded.exact(),
+    )
+    return rounded
   }
 
   shares = Whole.units(difference).split_by_weights(weights) else panic("there's a weight")
-  var spread_sizes = List<Units>()
+  var units = List<Units>(), errors = List<Int>()
   for i, size in sizes {
-    invariant spread_sizes.size == i
-    invariant every j in 0..i { spread_sizes[j] == sizes[j] + shares[j].units }
-    invariant spread_sizes.sum() == sizes[..i].sum() + shares[..i].sum(share => share.units)
+    invariant units.size == i and errors.size == i
+    invariant every j in 0..i { units[j] == sizes[j] + shares[j].units }
+    invariant every j in 0..i {
+      errors[j] == shares[j].units * whole - difference * weights[j]
+    }
 
-    spread_sizes.push(size + shares[i].units)
+    invariant units.sum() == sizes[..i].sum() + shares[..i].sum(share => share.units)
+
+    units.push(size + shares[i].units)
+    errors.push(Int(i128(shares[i].units) * whole - i128(difference) * weights[i]))
   }
 
-  proof plain_shares_are_fair(sizes, weights, target, spread_sizes)
-  spread_sizes
+  rounded = Rounded { units, errors, scale: whole }
+  proof plain_shares_are_fair(sizes, weights, target, rounded.exact())
+  rounded
 }
 
 // Whether a share is less than one unit from `difference * weight / whole`.
@@ -78,15 +92,29 @@ spec fn Rate.total(self, sizes: [Int], weights: [Int]) -> Int {
   range_list(0, min(sizes.size, weights.size)).sum(i => @level(sizes[i], weights[i]))
 }
 
-// Whether the exact levels at this rate add up to the target, and `after` has each of them rounded
-// up or down.
-spec fn is_spread_at(rate: Rate, sizes: [Int], weights: [Int], target: Int, after: [Int]) -> Bool {
+// Whether these are the levels at this rate, and add up to the target.
+spec fn is_spread_at(
+  rate: Rate,
+  sizes: [Int],
+  weights: [Int],
+  target: Int,
+  exact: Fractions,
+) -> Bool {
   rate.weight > 0
+    and exact.scale == rate.weight
     and weights.size == sizes.size
-    and after.size == sizes.size
+    and exact.scaled.size == sizes.size
     and rate.total(sizes, weights) == target * rate.weight
+    and every i in 0..sizes.size { exact.scaled[i] == rate.level(sizes[i], weights[i]) }
+}
+
+// Whether each size has moved by exactly its weight's share of the difference.
+pub spec fn is_plain_spread(sizes: [Int], weights: [Int], target: Int, exact: Fractions) -> Bool {
+  weights.size == sizes.size
+    and exact.scaled.size == sizes.size
+    and exact.scale == weights.sum()
     and every i in 0..sizes.size {
-      is_fair_share(after[i], rate.level(sizes[i], weights[i]), 1, rate.weight)
+      exact.scaled[i] == sizes[i] * weights.sum() + (target - sizes.sum()) * weights[i]
     }
 }
 
@@ -95,18 +123,18 @@ spec fn weightless(sizes: [Int], weights: [Int]) -> Int {
   range_list(0, min(sizes.size, weights.size)).sum(i => if weights[i] == 0 { sizes[i] } else { 0 })
 }
 
-// The whole rule for a spread, however many sizes run out. Every size moves at one rate for each
-// unit of its weight, and stops at zero. If emptying all that have a weight isn't enough, the
-// others share what's left in proportion to their sizes.
-pub spec fn is_fair_spread(sizes: [Int], weights: [Int], target: Int, after: [Int]) -> Bool {
-  if weights.size != sizes.size or after.size != sizes.size { return false }
+// The whole rule for a spread's exact values, however many sizes run out. Every size moves at one
+// rate for each unit of its weight, and stops at zero. If emptying all that have a weight isn't
+// enough, the others share what's left in proportion to their sizes.
+pub spec fn is_fair_spread(sizes: [Int], weights: [Int], target: Int, exact: Fractions) -> Bool {
+  if weights.size != sizes.size or exact.scaled.size != sizes.size { return false }
   rest = weightless(sizes, weights)
   if target >= rest {
-    return any rate: Rate { is_spread_at(rate, sizes, weights, target, after) }
+    return any rate: Rate { is_spread_at(rate, sizes, weights, target, exact) }
   }
 
-  every i in 0..sizes.size {
-    if weights[i] == 0 { is_fair_share(after[i], target, sizes[i], rest) } else { after[i] == 0 }
+  exact.scale == rest and every i in 0..sizes.size {
+    exact.scaled[i] == if weights[i] == 0 { target * sizes[i] } else { 0 }
   }
 }
 

@@ -39,6 +39,7 @@ proof fn merging_keeps_shares(
   basis: Basis,
   sizes: [Units],
   weights: [Units],
+  exact: Fractions,
   spread_sizes: [Units],
   units: [Units],
 ) {
@@ -48,7 +49,7 @@ proof fn merging_keeps_shares(
 
   spec difference = spread_sizes.sum() - sizes.sum()
 
-  require is_fair_spread(sizes, weights, spread_sizes.sum(), spread_sizes)
+  require is_fair_spread(sizes, weights, spread_sizes.sum(), exact), exact.round_to(spread_sizes)
   require if difference == 0 { spread_sizes == sizes }
 
   claim plan.is_shared_fairly(units, scope, basis, difference)

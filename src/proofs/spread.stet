@@ -76,16 +76,13 @@ proof fn slower_leaves_higher(size: Int, weight: Int, slow: Rate, fast: Rate) {
   prove slow.units * fast.weight * weight >= fast.units * slow.weight * weight
 }
 
-proof fn plain_shares_are_fair(sizes: [Units], weights: [Units], target: Int, after: [Units]) {
+proof fn plain_shares_are_fair(sizes: [Units], weights: [Units], target: Int, exact: Fractions) {
   spec rate = Rate { units: target - sizes.sum(), weight: weights.sum() }
 
-  require weights.size == sizes.size, after.size == sizes.size, rate.weight > 0
-  require none_runs_out(sizes, weights, rate.units)
-  require every i in 0..sizes.size {
-    is_fair_share(after[i] - sizes[i], rate.units, weights[i], rate.weight)
-  }
+  require weights.size == sizes.size, rate.weight > 0
+  require none_runs_out(sizes, weights, rate.units), is_plain_spread(sizes, weights, target, exact)
 
-  claim is_fair_spread(sizes, weights, target, after)
+  claim is_fair_spread(sizes, weights, target, exact)
 
   exact_shares_add_up(sizes, weights, rate)
   weightless_sizes_stay(sizes, weights, rate)
@@ -99,15 +96,15 @@ proof fn dropping_exhausted_is_fair(
   kept_sizes: [Units],
   kept_weights: [Units],
   target: Int,
-  after: [Units],
+  exact: Fractions,
 ) {
   spec first = Rate { units: target - sizes.sum(), weight: weights.sum() }
 
   require first.weight > 0, drops_exhausted(first, sizes, weights, kept_sizes, kept_weights)
   require not none_runs_out(sizes, weights, first.units)
-  require is_fair_spread(kept_sizes, kept_weights, target, after)
+  require is_fair_spread(kept_sizes, kept_weights, target, exact)
 
-  claim is_fair_spread(sizes, weights, target, after)
+  claim is_fair_spread(sizes, weights, target, exact)
 
   prove weightless(kept_sizes, kept_weights) == weightless(sizes, weights)
   exact_shares_add_up(sizes, weights, first)
@@ -116,8 +113,8 @@ proof fn dropping_exhausted_is_fair(
   // The first rate leaves too much, since the sizes that ran out couldn't take their shares.
   prove first.total(kept_sizes, kept_weights) > target * first.weight
   prove every last: Rate {
-    if is_spread_at(last, kept_sizes, kept_weights, target, after) {
-      is_spread_at(last, sizes, weights, target, after)
+    if is_spread_at(last, kept_sizes, kept_weights, target, exact) {
+      is_spread_at(last, sizes, weights, target, exact)
     }
   } by {
     if last.units * first.weight >= first.units * last.weight {
