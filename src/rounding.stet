@@ -1,7 +1,10 @@
 // Whole figures, and the exact values that they were rounded from.
 must only panic explicitly
 
+import ./balancing
+import ./keeping { Keeping }
 import ./plan { Units, max_total }
+import ./scope { Place, Scope }
 import ./spread { is_fair_share }
 
 // Figure `i` is `errors[i] / scale` above its exact value, or below it if that's negative.
@@ -27,4 +30,59 @@ pub spec fn Fractions.round_to(self, units: [Int]) -> Bool {
   @scale > 0
     and units.size == @scaled.size
     and every i in 0..units.size { is_fair_share(units[i], @scaled[i], 1, @scale) }
+}
+
+// Whether each kept total of `units` is less than one unit from the sum of these values beneath it.
+pub spec fn Fractions.keep_totals(self, places: [Place], units: [Int], keeping: Keeping) -> Bool {
+  all = range_list(0, min(places.size, min(units.size, @scaled.size)))
+  every total: Scope {
+    error = all.sum(i => if total.covers(places[i]) { units[i] * @scale - @scaled[i] } else { 0 })
+    if keeping.keeps(total) { -@scale < error < @scale }
+  }
+}
+
+// Rounds some figures the other way, if that's needed to bring every kept total within a unit of
+// its exact value. The exact values have to add up to the same as the figures.
+pub fn Rounded.keep_totals(edit self, places: [Place], keeping: Keeping) {
+  proved require @is_close() and places.size == @units.size
+  spec before = old self
+  claim @is_close() and @units.size == places.size and @exact() == before.exact()
+  claim @exact().keep_totals(places, @units, keeping)
+  claim if before.exact().keep_totals(places, before.units, keeping) { self == before }
+
+  errors = @kept_errors(places, keeping)
+  if @are_small(errors) { return }
+  for i in balancing.figures_to_flip(places, self, errors, keeping) {
+    if i >= places.size { panic("only figures are flipped") }
+    @flip(i)
+  }
+
+  // The search isn't proved, so the claims rest on this check.
+  if not @are_small(@kept_errors(places, keeping)) { panic("some rounding keeps every total") }
+}
+
+fn Rounded.flip(edit self, i: Size) {
+  proved require @is_close() and i < @units.size
+  claim @is_close() and @exact() == (old self).exact()
+
+  step = -@errors[i].sign()
+  @units[i] += step
+  @errors[i] += step * @scale
+}
+
+// Adds up the errors beneath each kept total. One whose figures are all exact is left out.
+fn Rounded.kept_errors(self, places: [Place], keeping: Keeping) -> Map<Scope, i128> {
+  proved require places.size == @errors.size
+
+  var errors = Map<Scope, i128>()
+  for i, error in @errors {
+    if error == 0 { continue }
+    for total in keeping.totals_over(places[i]) { errors.get_or_insert(total, 0) += error }
+  }
+
+  errors
+}
+
+fn Rounded.are_small(self, errors: Map<Scope, i128>) -> Bool {
+  errors.all((_, error) => -i128(@scale) < error < @scale)
 }
