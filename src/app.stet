@@ -1,6 +1,7 @@
 // The program's state, and what each command does to it. This module doesn't draw anything.
 import ./forecast_file { Forecast }
 import ./grid { Grid, Header }
+import ./keeping { Keeping }
 import ./layout { Destination, Grouping, Layout }
 import ./names { Names }
 import ./plan { Basis, Pattern, Plan, Refusal, Units, max_total }
@@ -46,6 +47,7 @@ pub type App {
   // Pages are measured by this, since an entry's shorter list of keys can leave the grid more room.
   pub browsing_area: Area = Area {},
   pub readonly pattern: Pattern = :current,
+  pub readonly keeping: Keeping = :months,
   pub mode: Mode = :browsing,
   pub notice: Notice? = none,
 }
@@ -155,7 +157,7 @@ pub fn App.enter(edit self, typed: Str) {
       and before.scope_at(before.cursor) is some(scope)
       and parse_units(typed.trim()) is some(target)
       and before.book.plan.can_absorb(scope, target) {
-    @book.plan.is_edit_of(before.book.plan, scope, target, before.pattern)
+    @book.plan.is_edit_of(before.book.plan, scope, target, before.pattern, before.keeping)
       and @book.follows(before.book)
       and (@notice == before.notice or @notice is some(:done(_)))
   } else {
@@ -170,7 +172,7 @@ pub fn App.enter(edit self, typed: Str) {
 
   before = @book.totals.get(scope)
   earlier = @book.plan
-  basis = @book.set_total(scope, target, @pattern) catch refusal {
+  basis = @book.set_total(scope, target, @pattern, @keeping) catch refusal {
     return @refuse(explain(refusal))
   }
 

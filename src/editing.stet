@@ -81,13 +81,15 @@ spec fn Plan.is_in_proportion(
 }
 
 // Whether the free figures share the difference by the whole rule, which also covers a cut that
-// takes some of them to zero. The other figures count as zeros.
+// takes some of them to zero, and whether each of them and each kept total is then within a unit of
+// its exact value. The other figures count as zeros.
 spec fn Plan.is_shared_fairly(
   self,
   after: [Units],
   scope: Scope,
   basis: Basis,
   difference: Int,
+  keeping: Keeping,
 ) -> Bool {
   all = range_list(0, @places.size)
   if difference == 0 { return after == @units.value }
@@ -98,6 +100,7 @@ spec fn Plan.is_shared_fairly(
   any exact: Fractions {
     is_fair_spread(sizes, weights, @whole_weight(scope, :current) + difference, exact)
       and exact.round_to(free_after)
+      and exact.keep_totals(@places.value, free_after, keeping)
   }
 }
 
@@ -108,6 +111,7 @@ pub spec fn Plan.is_edit_of(
   scope: Scope,
   target: Units,
   pattern: Pattern,
+  keeping: Keeping,
 ) -> Bool {
   difference = target - before.total(scope)
   basis = before.basis_for(scope, pattern)
@@ -115,7 +119,7 @@ pub spec fn Plan.is_edit_of(
     and identical((@places, @last_year, @locks), (before.places, before.last_year, before.locks))
     and (every i in 0..@places.size { before.is_free(scope, i) or @units[i] == before.units[i] })
     and before.is_in_proportion(@units.value, scope, basis, difference)
-    and before.is_shared_fairly(@units.value, scope, basis, difference)
+    and before.is_shared_fairly(@units.value, scope, basis, difference, keeping)
     // Raising a total lowers no figure, and lowering one raises none.
     and every i in 0..@places.size {
       if difference >= 0 { @units[i] >= before.units[i] } else { @units[i] <= before.units[i] }
@@ -123,10 +127,21 @@ pub spec fn Plan.is_edit_of(
 }
 
 // Makes a total equal the target, by spreading the difference over the free figures beneath it.
-pub fn Plan.set_total(edit self, scope: Scope, target: Units, pattern: Pattern) -> Basis {
+pub fn Plan.set_total(
+  edit self,
+  scope: Scope,
+  target: Units,
+  pattern: Pattern,
+  keeping: Keeping,
+) -> Basis {
   spec before = old self
   claim succeeds == before.can_absorb(scope, target)
-  claim if succeeds { @is_edit_of(before, scope, target, pattern) } else { identical(self, before) }
+  claim if succeeds {
+    @is_edit_of(before, scope, target, pattern, keeping)
+  } else {
+    identical(self, before)
+  }
+
   claim if succeeds { result == before.basis_for(scope, pattern) }
 
   is_free = @free_figures(scope)
@@ -137,7 +152,7 @@ pub fn Plan.set_total(edit self, scope: Scope, target: Units, pattern: Pattern) 
   if target < frozen { fail Refusal.below_frozen(frozen) }
   if target - frozen > max_total - (@units.sum() - free) { fail Refusal.too_large }
 
-  @units = Frozen.of(@spread_over(scope, is_free, basis, target - frozen))
+  @units = Frozen.of(@spread_over(scope, is_free, basis, target - frozen, keeping))
   basis
 }
 
@@ -206,6 +221,7 @@ fn Plan.spread_over(
   is_free: [Bool],
   basis: Basis,
   free_target: Units,
+  keeping: Keeping,
 ) -> List<Units> {
   proved require @marks_free(scope, is_free) and @whole_weight(scope, basis) > 0
   spec difference = free_target - @whole_weight(scope, :current)
@@ -217,11 +233,12 @@ fn Plan.spread_over(
   }
 
   claim @is_in_proportion(result, scope, basis, difference)
-  claim @is_shared_fairly(result, scope, basis, difference)
+  claim @is_shared_fairly(result, scope, basis, difference, keeping)
 
   sizes = @weights(scope, :current, is_free)
   weights = @weights(scope, basis, is_free)
-  rounded = spread(sizes, weights, free_target)
+  var rounded = spread(sizes, weights, free_target)
+  rounded.keep_totals(@places.value, keeping)
   var units = List<Units>()
   for i in 0..@places.size {
     units.push(if is_free[i] { rounded.units[i] } else { @units[i] })
@@ -232,6 +249,7 @@ fn Plan.spread_over(
     self,
     scope,
     basis,
+    keeping,
     sizes,
     weights,
     rounded.exact(),

@@ -72,7 +72,7 @@ test "a file that's saved with no changes is the same" {
 test "saving keeps a spreadsheet's own columns, separator and line endings" {
   text = "\u{feff}Units;Note;Month;Region;Product\r\n5;\"x;\ny\";2027-03;Süd;A\r\n;;;;\r\n5;;2027-04;Süd;A\r\n"
   var plan = parse(text).plan
-  _ = plan.set_total(grand_total, 15, :current)
+  _ = plan.set_total(grand_total, 15, :current, :months)
   expect updated(text, plan)
     == "\u{feff}Units;Note;Month;Region;Product\r\n8;\"x;\ny\";2027-03;Süd;A\r\n;;;;\r\n7;;2027-04;Süd;A\r\n"
 }
@@ -128,7 +128,7 @@ test "what's saved is what's read back" (rows: List<(Row, u8)>, name: Text, targ
 
   if seen.is_empty() { return }
   var forecast = parse(writer.take_text())
-  _ = forecast.plan.set_total(grand_total, target, :last_year)
+  _ = forecast.plan.set_total(grand_total, target, :last_year, :months)
   for i, choice in choices {
     if choice < 24 { forecast.plan.lock(forecast.plan.places[i].scopes()[choice]) }
   }
@@ -194,7 +194,7 @@ test "a save changes no byte outside the figures that changed" (notes: [Note; 3]
   }
 
   var forecast = parse(text.replace("UNITS", "1"))
-  _ = forecast.plan.set_total(Scope { goods: :product(0, 0) }, target, :current)
+  _ = forecast.plan.set_total(Scope { goods: :product(0, 0) }, target, :current, :months)
   saved = updated(forecast.text, forecast.plan)
   expect saved == text.replace("UNITS", "{target}") and parse(saved).plan == forecast.plan
 

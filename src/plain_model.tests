@@ -1,7 +1,8 @@
 // A slow, plain forecast to compare the program with. It's written from SPEC.md and NOTES.md, and
 // imports none of the program. A total is known only by its names, such as "Road" and "Q1 2027".
 
-// `names` has every group that the figure is in.
+// `names` has every group that the figure is in: its category, product, region, month, quarter and
+// year.
 pub data PlainFigure { names: List<Text>, last_year: Int }
 
 // A lock is a total's name as the screen gives it, such as "Road, Q1 2027".
@@ -17,6 +18,7 @@ pub data Model {
   // The units before the latest step.
   previous: List<Int>,
   uses_last_year: Bool = false,
+  keeps_regions: Bool = false,
   // What the latest edit's units were spread by, in order. It's empty if there was no choice.
   followed: List<Text> = [],
 }
@@ -40,8 +42,9 @@ pub fn Model.is_frozen(self, i: Int) -> Bool {
   @now().locks.any(lock => names_in(lock).all(name => @figures[i].names.has(name)))
 }
 
-// Returns false if the edit is refused.
-pub fn Model.type_over(edit self, names: [Text], target: Int) -> Bool {
+// Returns false if the edit is refused. Where the rules allow several results, this takes `offered`
+// if it's one of them.
+pub fn Model.type_over(edit self, names: [Text], target: Int, offered: [Int]) -> Bool {
   @followed = []
   var next = copy @now()
   parts = @beneath(names)
@@ -59,9 +62,48 @@ pub fn Model.type_over(edit self, names: [Text], target: Int) -> Bool {
     next.units[free[k]] = units
   }
 
+  (shares, scale) = exact_spread(sizes, weights, sizes.sum() + difference)
+  var exact = ExactUnits { scaled: @now().units.map(units => units * scale), scale }
+  for k, share in shares { exact.scaled[free[k]] = share }
+  if not @keeps_totals(next.units, exact) {
+    if offered.sum() != next.units.sum() or not @keeps_totals(offered, exact) {
+      panic("{offered} is too far from {exact}")
+    }
+
+    next.units = copy offered
+  }
+
   if free.size > 1 { @followed = @patterns_followed(sizes, last_year, difference) }
   @take_step(next)
   true
+}
+
+// Each figure's exact value, multiplied by `scale`.
+data ExactUnits { scaled: List<Int>, scale: Int }
+
+fn Model.keeps_totals(self, units: [Int], exact: ExactUnits) -> Bool {
+  @figures.all(figure => {
+    [category, product, region, month, quarter, year] = figure.names else panic("it has six")
+    always: List<List<Text>> = [
+      figure.names,
+      [category],
+      [product],
+      [product, region],
+      [region, month],
+    ]
+    chosen: List<List<Text>> = if @keeps_regions {
+      [[region], [region, year], [region, quarter]]
+    } else {
+      [[year], [quarter], [month]]
+    }
+
+    (always + chosen).all(total => @excess(total, units, exact).abs() < exact.scale)
+  })
+}
+
+// How far a total is above its exact value, multiplied by the scale.
+fn Model.excess(self, names: [Text], units: [Int], exact: ExactUnits) -> Int {
+  @beneath(names).sum(i => units[i] * exact.scale - exact.scaled[i])
 }
 
 fn Model.patterns_followed(self, sizes: [Int], last_year: [Int], difference: Int) -> List<Text> {
@@ -136,20 +178,33 @@ fn apportioned(amount: Int, weights: [Int]) -> List<Int> {
 }
 
 // The rules in NOTES.md, followed slowly. Sizes are emptied one at a time, as each one runs out.
-pub fn plain_spread(sizes: [Int], weights: [Int], target: Int) -> List<Int> {
+// Returns the sizes that are left, and the weights by which they share the rest of the difference.
+fn after_emptying(sizes: [Int], weights: [Int], target: Int) -> (List<Int>, List<Int>) {
   var left = copy sizes, pattern = copy weights
   while left.sum() != target {
     if pattern.sum() == 0 { pattern = copy left }
     difference = target - left.sum()
     positions = List.filled_by(left.size, i => i)
-    empty = positions.find_where(i => -difference * pattern[i] > left[i] * pattern.sum()) else {
-      shares = apportioned(difference, pattern)
-      return positions.map(i => left[i] + shares[i])
-    }
-
+    empty = positions.find_where(i => -difference * pattern[i] > left[i] * pattern.sum()) else break
     left[empty] = 0
     pattern[empty] = 0
   }
 
-  left
+  (left, pattern)
+}
+
+// Gives out the odd units figure by figure, without looking at any total.
+pub fn plain_spread(sizes: [Int], weights: [Int], target: Int) -> List<Int> {
+  (left, pattern) = after_emptying(sizes, weights, target)
+  if left.sum() == target { return left }
+  shares = apportioned(target - left.sum(), pattern)
+  List.filled_by(left.size, i => left[i] + shares[i])
+}
+
+// Returns the numerators of the exact values, and their denominator.
+fn exact_spread(sizes: [Int], weights: [Int], target: Int) -> (List<Int>, Int) {
+  (left, pattern) = after_emptying(sizes, weights, target)
+  if left.sum() == target { return (left, 1) }
+  whole = pattern.sum()
+  (List.filled_by(left.size, i => left[i] * whole + (target - left.sum()) * pattern[i]), whole)
 }

@@ -18,29 +18,29 @@ test "removing a lock leaves frozen what another lock covers" {
 
 test "a total is spread by current sizes" {
   var plan = shop().plan
-  expect plan.set_total(road, 1100, :current) == :current
+  expect plan.set_total(road, 1100, :current, :months) == :current
   expect plan.units.value == [110, 220, 330, 440, 10, 30, 5, 0]
 }
 
 test "a total is spread by last year's pattern" {
   var plan = shop().plan
-  expect plan.set_total(road, 1100, :last_year) == :last_year
+  expect plan.set_total(road, 1100, :last_year, :months) == :last_year
   expect plan.units.value == [110, 230, 310, 450, 10, 30, 5, 0]
 }
 
 test "the free figures absorb all of the difference" {
   var plan = shop().plan
   plan.lock(north)
-  _ = plan.set_total(road, 1070, :current)
+  _ = plan.set_total(road, 1070, :current, :months)
   expect plan.units.value == [100, 200, 330, 440, 10, 30, 5, 0]
 }
 
 test "a total can go down to what's frozen beneath it, and no further" {
   var plan = shop().plan
   plan.lock(north)
-  expect plan.set_total(road, 299, each(Pattern.all)) fails :below_frozen(300)
+  expect plan.set_total(road, 299, each(Pattern.all), :months) fails :below_frozen(300)
   expect plan.units == shop().plan.units
-  _ = plan.set_total(road, 300, each(Pattern.all))
+  _ = plan.set_total(road, 300, each(Pattern.all), :months)
   expect plan.units.value == [100, 200, 0, 0, 10, 30, 5, 0]
 }
 
@@ -51,28 +51,29 @@ test "a total whose figures are all frozen can't be changed" {
     Scope { ..road, period: march.period },
     each(0, 399, 401),
     :current,
+    :months,
   ) fails :all_frozen
-  _ = plan.set_total(road, 1000, :current)
+  _ = plan.set_total(road, 1000, :current, :months)
   expect plan.units == shop().plan.units
 }
 
 test "a new product has no last year, so it follows its current sizes" {
   var plan = shop().plan
-  expect plan.set_total(cargo, 80, :last_year) == :current
+  expect plan.set_total(cargo, 80, :last_year, :months) == :current
   expect plan.units[4..6] == [20, 60]
 }
 
 test "a total of zero follows last year, or else is spread evenly" {
   var plan = shop().plan
-  _ = plan.set_total(Scope {}, 0, :current)
-  expect plan.set_total(road, 10, :current) == :last_year
-  expect plan.set_total(cargo, 5, each(Pattern.all)) == :even
+  _ = plan.set_total(Scope {}, 0, :current, :months)
+  expect plan.set_total(road, 10, :current, :months) == :last_year
+  expect plan.set_total(cargo, 5, each(Pattern.all), :months) == :even
   expect plan.units.value == [1, 3, 1, 5, 3, 2, 0, 0]
 }
 
 test "the grand total can reach the largest number, and not pass it" {
   var plan = shop().plan
-  expect plan.set_total(road, max_total - 44, :current) fails :too_large
-  _ = plan.set_total(road, max_total - 45, each(Pattern.all))
+  expect plan.set_total(road, max_total - 44, :current, :months) fails :too_large
+  _ = plan.set_total(road, max_total - 45, each(Pattern.all), :months)
   expect plan.units.sum() == max_total
 }

@@ -47,7 +47,7 @@ pub fn Rounded.keep_totals(edit self, places: [Place], keeping: Keeping) {
   proved require @is_close() and places.size == @units.size
   spec before = old self
   claim @is_close() and @units.size == places.size and @exact() == before.exact()
-  claim @exact().keep_totals(places, @units, keeping)
+  claim @exact().keep_totals(places, @units, keeping) and @units.sum() == before.units.sum()
   claim if before.exact().keep_totals(places, before.units, keeping) { self == before }
 
   errors = @kept_errors(places, keeping)

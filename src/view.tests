@@ -452,6 +452,90 @@ test "a key that moves accepts an entry as Enter does, and then moves unless it 
   }
 }
 
+fn open_text(text: Str, size: (Int, Int) = (80, 24)) -> Screen {
+  Fs.files["shop.csv"] = copy text.bytes
+  open_forecast(size)
+}
+
+// 960 figures of 2, for 20 products in four regions.
+fn open_equal_file() -> Screen {
+  var text = "category,product,region,month,units,last_year\n"
+  for product in 1..=20 {
+    for region in ["North", "South", "East", "West"] {
+      for month in 1..=12 {
+        text.add("All,P{product},{region},2027-{month.zero_pad(2)},2,2\n")
+      }
+    }
+  }
+
+  open_text(text)
+}
+
+// Returns each total that these groupings make, in the order of the file.
+fn Screen.totals_by(self, groupings: [Grouping]) -> List<Int> {
+  var totals = Map<Scope, Int>()
+  for i, place in @app.book.plan.places.value {
+    var total = Scope {}
+    for grouping in groupings { total = grouping.narrow(total, place) }
+    totals.get_or_insert(total, 0) += @app.book.plan.units[i]
+  }
+
+  totals.values()
+}
+
+// Whether each total is the lower bound at its position, or one more.
+fn are_just_above(totals: [Int], bounds: [Int]) -> Bool {
+  totals.size == bounds.size
+    and List.filled_by(totals.size, i => totals[i] - bounds[i]).all(over => over is 0 | 1)
+}
+
+test "equal products rise alike" {
+  var screen = open_equal_file()
+  expect screen.press("2112\r").contains("\n1,920 → 2,112, spread by current sizes.\n")
+  expect screen.units().all(units => units is 2 | 3)
+  expect screen.totals_by([:product]).sorted() == List.filled(8, 105) + List.filled(12, 106)
+  expect screen.totals_by([:product, :region]).all(total => total is 26 | 27)
+  expect screen.totals_by([:region, :month]) == List.filled(48, 44)
+  expect screen.totals_by([:month]) == List.filled(12, 176)
+  expect screen.totals_by([:region]) == List.filled(4, 528)
+}
+
+test "totals are kept around a lock" {
+  var screen = open_equal_file()
+  _ = screen.frame(down + down + "lt2110\r")
+  expect screen.units()[..48] == List.filled(48, 2)
+  expect screen.totals_by([:product]) == [96] + List.filled(19, 106)
+  expect screen.totals_by([:month]).sorted() == [175, 175] + List.filled(10, 176)
+}
+
+test "a deep cut leaves each of the bike shop's products its share" {
+  var screen = open_bike_shop()
+  _ = screen.frame("100\r")
+  expect screen.totals_by([:category])[0] is 34 | 35
+  expect are_just_above(screen.totals_by([:product]), [17, 13, 2, 38, 26])
+  expect screen.totals_by([:quarter])[3] is 24 | 25
+}
+
+test "totals are kept when some figures stop at zero" {
+  var screen = open_text("""
+    product,region,month,units,last_year
+    A,North,2027-01,1,10
+    A,North,2027-02,1,10
+    B,North,2027-01,10,10
+    B,North,2027-02,10,10
+    C,North,2027-01,10,10
+    C,North,2027-02,10,10
+    """)
+  _ = screen.frame("p30\r")
+  expect screen.totals_by([:product]) == [0, 15, 15] and screen.totals_by([:month]) == [15, 15]
+}
+
+test "odd units go to the largest remainders if that keeps every total" {
+  var screen = open_bike_shop()
+  expect screen.press(down.repeat(3) + right + "312\r").contains("310 → 312")
+  expect screen.units()[..3] == [90, 101, 121]
+}
+
 test "an empty cell can't be typed over" {
   var screen = Screen.new()
   _ = screen.press(down.repeat(7) + right + "5\r")
@@ -926,7 +1010,8 @@ fn take_turn(edit screen: Screen, edit model: Model, turn: Turn) {
 
 fn expect_entry(edit screen: Screen, edit model: Model, names: [Text], target: Int, ending: Str) {
   _ = screen.frame("{target}{ending}")
-  expect (screen.app.notice is some(:refused(_))) == not model.type_over(names, target)
+  expect (screen.app.notice is some(:refused(_)))
+    == not model.type_over(names, target, screen.units())
 
   said = if screen.app.notice is some(:done(text)) {
     text.cut_text("spread ").1 else ""

@@ -1,4 +1,5 @@
 // A plan that's being edited, with its totals kept up to date.
+import ./keeping { Keeping }
 import ./plan { Basis, Pattern, Plan, Units, keeps_frozen_figures }
 import ./scope { Scope, grand_total }
 import ./totals { Totals, unsaved_means_different }
@@ -61,18 +62,25 @@ pub fn Workbook.new(take plan: Plan) -> Workbook {
   Workbook { plan, totals: totals_for(plan, saved: plan, previous: plan), saved: plan }
 }
 
-pub fn Workbook.set_total(edit self, scope: Scope, target: Units, pattern: Pattern) -> Basis {
+pub fn Workbook.set_total(
+  edit self,
+  scope: Scope,
+  target: Units,
+  pattern: Pattern,
+  keeping: Keeping,
+) -> Basis {
   spec before = old @plan
   claim succeeds == before.can_absorb(scope, target)
   claim if succeeds {
-    @plan.is_edit_of(before, scope, target, pattern) and result == before.basis_for(scope, pattern)
+    @plan.is_edit_of(before, scope, target, pattern, keeping)
+      and result == before.basis_for(scope, pattern)
   }
 
   claim if succeeds { @totals.get(scope).units == target } else { identical(self, old self) }
   claim @follows(old self)
 
   var plan = @plan
-  basis = plan.set_total(scope, target, pattern)
+  basis = plan.set_total(scope, target, pattern, keeping)
   @take_step(plan)
   basis
 }

@@ -8,7 +8,7 @@ data Cell { spot: Spot, choice: ScopeChoice }
 
 fn Cell.scope(self) -> Scope { @spot.place().scopes()[@choice] }
 
-type Step = type_over(Cell, u16, Pattern) | lock(Cell) | unlock(u8) | undo | redo
+type Step = type_over(Cell, u16, Pattern, Keeping) | lock(Cell) | unlock(u8) | undo | redo
 
 // What the user can see of a workbook.
 data Snapshot { units: List<Units>, locks: Set<Scope> }
@@ -26,7 +26,13 @@ fn sum_where(plan: Plan, is_counted: fn(Place) -> Bool) -> Int {
   total
 }
 
-fn expect_edit(edit book: Workbook, scope: Scope, target: Units, pattern: Pattern) {
+fn expect_edit(
+  edit book: Workbook,
+  scope: Scope,
+  target: Units,
+  pattern: Pattern,
+  keeping: Keeping,
+) {
   before = book.plan
   locks = before.locks.keys()
   frozen = sum_where(before, place => scope.covers(place) and locks.any(lock => lock.covers(place)))
@@ -34,7 +40,7 @@ fn expect_edit(edit book: Workbook, scope: Scope, target: Units, pattern: Patter
     before.places.any(place => scope.covers(place) and not locks.any(lock => lock.covers(place)))
   is_possible = target == frozen or (has_free and target > frozen)
 
-  _ = book.set_total(scope, target, pattern) catch _ {
+  _ = book.set_total(scope, target, pattern, keeping) catch _ {
     expect not is_possible and book.plan == before
     return
   }
@@ -52,7 +58,8 @@ test "any run of steps respects the locks, and can be undone" (rows: List<Row>, 
   var versions: List<Snapshot> = [snapshot(book)], at = 0
   for step in steps {
     match step {
-      :type_over(cell, target, pattern) => expect_edit(edit book, cell.scope(), target, pattern)
+      :type_over(cell, target, pattern, keeping) =>
+        expect_edit(edit book, cell.scope(), target, pattern, keeping)
       :lock(cell) => book.lock(cell.scope())
       :unlock(choice) => {
         locks = book.plan.locks.keys()

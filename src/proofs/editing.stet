@@ -37,6 +37,7 @@ proof fn merging_keeps_shares(
   plan: Plan,
   scope: Scope,
   basis: Basis,
+  keeping: Keeping,
   sizes: [Units],
   weights: [Units],
   exact: Fractions,
@@ -50,9 +51,10 @@ proof fn merging_keeps_shares(
   spec difference = spread_sizes.sum() - sizes.sum()
 
   require is_fair_spread(sizes, weights, spread_sizes.sum(), exact), exact.round_to(spread_sizes)
+  require exact.keep_totals(plan.places.value, spread_sizes, keeping)
   require if difference == 0 { spread_sizes == sizes }
 
-  claim plan.is_shared_fairly(units, scope, basis, difference)
+  claim plan.is_shared_fairly(units, scope, basis, difference, keeping)
 
   spec all = range_list(0, plan.places.size)
   prove all.map(i => if plan.is_free(scope, i) { units[i] } else { 0 }) == spread_sizes
