@@ -150,6 +150,13 @@ pub fn App.switch_pattern(edit self) {
   }
 }
 
+pub fn App.switch_keeping(edit self) {
+  @keeping = match @keeping {
+    :months => :regions
+    :regions => :months
+  }
+}
+
 // Types over the cell under the cursor.
 pub fn App.enter(edit self, typed: Str) {
   spec before = old self

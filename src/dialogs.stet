@@ -15,6 +15,7 @@ const help_lines = [
   ("", "Arrows, Page Up, Page Down, Home, End, Tab and"),
   ("", "Shift-Tab accept it too, and then move"),
   ("p", "spread by current sizes, or by last year's pattern"),
+  ("k", "keep months or regions in proportion when rounding"),
   ("l  u  L", "lock the cell, unlock it, or list all the locks"),
   ("g", "choose the groupings of the rows and columns"),
   ("x", "swap the rows and columns"),

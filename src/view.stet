@@ -61,7 +61,7 @@ fn title_bar(app: App, file_name: Str) {
   ui.row(gap: 2, padding: (1, 0), style: Style { reverse: true }, () => {
     ui.label(file_name, style: Style { bold: true }, width: :fill)
     if app.has_unsaved_changes() { ui.label("Unsaved changes") }
-    ui.label("Spread by {app.pattern.title}")
+    ui.label("Spread by {app.pattern.title}, keeping {app.keeping.name}")
   })
 }
 
@@ -152,6 +152,7 @@ fn command_keys(edit app: App, path: Path) {
 
   if ui.is_pressed(:enter) { app.mode = :typing("") }
   if ui.is_pressed(:char('p'), help: "pattern") { app.switch_pattern() }
+  if ui.is_pressed(:char('k')) { app.switch_keeping() }
   if ui.is_pressed(:char('l'), help: "lock") { app.lock_cell() }
   if ui.is_pressed(:char('u')) { app.unlock_cell() }
   if ui.is_pressed(:char('L')) { app.mode = :listing_locks(0) }

@@ -345,7 +345,7 @@ test "an entry holds all that was typed or pasted, unless its first key is a com
   var screen = Screen.new(), expected = ""
   for (char, is_pasted) in pieces {
     if char.is_unsafe_to_print() or char.is_space() { continue }
-    if expected.is_empty() and not is_pasted and "tbpluLgxzys?q".contains("{char}") { continue }
+    if expected.is_empty() and not is_pasted and "tbpkluLgxzys?q".contains("{char}") { continue }
     expected.push_char(char)
     _ = screen.frame(if is_pasted { pasted("{char}") } else { "{char}" })
     expect screen.app.mode == :typing(expected)
@@ -491,7 +491,8 @@ fn are_just_above(totals: [Int], bounds: [Int]) -> Bool {
 
 test "equal products rise alike" {
   var screen = open_equal_file()
-  expect screen.press("2112\r").contains("\n1,920 → 2,112, spread by current sizes.\n")
+  expect screen.press(each("", "k") + "2112\r")
+    .contains("\n1,920 → 2,112, spread by current sizes.\n")
   expect screen.units().all(units => units is 2 | 3)
   expect screen.totals_by([:product]).sorted() == List.filled(8, 105) + List.filled(12, 106)
   expect screen.totals_by([:product, :region]).all(total => total is 26 | 27)
@@ -506,6 +507,10 @@ test "totals are kept around a lock" {
   expect screen.units()[..48] == List.filled(48, 2)
   expect screen.totals_by([:product]) == [96] + List.filled(19, 106)
   expect screen.totals_by([:month]).sorted() == [175, 175] + List.filled(10, 176)
+
+  _ = screen.frame("zk2110\r")
+  expect screen.totals_by([:product]) == [96] + List.filled(19, 106)
+  expect screen.totals_by([:region]).sorted() == [527, 527, 528, 528]
 }
 
 test "a deep cut leaves each of the bike shop's products its share" {
@@ -514,6 +519,10 @@ test "a deep cut leaves each of the bike shop's products its share" {
   expect screen.totals_by([:category])[0] is 34 | 35
   expect are_just_above(screen.totals_by([:product]), [17, 13, 2, 38, 26])
   expect screen.totals_by([:quarter])[3] is 24 | 25
+
+  _ = screen.frame("zk100\r")
+  expect are_just_above(screen.totals_by([:product]), [17, 13, 2, 38, 26])
+  expect are_just_above(screen.totals_by([:region]), [32, 45, 21])
 }
 
 test "totals are kept when some figures stop at zero" {
@@ -532,8 +541,44 @@ test "totals are kept when some figures stop at zero" {
 
 test "odd units go to the largest remainders if that keeps every total" {
   var screen = open_bike_shop()
-  expect screen.press(down.repeat(3) + right + "312\r").contains("310 → 312")
+  expect screen.press(each("", "k") + down.repeat(3) + right + "312\r").contains("310 → 312")
   expect screen.units()[..3] == [90, 101, 121]
+}
+
+// Presses the keys in a new run on the bike shop, and returns the file that it then saves.
+fn bike_shop_after(keys: Str) -> List<u8> {
+  var screen = open_bike_shop()
+  expect screen.press(keys + "s").contains("Saved.") and screen.units().sum() == 100
+  Fs.files["shop.csv"]
+}
+
+test "an entry gives the same file in another layout, and when it's redone after k" {
+  run_as_written()
+  regions_by_products = "g" + ["a", "c", "r", "a", "a", "a"].join(down) + "\r"
+  expect bike_shop_after(each(regions_by_products + "x100\r", "100\rzky"))
+    == bike_shop_after("100\r")
+}
+
+test "k only switches what's kept, until the run ends" {
+  var screen = open_bike_shop()
+  expect screen.press("").lines()[0].ends_with("Spread by current sizes, keeping months")
+  expect screen.press("k").lines()[0] == "shop.csv Spread by current sizes, keeping regions"
+  expect screen.press("z").contains("There's nothing to undo.")
+  text = screen.press("5k\r")
+  expect text.contains("Refused: type a whole number") and text.contains("keeping regions")
+  _ = screen.frame("q")
+  expect screen.session.has_quit()
+  var next_run = open_forecast()
+  expect next_run.press("").contains("keeping months")
+    and next_run.press("kk").contains("keeping months")
+}
+
+test "the longest title fits on 80 columns, even beside a long path" {
+  var screen = Screen.new()
+  screen.path = each("shop.csv", "shared-drive/sales-and-marketing/forecasts/2027/shop.csv")
+  expect screen.press("pkl")
+    .lines()[0]
+    .ends_with(" Unsaved changes Spread by last year's pattern, keeping regions")
 }
 
 test "an empty cell can't be typed over" {
@@ -834,6 +879,8 @@ test "? lists the keys and marks" {
   var screen = Screen.new()
   text = screen.press("?")
   expect text.contains("z y undo or redo") and text.contains("move right, or left with Shift-Tab")
+  expect text.contains("k keep months or regions in proportion when rounding")
+  expect text.contains("Arrows move") and text.contains("· no figures")
   expect text.contains("accept it too, and then move") and text.contains("escape close")
   expect not screen.press(escape).contains("Keys and marks")
 }
@@ -878,6 +925,7 @@ type Action =
   | lock
   | unlock
   | switch_pattern
+  | switch_keeping
   | swap
   | regroup(Grouping, Destination)
   | undo
@@ -956,6 +1004,10 @@ fn Screen.expect_shows(edit self, model: Model) {
   expect words_in(frame, :yellow, :usual) == yellow.join(" ")
 }
 
+fn regrouping_keys(grouping: Grouping, to: Destination) -> Text {
+  "g" + down.repeat(Int(grouping)) + ["r", "c", "a"][Int(to)] + escape
+}
+
 fn take_turn(edit screen: Screen, edit model: Model, turn: Turn) {
   text = screen.press("t" + home + down.repeat(turn.row) + right.repeat(turn.column))
   names = screen.names_at(screen.app.cursor)
@@ -980,9 +1032,12 @@ fn take_turn(edit screen: Screen, edit model: Model, turn: Turn) {
       _ = screen.frame("p")
       model.uses_last_year = not model.uses_last_year
     }
+    :switch_keeping => {
+      model.keeps_regions = not model.keeps_regions
+      expect screen.press("k").contains("keeping regions") == model.keeps_regions
+    }
     :swap => _ = screen.frame("x")
-    :regroup(grouping, to) =>
-      _ = screen.frame("g" + down.repeat(Int(grouping)) + ["r", "c", "a"][Int(to)] + escape)
+    :regroup(grouping, to) => _ = screen.frame(regrouping_keys(grouping, to))
     :undo | :redo => {
       _ = screen.frame(if turn.action is :undo { "z" } else { "y" })
       model.go(if turn.action is :undo { -1 } else { 1 })
@@ -1035,5 +1090,49 @@ test "whatever is done, the screen and the file agree with a plain model" (
   // What's saved at the end is what the next run shows.
   for action in [Action.save, :quit_and_reopen] {
     take_turn(edit screen, edit model, Turn { row: 0, column: 0, action })
+  }
+}
+
+// Moves to the last cell that has exactly these figures, and returns false if there's none.
+fn Screen.go_to_figures(edit self, model: Model, parts: [Int]) -> Bool {
+  for row in reverse 0..@app.grid.rows.size {
+    for column in reverse 0..@app.grid.columns.size {
+      if model.beneath(@names_at(Position { row, column })) != parts { continue }
+      _ = @frame("t" + home + down.repeat(row) + right.repeat(column))
+      return true
+    }
+  }
+
+  false
+}
+
+test "an entry gives the same figures in every view, in any cell that has the same figures" (
+  lines: [Line; 24],
+  moves: [(Grouping, Destination); 4],
+  has_lock: Bool,
+  uses_last_year: Bool,
+  keeps_regions: Bool,
+  is_swapped: Bool,
+  target: u16,
+) {
+  run_as_written()
+  model = write_forecast(lines)
+  var usual = open_forecast(), other = open_forecast()
+  for (is_chosen, keys) in [(has_lock, "blt"), (uses_last_year, "p"), (keeps_regions, "k")] {
+    if not is_chosen { continue }
+    _ = usual.frame(keys)
+    _ = other.frame(keys)
+  }
+
+  if is_swapped { _ = other.frame("x") }
+  for (grouping, to) in moves { _ = other.frame(regrouping_keys(grouping, to)) }
+
+  // These are the grand total, a category, a product and that product's first quarter.
+  for keys in ["", down, down, right] {
+    _ = usual.frame(keys)
+    if not other.go_to_figures(model, model.beneath(usual.names_at(usual.app.cursor))) { continue }
+    _ = usual.frame("{target}\r")
+    _ = other.frame("{target}\r")
+    expect other.units() == usual.units() and other.app.notice == usual.app.notice
   }
 }
