@@ -5,6 +5,7 @@ import ./keeping { Keeping }
 import ./layout { Destination, Grouping, Layout }
 import ./names { Names }
 import ./plan { Basis, Pattern, Plan, Refusal, Units, max_total }
+import ./rounding { Drift }
 import ./scope { Place, Scope, grand_total }
 import ./workbook { Workbook, is_step }
 
@@ -28,7 +29,7 @@ pub type Mode =
 pub fn Mode.is_on_grid(self) -> Bool { self is :browsing | :typing(_) }
 
 // What the last command did, or why it did nothing.
-pub type Notice = done(Text) | refused(Text)
+pub type Notice = done(Text) | entered(change: Text, drift: Drift?) | refused(Text)
 
 const no_figures = "There are no figures here."
 
@@ -166,7 +167,7 @@ pub fn App.enter(edit self, typed: Str) {
       and before.book.plan.can_absorb(scope, target) {
     @book.plan.is_edit_of(before.book.plan, scope, target, before.pattern, before.keeping)
       and @book.follows(before.book)
-      and (@notice == before.notice or @notice is some(:done(_)))
+      and (@notice == before.notice or @notice is some(:entered(_, _)))
   } else {
     identical(@book, before.book) and (typed.is_blank() or @notice is some(:refused(_)))
   }
@@ -179,7 +180,7 @@ pub fn App.enter(edit self, typed: Str) {
 
   before = @book.totals.get(scope)
   earlier = @book.plan
-  basis = @book.set_total(scope, target, @pattern, @keeping) catch refusal {
+  outcome = @book.set_total(scope, target, @pattern, @keeping) catch refusal {
     return @refuse(explain(refusal))
   }
 
@@ -187,8 +188,8 @@ pub fn App.enter(edit self, typed: Str) {
 
   change = "{before.units.with_commas()} → {target.with_commas()}"
   free = before.figures - before.frozen
-  how = how_spread(basis, @pattern, earlier, @book.plan)
-  @notice = :done(if free == 1 { "{change}." } else { "{change}, {how}." })
+  how = how_spread(outcome.basis, @pattern, earlier, @book.plan)
+  @notice = :entered(if free == 1 { "{change}." } else { "{change}, {how}." }, outcome.drift)
 }
 
 pub fn App.lock_cell(edit self) {

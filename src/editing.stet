@@ -10,6 +10,9 @@ pub table Pattern | title: Str {
 // What it was spread by. That's the user's pattern unless it's all zeros.
 pub type Basis = current | last_year | even
 
+// How an edit went.
+pub data Outcome { basis: Basis, drift: Drift? = none }
+
 pub type Refusal =
   // Every figure beneath the total is frozen.
   | all_frozen
@@ -133,7 +136,7 @@ pub fn Plan.set_total(
   target: Units,
   pattern: Pattern,
   keeping: Keeping,
-) -> Basis {
+) -> Outcome {
   spec before = old self
   claim succeeds == before.can_absorb(scope, target)
   claim if succeeds {
@@ -142,18 +145,19 @@ pub fn Plan.set_total(
     identical(self, before)
   }
 
-  claim if succeeds { result == before.basis_for(scope, pattern) }
+  claim if succeeds { result.basis == before.basis_for(scope, pattern) }
 
   is_free = @free_figures(scope)
   (frozen, free) = @frozen_and_free(scope, is_free)
   basis = @choose_basis(scope, pattern, is_free)
-  if target == frozen + free { return basis }
+  if target == frozen + free { return Outcome { basis } }
   if not is_free.has(true) { fail Refusal.all_frozen }
   if target < frozen { fail Refusal.below_frozen(frozen) }
   if target - frozen > max_total - (@units.sum() - free) { fail Refusal.too_large }
 
-  @units = Frozen.of(@spread_over(scope, is_free, basis, target - frozen, keeping))
-  basis
+  (units, drift) = @spread_over(scope, is_free, basis, target - frozen, keeping)
+  @units = Frozen.of(units)
+  Outcome { basis, drift }
 }
 
 spec fn Plan.marks_free(self, scope: Scope, is_free: [Bool]) -> Bool {
@@ -214,7 +218,8 @@ fn Plan.weights(self, scope: Scope, basis: Basis, is_free: [Bool]) -> List<Units
   weights
 }
 
-// Returns all the plan's units, with the free ones changed to add up to `free_target`.
+// Returns all the plan's units, with the free ones changed to add up to `free_target`, and any
+// drift that rounding them left.
 fn Plan.spread_over(
   self,
   scope: Scope,
@@ -222,18 +227,19 @@ fn Plan.spread_over(
   basis: Basis,
   free_target: Units,
   keeping: Keeping,
-) -> List<Units> {
+) -> (List<Units>, Drift?) {
   proved require @marks_free(scope, is_free) and @whole_weight(scope, basis) > 0
   spec difference = free_target - @whole_weight(scope, :current)
-  claim result.size == @places.size and result.sum() == @units.sum() + difference
-  claim total_of(@places.value, result, scope) == @total(scope) + difference
-  claim every i in 0..result.size { @is_free(scope, i) or result[i] == @units[i] }
-  claim every i in 0..result.size {
-    if difference >= 0 { result[i] >= @units[i] } else { result[i] <= @units[i] }
+  spec after = result.0
+  claim after.size == @places.size and after.sum() == @units.sum() + difference
+  claim total_of(@places.value, after, scope) == @total(scope) + difference
+  claim every i in 0..after.size { @is_free(scope, i) or after[i] == @units[i] }
+  claim every i in 0..after.size {
+    if difference >= 0 { after[i] >= @units[i] } else { after[i] <= @units[i] }
   }
 
-  claim @is_in_proportion(result, scope, basis, difference)
-  claim @is_shared_fairly(result, scope, basis, difference, keeping)
+  claim @is_in_proportion(after, scope, basis, difference)
+  claim @is_shared_fairly(after, scope, basis, difference, keeping)
 
   sizes = @weights(scope, :current, is_free)
   weights = @weights(scope, basis, is_free)
@@ -256,5 +262,5 @@ fn Plan.spread_over(
     rounded.units,
     units,
   )
-  units
+  (units, rounded.drift(@places.value, keeping))
 }

@@ -21,10 +21,18 @@ pub data Model {
   keeps_regions: Bool = false,
   // What the latest edit's units were spread by, in order. It's empty if there was no choice.
   followed: List<Text> = [],
+  // What the latest edit's message should say about rounding, if anything.
+  remark: Text = "",
+  // Every month that a figure may be in, from the earliest.
+  months: List<Text>,
 }
 
-pub fn Model.new(take figures: List<PlainFigure>, saved: Version) -> Model {
-  Model { figures, versions: [saved], saved, previous: saved.units }
+pub fn Model.new(
+  take figures: List<PlainFigure>,
+  take months: List<Text>,
+  saved: Version,
+) -> Model {
+  Model { figures, months, versions: [saved], saved, previous: saved.units }
 }
 
 pub fn Model.now(self) -> read Version { @versions[@at] }
@@ -46,6 +54,7 @@ pub fn Model.is_frozen(self, i: Int) -> Bool {
 // if it's one of them.
 pub fn Model.type_over(edit self, names: [Text], target: Int, offered: [Int]) -> Bool {
   @followed = []
+  @remark = ""
   var next = copy @now()
   parts = @beneath(names)
   free = parts.filter(i => not @is_frozen(i))
@@ -73,6 +82,7 @@ pub fn Model.type_over(edit self, names: [Text], target: Int, offered: [Int]) ->
     next.units = copy offered
   }
 
+  @remark = @remark_on(next.units, exact)
   if free.size > 1 { @followed = @patterns_followed(sizes, last_year, difference) }
   @take_step(next)
   true
@@ -104,6 +114,21 @@ fn Model.keeps_totals(self, units: [Int], exact: ExactUnits) -> Bool {
 // How far a total is above its exact value, multiplied by the scale.
 fn Model.excess(self, names: [Text], units: [Int], exact: ExactUnits) -> Int {
   @beneath(names).sum(i => units[i] * exact.scale - exact.scaled[i])
+}
+
+fn Model.remark_on(self, units: [Int], exact: ExactUnits) -> Text {
+  var remark = "", furthest = exact.scale - 1
+  regions = @figures.map(figure => figure.names[2])
+  for name in if @keeps_regions { @months } else { regions } {
+    excess = @excess([name], units, exact)
+    if excess.abs() <= furthest { continue }
+    furthest = excess.abs()
+    tenths = (20 * furthest + exact.scale) / (2 * exact.scale)
+    side = if excess > 0 { "above" } else { "below" }
+    remark = "Rounding left {name} {tenths / 10}.{tenths % 10} {side} its share."
+  }
+
+  remark
 }
 
 fn Model.patterns_followed(self, sizes: [Int], last_year: [Int], difference: Int) -> List<Text> {

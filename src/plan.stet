@@ -4,7 +4,7 @@ must only panic explicitly
 part editing, proofs/editing
 
 import ./keeping { Keeping }
-import ./rounding { Fractions }
+import ./rounding { Drift, Fractions }
 import ./scope { Place, Scope }
 import ./spread { is_fair_share, is_fair_spread, none_runs_out, spread }
 

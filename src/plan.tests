@@ -18,13 +18,13 @@ test "removing a lock leaves frozen what another lock covers" {
 
 test "a total is spread by current sizes" {
   var plan = shop().plan
-  expect plan.set_total(road, 1100, :current, :months) == :current
+  expect plan.set_total(road, 1100, :current, :months).basis == :current
   expect plan.units.value == [110, 220, 330, 440, 10, 30, 5, 0]
 }
 
 test "a total is spread by last year's pattern" {
   var plan = shop().plan
-  expect plan.set_total(road, 1100, :last_year, :months) == :last_year
+  expect plan.set_total(road, 1100, :last_year, :months).basis == :last_year
   expect plan.units.value == [110, 230, 310, 450, 10, 30, 5, 0]
 }
 
@@ -59,15 +59,15 @@ test "a total whose figures are all frozen can't be changed" {
 
 test "a new product has no last year, so it follows its current sizes" {
   var plan = shop().plan
-  expect plan.set_total(cargo, 80, :last_year, :months) == :current
+  expect plan.set_total(cargo, 80, :last_year, :months).basis == :current
   expect plan.units[4..6] == [20, 60]
 }
 
 test "a total of zero follows last year, or else is spread evenly" {
   var plan = shop().plan
   _ = plan.set_total(Scope {}, 0, :current, :months)
-  expect plan.set_total(road, 10, :current, :months) == :last_year
-  expect plan.set_total(cargo, 5, each(Pattern.all), :months) == :even
+  expect plan.set_total(road, 10, :current, :months).basis == :last_year
+  expect plan.set_total(cargo, 5, each(Pattern.all), :months).basis == :even
   expect plan.units.value == [1, 3, 1, 5, 3, 2, 0, 0]
 }
 

@@ -86,3 +86,32 @@ fn Rounded.kept_errors(self, places: [Place], keeping: Keeping) -> Map<Scope, i1
 fn Rounded.are_small(self, errors: Map<Scope, i128>) -> Bool {
   errors.all((_, error) => -i128(@scale) < error < @scale)
 }
+
+// A total that rounding left a unit or more from its exact value, and by how many tenths of a unit.
+pub data Drift { total: Scope, tenths: i128, is_above: Bool }
+
+// Returns the region or the month that's furthest off, of whichever isn't kept, or none if they're
+// all within a unit. In a tie, that's the first region in the file, or the earliest month.
+pub fn Rounded.drift(self, places: [Place], keeping: Keeping) -> Drift? {
+  proved require @is_close() and places.size == @units.size
+
+  var errors = Map<Size, i128>()
+  for i, error in @errors {
+    number = if keeping is :months { places[i].region } else { places[i].month }
+    if error != 0 { errors.get_or_insert(number, 0) += error }
+  }
+
+  entries = errors.entry_list()
+  furthest = try entries.max_by(entry => (entry.value.abs(), -entry.key))
+  distance = furthest.value.abs()
+  if distance < @scale { return none }
+
+  total = match keeping {
+    :months => Scope { area: :region(furthest.key) }
+    :regions => Scope { period: :month(furthest.key) }
+  }
+
+  tenths =
+    distance.mul_div(10, @scale, :half_up) else panic("it's less than a unit for each figure")
+  Drift { total, tenths, is_above: furthest.value > 0 }
+}

@@ -111,3 +111,29 @@ test "every kept total is within a unit, in forecasts of hundreds of figures ove
   sizes = places.map(_ => Units(1 + rng.below(largest)))
   expect_kept(places, sizes, rng.below(2 * sizes.sum()), each(Keeping.all))
 }
+
+// Each figure is in a region and a month, and is so many hundredths above its exact value.
+fn drift_of(figures: [(Int, Int, Int)], keeping: Keeping) -> Drift? {
+  places = figures.map(((region, month, _)) => Place { category: 0, product: 0, region, month })
+  errors = figures.map(((_, _, error)) => error)
+  Rounded { units: List.filled(figures.size, 1), errors, scale: 100 }.drift(places, keeping)
+}
+
+test "a drift is a whole unit or more, and is given to the nearest tenth" {
+  expect drift_of([(0, 0, 50), (0, 1, 49)], :months) is none
+  (error, tenths) = each((50, 10), (74, 12), (75, 13), (99, 15))
+  sign = each(1, -1)
+  expect drift_of([(0, 0, sign * 50), (0, 1, sign * error)], :months)
+    == Drift { total: Scope { area: :region(0) }, tenths, is_above: sign > 0 }
+}
+
+test "the drift is the furthest, and in a tie the first region or the earliest month" {
+  tie = [(2, 7, 60), (2, 7, 60), (1, 5, -60), (1, 5, -60), (3, 6, 60), (3, 6, 60), (0, 4, 99)]
+  expect drift_of(tie, :months)?.total == Scope { area: :region(1) }
+  expect drift_of(tie, :regions)?.total == Scope { period: :month(5) }
+
+  // These look alike to one decimal place.
+  close = [(0, 0, 60), (0, 0, 60), (1, 1, -60), (1, 1, -61)]
+  expect drift_of(close, :months)?.total == Scope { area: :region(1) }
+  expect drift_of(close, :regions)?.total == Scope { period: :month(1) }
+}

@@ -6,6 +6,7 @@ import ./dialogs
 import ./grid { Grid }
 import ./grid_view { Room }
 import ./labels
+import ./rounding { Drift }
 import ./saving
 import ./scope { grand_total }
 
@@ -197,8 +198,17 @@ fn notice_line(app: App) {
     none if not app.mode.is_on_grid() => ui.label("")
     none => ui.label(" Type a number over any cell, and press Enter.", style: Style { dim: true })
     some(:done(text)) => labels.with_numbers(" {text}", style: Style { color: :green })
+    some(:entered(change, drift)) =>
+      labels.with_numbers(" {entry_message(app, change, drift)}", style: Style { color: :green })
     some(:refused(text)) => labels.with_numbers(" {text}", style: Style { color: :red, bold: true })
   }
+}
+
+fn entry_message(app: App, change: Str, drift: Drift?) -> Text {
+  Drift { total, tenths, is_above } = drift else return change
+  distance = "{Int(tenths / 10).with_commas()}.{tenths % 10}"
+  side = if is_above { "above" } else { "below" }
+  "{change} Rounding left {app.names.describe(total)} {distance} {side} its share."
 }
 
 fn cell_details(app: App) -> Text {

@@ -545,6 +545,37 @@ test "odd units go to the largest remainders if that keeps every total" {
   expect screen.units()[..3] == [90, 101, 121]
 }
 
+// No rounding of these to 6 keeps both the months and the regions.
+fn crossed_file(north: Str = "North") -> Text {
+  """
+    product,region,month,units
+    A,{north},2027-01,1
+    A,South,2027-02,1
+    B,{north},2027-02,1
+    B,South,2027-01,1
+    """
+}
+
+fn side_of_share(total: Int) -> Str {
+  expect total is 2 | 4
+  if total == 4 { "above" } else { "below" }
+}
+
+test "the message names the region or the month that rounding left a unit off" {
+  var screen = open_text(crossed_file())
+  by_months = screen.press("6\r")
+  expect screen.totals_by([:product]) == [3, 3] and screen.totals_by([:month]) == [3, 3]
+  north = side_of_share(screen.totals_by([:region])[0])
+  expect by_months.contains(
+    "\n4 → 6, spread by current sizes. Rounding left North 1.0 {north} its share.\n"
+  )
+
+  by_regions = screen.press("zk6\r")
+  expect screen.totals_by([:product]) == [3, 3] and screen.totals_by([:region]) == [3, 3]
+  january = side_of_share(screen.totals_by([:month])[0])
+  expect by_regions.contains(". Rounding left Jan 2027 1.0 {january} its share.\n")
+}
+
 // Presses the keys in a new run on the bike shop, and returns the file that it then saves.
 fn bike_shop_after(keys: Str) -> List<u8> {
   var screen = open_bike_shop()
@@ -957,7 +988,7 @@ fn write_forecast(lines: [Line]) -> Model {
   }
 
   Fs.files["shop.csv"] = copy text.bytes
-  Model(figures, Version { units, locks: Set() })
+  Model(figures, calendar.map(names => "{names.1}"), Version { units, locks: Set() })
 }
 
 fn open_forecast(size: (Int, Int) = (100, 20)) -> Screen {
@@ -1056,7 +1087,7 @@ fn take_turn(edit screen: Screen, edit model: Model, turn: Turn) {
       _ = screen.frame("q")
       expect screen.session.has_quit() == not model.is_unsaved()
       screen = open_forecast()
-      model = Model(model.figures, model.saved)
+      model = Model(model.figures, model.months, model.saved)
     }
   }
 
@@ -1064,17 +1095,18 @@ fn take_turn(edit screen: Screen, edit model: Model, turn: Turn) {
 }
 
 fn expect_entry(edit screen: Screen, edit model: Model, names: [Text], target: Int, ending: Str) {
-  _ = screen.frame("{target}{ending}")
+  shown = screen.press("{target}{ending}").replace("\n", " ")
   expect (screen.app.notice is some(:refused(_)))
     == not model.type_over(names, target, screen.units())
 
-  said = if screen.app.notice is some(:done(text)) {
+  said = if screen.app.notice is some(:entered(text, _)) {
     text.cut_text("spread ").1 else ""
   } else {
     ""
   }
 
   expect said.cut_text(", as ").0.trim_suffix(".") == model.followed.join(", and then ")
+  expect shown.contains(model.remark) and shown.contains("Rounding") == not model.remark.is_empty()
 }
 
 // The arrays make every run a long one. Generated lists were too short to meet a change of pattern.

@@ -1,6 +1,6 @@
 // A plan that's being edited, with its totals kept up to date.
 import ./keeping { Keeping }
-import ./plan { Basis, Pattern, Plan, Units, keeps_frozen_figures }
+import ./plan { Outcome, Pattern, Plan, Units, keeps_frozen_figures }
 import ./scope { Scope, grand_total }
 import ./totals { Totals, unsaved_means_different }
 
@@ -68,21 +68,21 @@ pub fn Workbook.set_total(
   target: Units,
   pattern: Pattern,
   keeping: Keeping,
-) -> Basis {
+) -> Outcome {
   spec before = old @plan
   claim succeeds == before.can_absorb(scope, target)
   claim if succeeds {
     @plan.is_edit_of(before, scope, target, pattern, keeping)
-      and result == before.basis_for(scope, pattern)
+      and result.basis == before.basis_for(scope, pattern)
   }
 
   claim if succeeds { @totals.get(scope).units == target } else { identical(self, old self) }
   claim @follows(old self)
 
   var plan = @plan
-  basis = plan.set_total(scope, target, pattern, keeping)
+  outcome = plan.set_total(scope, target, pattern, keeping)
   @take_step(plan)
-  basis
+  outcome
 }
 
 pub fn Workbook.lock(edit self, scope: Scope) {
