@@ -51,6 +51,8 @@ pub type App {
   pub readonly keeping: Keeping = :months,
   pub mode: Mode = :browsing,
   pub notice: Notice? = none,
+  // What the latest key cleared. If that took two lines, fewer rows were in view to page by.
+  pub cleared_notice: Notice? = none,
 }
   // No command, present or future, changes a figure that's beneath a lock.
   claim every method { is_step(old @book.plan, @book.plan) }

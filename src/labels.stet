@@ -3,7 +3,7 @@ import unicode
 import extra/term_ui as ui
 import extra/tui { Style }
 
-const number_chars = ascii_set("0123456789,")
+const number_chars = ascii_set("0123456789,.")
 const blanks = ascii_set(" \t")
 
 // How many lines the details of a cell, or the name of a lock, may take.
@@ -20,7 +20,7 @@ fn shortened(text: Str, columns: Size) -> Text {
   if tui.display_width(text) <= columns { return text }
   truncated = tui.truncate(text, columns)
   kept = truncated.trim_suffix("…")
-  rest = text.trim_prefix(kept).trim_prefix(",")
+  rest = text.trim_prefix(kept).trim_prefix(",").trim_prefix(".")
   if rest.get(0) is not some('0'..='9') { return truncated }
 
   words = kept.trim_end_chars(number_chars)
@@ -50,6 +50,28 @@ pub fn wrap(text: Str, columns: Size, max_count: Size = max_lines, indent: Str =
   for at in Break.all {
     lines = wrap_at(at, text, columns, max_count, indent)
     if lines.all(line => tui.display_width(line) <= columns) { break }
+  }
+
+  lines
+}
+
+// Puts two sentences on one line or two, and breaks between them if that shows both whole. The
+// second is `subject + ending`. If two lines are too few, what's just before the ending is cut.
+pub fn wrap_sentences(
+  first: Str,
+  subject: Str,
+  ending: Str,
+  columns: Size,
+  indent: Str,
+) -> List<Text> {
+  var lines = wrap_at(:after_word, "{first} {subject}{ending}", columns, 2, indent)
+  if lines.size == 1 { return lines }
+
+  apart: List<Text> = [indent + first, indent + subject + ending]
+  if apart.all(line => tui.display_width(line) <= columns) { return apart }
+
+  if lines[1].strip_suffix(ending) is some(start) {
+    lines[1] = shortened(start, max(columns - ending.size, 1)) + ending
   }
 
   lines
@@ -87,6 +109,11 @@ test "only a number that's cut is hidden" {
   text = "to 1,200, spread"
   expect [4, 5, 6, 8, 9, 10, 15, 16].map(columns => shortened(text, columns))
     == ["to …", "to #…", "to ##…", "to ####…", "to 1,200…", "to 1,200,…", "to 1,200, spre…", text]
+}
+
+test "a number that's cut at its decimal point is hidden too" {
+  expect [4, 5, 6, 7].map(columns => shortened("by 1.3 above", columns))
+    == ["by …", "by #…", "by ##…", "by 1.3…"]
 }
 
 test "a line ends after a phrase if it can, or else after a word, and never in a number" {

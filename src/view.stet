@@ -1,7 +1,7 @@
 // What the screen shows, and what each key does.
 import extra/term_ui as ui
 import extra/tui { Style }
-import ./app { App, Area }
+import ./app { App, Area, Notice }
 import ./dialogs
 import ./grid { Grid }
 import ./grid_view { Room }
@@ -9,6 +9,8 @@ import ./labels
 import ./rounding { Drift }
 import ./saving
 import ./scope { grand_total }
+
+const done_style = Style { color: :green }
 
 // `path` is where the forecast is saved.
 //
@@ -31,7 +33,7 @@ pub fn show(edit app: App, path: Path) {
   }
 
   ui.intercept_keys(event => {
-    app.notice = none  // A notice lasts until the next key.
+    app.cleared_notice = app.notice.take()  // A notice lasts until the next key.
 
     // Ctrl-C asks before it loses any work, and a second one goes through.
     asks = event is :key(:char('c'), :ctrl)
@@ -66,19 +68,26 @@ fn title_bar(app: App, file_name: Str) {
   })
 }
 
-// Returns the lines of details for the cursor's cell, and the room that they leave for the grid.
-fn share(area: Area, app: App) -> (List<Text>, Room) {
+// Returns the lines of details for the cursor's cell, and the room that they leave for the grid,
+// when a message takes so many lines of the area.
+fn share(area: Area, app: App, message_lines: Size) -> (List<Text>, Room) {
   // Each line after the first costs the grid a row, and it needs one for the cursor.
   most_rows = Room.of(app, area.width, max(area.height - 2, 0)).rows
-  details =
-    labels.wrap(cell_details(app), area.width, min(labels.max_lines, most_rows), indent: " ")
-  (details, Room.of(app, area.width, max(area.height - 1 - details.size, 0)))
+  most_lines = min(labels.max_lines, most_rows - message_lines)
+  details: List<Text> = if most_lines > 0 {
+    labels.wrap(cell_details(app), area.width, most_lines, indent: " ")
+  } else {
+    []
+  }
+
+  (details, Room.of(app, area.width, max(area.height - 1 - details.size - message_lines, 0)))
 }
 
 fn grid_and_details(edit app: App, area: Area) {
   if app.mode is :browsing { app.browsing_area = area }
   if app.mode.is_on_grid() { cursor_keys(edit app) }
-  (details, room) = share(area, app)
+  message_start = lines_above_notice(app, app.notice, area.width)
+  (details, room) = share(area, app, message_start.size)
 
   // This gives the same answer in every pass, so it needn't be in a handler.
   app.scroll = grid_view.scroll_to_cursor(app, room)
@@ -91,6 +100,8 @@ fn grid_and_details(edit app: App, area: Area) {
   } else {
     for line in details { labels.with_numbers(line) }
   })
+
+  for line in message_start { labels.with_numbers(line, style: done_style) }
 }
 
 fn cursor_keys(edit app: App) {
@@ -138,13 +149,18 @@ fn enter_and_move(edit app: App, motion: Motion) {
       from = app.cursor.row
       app.move(direction * page_size(app), 0)
 
-      // The new cell's details may leave fewer rows in view, and none may be passed unseen.
+      // The new cell's details or a message may leave fewer rows in view, and none may be passed
+      // unseen.
       while (app.cursor.row - from).abs() > page_size(app) { app.move(-direction, 0) }
     }
   }
 }
 
-fn page_size(app: App) -> Size { share(app.browsing_area, app).1.rows }
+fn page_size(app: App) -> Size {
+  message_start =
+    lines_above_notice(app, app.notice else app.cleared_notice, app.browsing_area.width)
+  share(app.browsing_area, app, message_start.size).1.rows
+}
 
 fn command_keys(edit app: App, path: Path) {
   // No key loses work without a question first.
@@ -197,18 +213,30 @@ fn notice_line(app: App) {
   match app.notice {
     none if not app.mode.is_on_grid() => ui.label("")
     none => ui.label(" Type a number over any cell, and press Enter.", style: Style { dim: true })
-    some(:done(text)) => labels.with_numbers(" {text}", style: Style { color: :green })
-    some(:entered(change, drift)) =>
-      labels.with_numbers(" {entry_message(app, change, drift)}", style: Style { color: :green })
+    some(:done(text)) => labels.with_numbers(" {text}", style: done_style)
+    some(:entered(change, drift)) => ui.with_size(height: :fixed(1), (columns, _) => {
+      lines = entry_message(app, change, drift, columns)
+      labels.with_numbers(lines[lines.size - 1], style: done_style)
+    })
     some(:refused(text)) => labels.with_numbers(" {text}", style: Style { color: :red, bold: true })
   }
 }
 
-fn entry_message(app: App, change: Str, drift: Drift?) -> Text {
-  Drift { total, tenths, is_above } = drift else return change
+// Returns what the notice's own line has no room for. That goes above it, under the details.
+fn lines_above_notice(app: App, notice: Notice?, columns: Size) -> List<Text> {
+  some(:entered(change, drift)) = notice else return []
+  var lines = entry_message(app, change, drift, columns)
+  _ = lines.pop()
+  lines
+}
+
+// Returns one line or two.
+fn entry_message(app: App, change: Str, drift: Drift?, columns: Size) -> List<Text> {
+  Drift { total, tenths, is_above } = drift else return labels.wrap(change, columns, 2, indent: " ")
+  subject = "Rounding left {app.names.describe(total)}"
   distance = "{Int(tenths / 10).with_commas()}.{tenths % 10}"
   side = if is_above { "above" } else { "below" }
-  "{change} Rounding left {app.names.describe(total)} {distance} {side} its share."
+  labels.wrap_sentences(change, subject, " {distance} {side} its share.", columns, indent: " ")
 }
 
 fn cell_details(app: App) -> Text {

@@ -576,6 +576,60 @@ test "the message names the region or the month that rounding left a unit off" {
   expect by_regions.contains(". Rounding left Jan 2027 1.0 {january} its share.\n")
 }
 
+test "a long message takes a second line, and a long name is cut before the number is lost" {
+  var screen = open_text(crossed_file(baltics))
+  lines = screen.press("6\r").lines()
+  side = side_of_share(screen.totals_by([:region])[0])
+  expect lines[20].starts_with("Grand total: 6") and lines[23].ends_with("q quit")
+  expect lines[21..23]
+    == ["4 → 6, spread by current sizes.", "Rounding left {baltics} 1.0 {side} its share."]
+
+  screen = open_text(crossed_file(medium_bike.replace(",", "")))
+  expect screen.press("6\r")
+    .replace("\n", " ")
+    .contains("Rounding left {medium_bike.replace(",", "")} 1.0 {side} its share.")
+
+  screen = open_text(crossed_file("m".repeat(200)))
+  expect screen.press("6\r").lines()[21..23]
+    == ["4 → 6, spread by current sizes. Rounding left", "{"m".repeat(57)}… 1.0 {side} its share."]
+}
+
+test "a message that says nothing of rounding takes a second line too, if it needs one" {
+  var screen = Screen.new((45, 24))
+  expect screen.press("p20\r")
+    .contains("\n1,045 → 20, spread by last year's pattern,\nand then by current sizes.\n")
+}
+
+test "whatever the name, a message keeps its change and its number, and the cursor stays in view" (
+  parts: List<NamePart>,
+  columns: Columns,
+  extra_rows: Below8,
+  has_fallback: Bool,
+) {
+  // This is the shortest screen that has a row of the grid, and any width's list of keys.
+  rows = (if columns >= 80 { 9 } else if columns >= 45 { 10 } else { 11 }) + extra_rows
+  name = name_from(parts)
+  var screen = open_text(crossed_file("\"{name}\""), (columns, rows))
+  frame = screen.frame((if has_fallback { "p" } else { "" }) + "6" + page_down)
+  side = side_of_share(screen.totals_by([:region])[0])
+  cell = screen.app.book.totals.get(screen.app.scope_at(screen.app.cursor) else Scope {}).units
+  expect ui.highlighted_text(frame).lines().last()?.contains("{cell}") == true
+
+  text = screen.press("").replace("\n", " ")
+  change = "4 → 6, spread by current sizes{if has_fallback { ", as last year's are all zero" } else { "" }}."
+  expect text.contains(" 1.0 {side} its share.") and text.contains("4 → 6, spread by current")
+  if columns >= 80 { expect text.contains("{change} Rounding left") }
+}
+
+test "a page is a row shorter while a message takes two lines, so no row is passed unseen" {
+  // On this screen every cell's details take one line, and four rows are in view.
+  var screen = open_bike_shop()
+  screen.session.resize((80, 12))
+  first = screen.press(down.repeat(3) + "0\r1000000" + each("", "\r"))
+  expect (first + screen.press(page_down)).contains("pattern,\nas the current sizes are all zero.")
+  expect screen.app.cursor.row == 6 and screen.app.scroll.row <= 4
+}
+
 // Presses the keys in a new run on the bike shop, and returns the file that it then saves.
 fn bike_shop_after(keys: Str) -> List<u8> {
   var screen = open_bike_shop()
