@@ -244,23 +244,18 @@ fn Plan.spread_over(
   sizes = @weights(scope, :current, is_free)
   weights = @weights(scope, basis, is_free)
   var rounded = spread(sizes, weights, free_target)
+  spec exact = rounded.exact()
   rounded.keep_totals(@places.value, keeping)
+  proof rounding_passes_no_size(exact, sizes, rounded.units)
   var units = List<Units>()
   for i in 0..@places.size {
     units.push(if is_free[i] { rounded.units[i] } else { @units[i] })
   }
 
   proof merging_moves_totals(self, scope, sizes, rounded.units, units)
+  proof merging_keeps_proportion(self, scope, basis, sizes, weights, exact, rounded.units, units)
   proof merging_keeps_shares(
-    self,
-    scope,
-    basis,
-    keeping,
-    sizes,
-    weights,
-    rounded.exact(),
-    rounded.units,
-    units,
+    self, scope, basis, keeping, sizes, weights, exact, rounded.units, units,
   )
   (units, rounded.drift(@places.value, keeping))
 }

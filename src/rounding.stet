@@ -1,10 +1,12 @@
 // Whole figures, and the exact values that they were rounded from.
 must only panic explicitly
 
+part proofs/rounding
+
 import ./balancing
 import ./keeping { Keeping }
 import ./plan { Units, max_total }
-import ./scope { Place, Scope }
+import ./scope { Place, Scope, grand_total }
 import ./spread { is_fair_share }
 
 // Figure `i` is `errors[i] / scale` above its exact value, or below it if that's negative.
@@ -42,28 +44,39 @@ pub spec fn Fractions.keep_totals(self, places: [Place], units: [Int], keeping: 
 }
 
 // Rounds some figures the other way, if that's needed to bring every kept total within a unit of
-// its exact value. The exact values have to add up to the same as the figures.
+// its exact value.
 pub fn Rounded.keep_totals(edit self, places: [Place], keeping: Keeping) {
-  proved require @is_close() and places.size == @units.size
+  proved require @is_close() and places.size == @units.size and @errors.sum() == 0
   spec before = old self
-  claim @is_close() and @units.size == places.size and @exact() == before.exact()
-  claim @exact().keep_totals(places, @units, keeping) and @units.sum() == before.units.sum()
+  claim @is_close() and @units.size == places.size and @units.sum() == before.units.sum()
+  claim @exact() == before.exact() and @exact().round_to(@units)
+  claim @exact().keep_totals(places, @units, keeping)
   claim if before.exact().keep_totals(places, before.units, keeping) { self == before }
 
+  proof errors_tell_what_is_kept(self, places, keeping)
   errors = @kept_errors(places, keeping)
   if @are_small(errors) { return }
   for i in balancing.figures_to_flip(places, self, errors, keeping) {
+    invariant @is_close() and @units.size == places.size and @exact() == before.exact()
+    invariant @scale == before.scale
+      and @errors.sum() == (@units.sum() - before.units.sum()) * @scale
+
     if i >= places.size { panic("only figures are flipped") }
     @flip(i)
   }
 
   // The search isn't proved, so the claims rest on this check.
   if not @are_small(@kept_errors(places, keeping)) { panic("some rounding keeps every total") }
+  proof errors_tell_what_is_kept(self, places, keeping)
+  prove @error_of(grand_total, places, places.size) == @errors.sum()
+  prove -@scale < @errors.sum() < @scale
 }
 
 fn Rounded.flip(edit self, i: Size) {
   proved require @is_close() and i < @units.size
   claim @is_close() and @exact() == (old self).exact()
+  claim @units.size == (old @units).size and @scale == old @scale
+  claim @errors.sum() - (old @errors).sum() == (@units.sum() - (old @units).sum()) * @scale
 
   step = -@errors[i].sign()
   @units[i] += step
@@ -73,17 +86,46 @@ fn Rounded.flip(edit self, i: Size) {
 // Adds up the errors beneath each kept total. One whose figures are all exact is left out.
 fn Rounded.kept_errors(self, places: [Place], keeping: Keeping) -> Map<Scope, i128> {
   proved require places.size == @errors.size
+  claim @are_errors(result, places, keeping, places.size)
 
   var errors = Map<Scope, i128>()
   for i, error in @errors {
-    if error == 0 { continue }
-    for total in keeping.totals_over(places[i]) { errors.get_or_insert(total, 0) += error }
+    invariant @are_errors(errors, places, keeping, i)
+    invariant every total: Scope { is_sum_of_ints(errors.get(total) else 0, i) }
+
+    if error != 0 {
+      add_to_each(edit errors, keeping.totals_over(places[i]), error)
+    }
   }
 
   errors
 }
 
+fn add_to_each(edit errors: Map<Scope, i128>, totals: [Scope], error: Int) {
+  proved require every i in 0..totals.size {
+    every j in 0..i { totals[i] != totals[j] }
+  }
+
+  proved require every total: Scope { is_sum_of_ints(errors.get(total) else 0, 1 << 56) }
+  claim every total: Scope {
+    (errors.get(total) else 0)
+      == ((old errors).get(total) else 0) + if totals.has(total) { error } else { 0 }
+  }
+
+  for at, each_total in totals {
+    invariant every total: Scope {
+      (errors.get(total) else 0)
+        == ((old errors).get(total) else 0) + if totals[..at].has(total) { error } else { 0 }
+    }
+
+    errors.get_or_insert(each_total, 0) += error
+  }
+}
+
 fn Rounded.are_small(self, errors: Map<Scope, i128>) -> Bool {
+  proved require @scale > 0
+  claim result == every total: Scope { -@scale < (errors.get(total) else 0) < @scale }
+
   errors.all((_, error) => -i128(@scale) < error < @scale)
 }
 
@@ -97,6 +139,8 @@ pub fn Rounded.drift(self, places: [Place], keeping: Keeping) -> Drift? {
 
   var errors = Map<Size, i128>()
   for i, error in @errors {
+    invariant every key: Size { is_sum_of_ints(errors.get(key) else 0, i) }
+
     number = if keeping is :months { places[i].region } else { places[i].month }
     if error != 0 { errors.get_or_insert(number, 0) += error }
   }

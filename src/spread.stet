@@ -17,7 +17,8 @@ pub fn spread(sizes: [Units], weights: [Units], target: Units) -> Rounded {
   proved require sizes.sum() <= max_total and weights.sum() <= max_total
   proved require weights.sum() > 0 or target <= sizes.sum()
   spec exact = result.exact()
-  claim result.units.size == sizes.size and result.units.sum() == target and result.is_close()
+  claim result.units.size == sizes.size and result.units.sum() == target
+  claim result.is_close() and result.errors.sum() == 0
 
   // Nothing moves against the change, and nothing rises without a weight.
   claim every i in 0..sizes.size {
@@ -66,12 +67,23 @@ pub fn spread(sizes: [Units], weights: [Units], target: Units) -> Rounded {
       errors[j] == shares[j].units * whole - difference * weights[j]
     }
 
+    invariant errors.sum()
+      == shares[..i].sum(share => share.units) * whole - difference * weights[..i].sum()
     invariant units.sum() == sizes[..i].sum() + shares[..i].sum(share => share.units)
 
     units.push(size + shares[i].units)
     errors.push(Int(i128(shares[i].units) * whole - i128(difference) * weights[i]))
   }
 
+  prove every i in 0..sizes.size {
+    -whole < errors[i] < whole and 0 <= units[i] * whole - errors[i] <= max_total * whole
+  } by {
+    prove sizes[i] <= sizes.sum() and weights[i] <= whole
+    exact_size_fits(sizes[i], weights[i], whole, difference)
+    prove units[i] * whole - errors[i] == sizes[i] * whole + difference * weights[i]
+  }
+
+  prove errors.sum() == 0
   rounded = Rounded { units, errors, scale: whole }
   proof plain_shares_are_fair(sizes, weights, target, rounded.exact())
   rounded

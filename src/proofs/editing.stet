@@ -59,3 +59,43 @@ proof fn merging_keeps_shares(
   spec all = range_list(0, plan.places.size)
   prove all.map(i => if plan.is_free(scope, i) { units[i] } else { 0 }) == spread_sizes
 }
+
+// Rounding an exact value never takes it past a whole number, such as the size that it came from.
+proof fn rounding_passes_no_size(exact: Fractions, sizes: [Units], after: [Units]) {
+  require exact.round_to(after), sizes.size == after.size
+  claim every i in 0..sizes.size {
+    (exact.scaled[i] < sizes[i] * exact.scale or after[i] >= sizes[i])
+      and (exact.scaled[i] > sizes[i] * exact.scale or after[i] <= sizes[i])
+  }
+}
+
+proof fn merging_keeps_proportion(
+  plan: Plan,
+  scope: Scope,
+  basis: Basis,
+  sizes: [Units],
+  weights: [Units],
+  exact: Fractions,
+  spread_sizes: [Units],
+  units: [Units],
+) {
+  require lists_weights(plan, scope, :current, sizes), lists_weights(plan, scope, basis, weights)
+  require is_merged(plan, scope, spread_sizes, units), exact.round_to(spread_sizes)
+  require weights.sum() == plan.whole_weight(scope, basis)
+
+  spec difference = spread_sizes.sum() - sizes.sum()
+
+  require if difference != 0 and none_runs_out(sizes, weights, difference) {
+    is_plain_spread(sizes, weights, spread_sizes.sum(), exact)
+  }
+
+  claim plan.is_in_proportion(units, scope, basis, difference)
+
+  if difference != 0 and none_runs_out(sizes, weights, difference) {
+    prove every i in 0..units.size {
+      is_fair_share(spread_sizes[i] - sizes[i], difference, weights[i], weights.sum())
+    }
+
+    prove every i in 0..units.size { units[i] - plan.units[i] == spread_sizes[i] - sizes[i] }
+  }
+}

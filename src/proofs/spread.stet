@@ -76,6 +76,11 @@ proof fn slower_leaves_higher(size: Int, weight: Int, slow: Rate, fast: Rate) {
   prove slow.units * fast.weight * weight >= fast.units * slow.weight * weight
 }
 
+proof fn exact_size_fits(size: Int, weight: Int, whole: Int, difference: Int) {
+  require 0 <= weight <= whole, size <= max_total, size + difference <= max_total
+  claim size * whole + difference * weight <= max_total * whole
+}
+
 proof fn plain_shares_are_fair(sizes: [Units], weights: [Units], target: Int, exact: Fractions) {
   spec rate = Rate { units: target - sizes.sum(), weight: weights.sum() }
 
