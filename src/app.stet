@@ -168,6 +168,8 @@ pub fn App.enter(edit self, typed: Str) {
       and parse_units(typed.trim()) is some(target)
       and before.book.plan.can_absorb(scope, target) {
     @book.plan.is_edit_of(before.book.plan, scope, target, before.pattern, before.keeping)
+      and @book.plan.units
+        == before.book.plan.units_after(scope, target, before.pattern, before.keeping)
       and @book.follows(before.book)
       and (@notice == before.notice or @notice is some(:entered(_, _)))
   } else {

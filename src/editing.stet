@@ -160,6 +160,19 @@ pub fn Plan.set_total(
   Outcome { basis, drift }
 }
 
+// Claims name this to say that an edit's figures depend on nothing else, such as the view.
+pub fn Plan.units_after(
+  self,
+  scope: Scope,
+  target: Units,
+  pattern: Pattern,
+  keeping: Keeping,
+) -> Frozen<List<Units>> {
+  var plan = copy self
+  _ = plan.set_total(scope, target, pattern, keeping) catch _ {}
+  plan.units
+}
+
 spec fn Plan.marks_free(self, scope: Scope, is_free: [Bool]) -> Bool {
   is_free.size == @places.size and every i in 0..is_free.size { is_free[i] == @is_free(scope, i) }
 }

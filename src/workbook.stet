@@ -76,6 +76,7 @@ pub fn Workbook.set_total(
       and result.basis == before.basis_for(scope, pattern)
   }
 
+  claim @plan.units == before.units_after(scope, target, pattern, keeping)
   claim if succeeds { @totals.get(scope).units == target } else { identical(self, old self) }
   claim @follows(old self)
 
