@@ -21,6 +21,15 @@ fn main() {
   io.save("plan.csv", forecast())
   var program = Driver.start()
   program.wait_for("Grand total: 24,000,000")
+
+  // Each figure is due a quarter of a unit, so all are tied, and the last product gets its share.
+  for keeping in ["months", "regions"] {
+    program.wait_for("keeping {keeping}")
+    program.press("24060000\r", "→ 24,060,000")
+    program.press("b", "P499, R19: 2,406 (was 2,400)")
+    program.press("tkz", "Undone.")
+  }
+
   program.press("\x1b[Bl", "Locked C0.")
   program.press("t99999999\r", "→ 99,999,999")
   program.press("z", "Undone.")
