@@ -16,6 +16,7 @@ the road bikes. Then press Up, type `10000` and press Enter: the other bikes tak
 | `t`, `b` | Go to the top or the bottom |
 | A digit, a paste, or Enter | Type over the cell. Enter accepts, and Esc cancels |
 | `p` | Spread by current sizes, or by last year's pattern |
+| `k` | Keep months or regions in proportion when rounding. A run starts with months |
 | `l`, `u`, `L` | Lock the cell, unlock it, or list all the locks |
 | `g` | Choose the rows and columns from category, product, region, year, quarter and month |
 | `x` | Swap the rows and columns |
@@ -38,6 +39,19 @@ The details under the grid take up to three lines, and so does the selected lock
 locks. That's at most 237 columns of details on a screen that's 80 wide, and 165 for a lock with its
 total. What doesn't fit is cut short, and ends in `…`. A number is never split between lines.
 
+## Rounding
+In an entry, a figure's exact value is what the spread gives it before rounding, and a total's is the
+sum of its figures' exact values. Each figure becomes its exact value, rounded up or down, and so do
+all these kept totals at once, whichever cell you type over:
+- Always: each category, each product, each product in one region, and each region in one month.
+- When keeping months: also each year, quarter and month.
+- When keeping regions: also each region, and each region in one year or one quarter.
+
+Other totals can be further off, such as a product in one month or a category in one region. So can
+a region when keeping months, or a month when keeping regions. If one of those two kinds ends a whole
+unit or more from its exact value, the message names the furthest, as in "Rounding left North 1.3
+above its share." It takes a second line if it needs one.
+
 ## The file
 It's a UTF-8 CSV file, separated by commas, semicolons or tabs, with one row for each product, region
 and month that has a forecast. The first line names the columns, in any order. Others are kept.
@@ -51,8 +65,8 @@ and month that has a forecast. The first line names the columns, in any order. O
 | `category` (optional) | The product's category |
 | `locks` (optional) | The locks over this row, which saving fills in. `product+quarter` locks the total of this row's product and quarter, and `all` the grand total |
 
-An edit takes about 0.1 s with 100,000 figures. With a million it takes 1.3 s and 660 MB, and each
-edit that can be undone keeps another 8 MB or so.
+An entry on the grand total takes about 0.2 s with 120,000 figures. With a million it takes 1.3 s
+and 660 MB, and each edit that can be undone keeps another 8 MB or so.
 
 ## What's proved
 **Totals**
@@ -70,6 +84,12 @@ edit that can be undone keeps another 8 MB or so.
   pattern or by the fallback if that's all zeros. A figure that would go below zero stops there, and
   the others share the rest in the same way. If that empties all that sold last year, the rest of
   the cut is shared by current sizes. Which figures get the odd units is only tested.
+- Every kept total is less than one unit from its exact value. The search for such a rounding isn't
+  proved, so this rule is checked on every entry, as is that the rounded figures still add up to what
+  was typed. The check is proved. That the search always passes it is only tested.
+- The new figures depend only on the forecast and its locks, the total under the cursor, the number,
+  the pattern and the choice of months or regions, and so not on the view. That two different totals
+  with the same figures beneath them give the same result is only tested.
 - A number that's written plainly, with or without commas between the thousands, is refused exactly
   when the cell has no figures, the free figures can't absorb it, or the grand total wouldn't fit in
   64 bits. A refused entry changes nothing.
@@ -104,12 +124,15 @@ saved file holds when it's opened again. Those and other tests cover:
   cursor's cell stays in view.
 - That a view lists all the parts of each total, and that the names and months in the file become the
   right products, quarters and years.
-- Which figures get the odd units.
+- That the odd units go to the largest remainders wherever that satisfies every kept total.
+- Which region or month a message names, how far off it says that it is, and that two lines keep
+  that number.
 - Reading and saving, including a kill or a power cut in the middle of a save, a failing disk and two
   people who save at once. Whichever step of a save fails, the program quits unasked only if the file
   holds what's on the screen.
 
 ## What's checked as it runs
-An edit's arithmetic is proved not to overflow. Elsewhere, such as in adding up, drawing and writing
-the file, an overflow or a bad index is checked for at run time. The proofs say nothing about a
-command that fails such a check. The forecast is then put back as it was before that key.
+An edit's arithmetic is proved not to overflow, apart from the search for a rounding. There and
+elsewhere, such as in adding up, drawing and writing the file, an overflow or a bad index is checked
+for at run time. So are the kept totals after that search. The proofs say nothing about a command
+that fails such a check. The forecast is then put back as it was before that key.
