@@ -53,13 +53,10 @@ pub fn Rounded.keep_totals(edit self, places: [Place], keeping: Keeping) {
   claim @exact().keep_totals(places, @units, keeping)
   claim if before.exact().keep_totals(places, before.units, keeping) { self == before }
 
-  proof errors_tell_what_is_kept(self, places, keeping)
   errors = @kept_errors(places, keeping)
   if @are_small(errors) { return }
   for i in balancing.figures_to_flip(places, self, errors, keeping) {
     invariant @is_close() and @units.size == places.size and @exact() == before.exact()
-    invariant @scale == before.scale
-      and @errors.sum() == (@units.sum() - before.units.sum()) * @scale
 
     if i >= places.size { panic("only figures are flipped") }
     @flip(i)

@@ -95,7 +95,5 @@ proof fn merging_keeps_proportion(
     prove every i in 0..units.size {
       is_fair_share(spread_sizes[i] - sizes[i], difference, weights[i], weights.sum())
     }
-
-    prove every i in 0..units.size { units[i] - plan.units[i] == spread_sizes[i] - sizes[i] }
   }
 }

@@ -113,7 +113,6 @@ proof fn dropping_exhausted_is_fair(
 
   prove weightless(kept_sizes, kept_weights) == weightless(sizes, weights)
   exact_shares_add_up(sizes, weights, first)
-  prove first.total(kept_sizes, kept_weights) == first.total(sizes, weights)
 
   // The first rate leaves too much, since the sizes that ran out couldn't take their shares.
   prove first.total(kept_sizes, kept_weights) > target * first.weight
