@@ -63,7 +63,10 @@ pub fn show(edit app: App, path: Path) {
 fn title_bar(app: App, file_name: Str) {
   ui.row(gap: 2, padding: (1, 0), style: Style { reverse: true }, () => {
     ui.label(file_name, style: Style { bold: true }, width: :fill)
-    if app.has_unsaved_changes() { ui.label("Unsaved changes") }
+
+    // On a narrow screen, the other labels are cut and this one isn't.
+    unsaved = "Unsaved changes"
+    if app.has_unsaved_changes() { ui.label(unsaved, width: :fixed(unsaved.size)) }
     ui.label("Spread by {app.pattern.title}, keeping {app.keeping.name}")
   })
 }

@@ -666,6 +666,11 @@ test "the longest title fits on 80 columns, even beside a long path" {
     .ends_with(" Unsaved changes Spread by last year's pattern, keeping regions")
 }
 
+test "the longer title doesn't crowd out the mark of unsaved changes on a narrow screen" {
+  var screen = Screen.new((each(30, 45, 60), 24))
+  expect screen.press(each("", "pk") + "l").lines()[0].contains("Unsaved changes")
+}
+
 test "an empty cell can't be typed over" {
   var screen = Screen.new()
   _ = screen.press(down.repeat(7) + right + "5\r")
