@@ -1,7 +1,10 @@
 # Notes
 
 ## Open questions about the spec
-None.
+- What should `r` do when a figure that has changed since the save is beneath a lock? Its ticket
+  doesn't mention locks, and rule 3 says that the figure can't change. For now `r` goes around the
+  lock, as an entry does: it puts back the free figures, and says how many changed ones are still
+  frozen. It could instead refuse the whole cell.
 
 ## Rules that must always hold
 1. Every total is the sum of the whole-number figures beneath it, in every view.
@@ -17,6 +20,8 @@ None.
    file than those on my screen.
 9. After any entry, every figure and every kept total is less than one unit from its exact value.
 10. The view that I type in never affects the figures that I get.
+11. `r` changes no figure outside its cell, and a figure that it changes gets exactly its saved value.
+12. Undo right after a put-back gives me exactly the figures that I had before it.
 
 ## Other rules that a user would notice
 - Odd units go to the figures whose shares lost most in rounding, and in a tie to the earlier row of
@@ -38,9 +43,15 @@ None.
 - Typing the value that a total already has is accepted, even if it's locked, and changes nothing.
 - An entry is a plain whole number. Commas are allowed only between thousands, and signs aren't.
   Any character that isn't a command starts one, so `*2` is refused, and isn't taken for 2.
-- In an entry, `t`, `b` and `k` are text, so `5b` is refused, and isn't taken for 5.
+- In an entry, `t`, `b`, `k` and `r` are text, so `5b` is refused, and isn't taken for 5.
 - An entry's message stays on the screen after the key that ended it has moved the cursor.
-- A cell with no figures can't be typed over or locked. The program never adds a row to the forecast.
+- A cell with no figures can't be typed over, put back or locked. The program never adds a row to
+  the forecast.
+- `r` leaves frozen figures as they are, and adds or removes no lock. If some changed figures are
+  frozen, its message ends as in "Locks still freeze 1 changed figure." If all are, it's refused.
+- `r` is refused if the grand total would no longer fit in 64 bits, as an entry is. A put-back that's
+  refused changes nothing and isn't a step.
+- A put-back's message takes a second line just as an accepted entry's does.
 - Locks can overlap. A figure stays frozen until every lock over it is removed, and `u` removes only
   the cell's own lock.
 - Locking and unlocking are steps that undo takes back, in order with the edits. Undo goes back past
@@ -69,4 +80,4 @@ None.
   whole, or else between words, or else inside a word. On a short screen the details take fewer than
   three lines, so that the cursor's row stays in view. An entry takes as many lines as they do.
 - Page Up and Page Down move by as many rows as are in view, or by fewer if the new cell's details
-  or an entry's message leave fewer, so no row is passed unseen.
+  or a message of two lines leave fewer, so no row is passed unseen.
