@@ -1,7 +1,7 @@
 // The detailed forecast. Totals aren't stored here, since they're always worked out from it.
 must only panic explicitly
 
-part editing, proofs/editing
+part editing, putting_back, proofs/editing
 
 import ./keeping { Keeping }
 import ./rounding { Drift, Fractions }

@@ -86,6 +86,12 @@ pub fn Workbook.set_total(
   outcome
 }
 
+pub fn Workbook.put_back(edit self, scope: Scope) {
+  var plan = @plan
+  plan.put_back(scope, @saved.units.value)
+  @take_step(plan)
+}
+
 pub fn Workbook.lock(edit self, scope: Scope) {
   claim @follows(old self) and @plan.units == old @plan.units
   claim every other: Scope {

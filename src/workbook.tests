@@ -8,7 +8,13 @@ data Cell { spot: Spot, choice: ScopeChoice }
 
 fn Cell.scope(self) -> Scope { @spot.place().scopes()[@choice] }
 
-type Step = type_over(Cell, u16, Pattern, Keeping) | lock(Cell) | unlock(u8) | undo | redo
+type Step =
+  | type_over(Cell, u16, Pattern, Keeping)
+  | put_back(Cell)
+  | lock(Cell)
+  | unlock(u8)
+  | undo
+  | redo
 
 // What the user can see of a workbook.
 data Snapshot { units: List<Units>, locks: Set<Scope> }
@@ -53,6 +59,16 @@ fn expect_edit(
   }
 }
 
+fn expect_put_back(edit book: Workbook, scope: Scope, saved: [Units]) {
+  before = book.plan
+  book.put_back(scope)
+  expect book.plan.locks == before.locks
+  for i, place in before.places.value {
+    is_free = scope.covers(place) and not before.locks.any(lock => lock.covers(place))
+    expect book.plan.units[i] == if is_free { saved[i] } else { before.units[i] }
+  }
+}
+
 test "any run of steps respects the locks, and can be undone" (rows: List<Row>, steps: List<Step>) {
   var book = Workbook.new(plan_of(rows))
   var versions: List<Snapshot> = [snapshot(book)], at = 0
@@ -60,6 +76,7 @@ test "any run of steps respects the locks, and can be undone" (rows: List<Row>, 
     match step {
       :type_over(cell, target, pattern, keeping) =>
         expect_edit(edit book, cell.scope(), target, pattern, keeping)
+      :put_back(cell) => expect_put_back(edit book, cell.scope(), versions[0].units)
       :lock(cell) => book.lock(cell.scope())
       :unlock(choice) => {
         locks = book.plan.locks.keys()
