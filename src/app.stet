@@ -28,8 +28,8 @@ pub type Mode =
 // Whether no dialog is open.
 pub fn Mode.is_on_grid(self) -> Bool { self is :browsing | :typing(_) }
 
-// What the last command did, or why it did nothing.
-pub type Notice = done(Text) | entered(change: Text, drift: Drift?) | refused(Text)
+// What the last command did, or why it did nothing. A change of figures may take two lines.
+pub type Notice = done(Text) | changed(change: Text, drift: Drift?) | refused(Text)
 
 const no_figures = "There are no figures here."
 
@@ -171,7 +171,7 @@ pub fn App.enter(edit self, typed: Str) {
       and @book.plan.units
         == before.book.plan.units_after(scope, target, before.pattern, before.keeping)
       and @book.follows(before.book)
-      and (@notice == before.notice or @notice is some(:entered(_, _)))
+      and (@notice == before.notice or @notice is some(:changed(_, _)))
   } else {
     identical(@book, before.book) and (typed.is_blank() or @notice is some(:refused(_)))
   }
@@ -193,7 +193,7 @@ pub fn App.enter(edit self, typed: Str) {
   change = "{before.units.with_commas()} → {target.with_commas()}"
   free = before.figures - before.frozen
   how = how_spread(outcome.basis, @pattern, earlier, @book.plan)
-  @notice = :entered(if free == 1 { "{change}." } else { "{change}, {how}." }, outcome.drift)
+  @notice = :changed(if free == 1 { "{change}." } else { "{change}, {how}." }, outcome.drift)
 }
 
 pub fn App.lock_cell(edit self) {

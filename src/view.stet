@@ -217,8 +217,8 @@ fn notice_line(app: App) {
     none if not app.mode.is_on_grid() => ui.label("")
     none => ui.label(" Type a number over any cell, and press Enter.", style: Style { dim: true })
     some(:done(text)) => labels.with_numbers(" {text}", style: done_style)
-    some(:entered(change, drift)) => ui.with_size(height: :fixed(1), (columns, _) => {
-      lines = entry_message(app, change, drift, columns)
+    some(:changed(change, drift)) => ui.with_size(height: :fixed(1), (columns, _) => {
+      lines = change_message(app, change, drift, columns)
       labels.with_numbers(lines[lines.size - 1], style: done_style)
     })
     some(:refused(text)) => labels.with_numbers(" {text}", style: Style { color: :red, bold: true })
@@ -227,14 +227,14 @@ fn notice_line(app: App) {
 
 // Returns what the notice's own line has no room for. That goes above it, under the details.
 fn lines_above_notice(app: App, notice: Notice?, columns: Size) -> List<Text> {
-  some(:entered(change, drift)) = notice else return []
-  var lines = entry_message(app, change, drift, columns)
+  some(:changed(change, drift)) = notice else return []
+  var lines = change_message(app, change, drift, columns)
   _ = lines.pop()
   lines
 }
 
 // Returns one line or two.
-fn entry_message(app: App, change: Str, drift: Drift?, columns: Size) -> List<Text> {
+fn change_message(app: App, change: Str, drift: Drift?, columns: Size) -> List<Text> {
   Drift { total, tenths, is_above } = drift else return labels.wrap(change, columns, 2, indent: " ")
   subject = "Rounding left {app.names.describe(total)}"
   distance = "{Int(tenths / 10).with_commas()}.{tenths % 10}"

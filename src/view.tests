@@ -1158,7 +1158,7 @@ fn expect_entry(edit screen: Screen, edit model: Model, names: [Text], target: I
   expect (screen.app.notice is some(:refused(_)))
     == not model.type_over(names, target, screen.units())
 
-  said = if screen.app.notice is some(:entered(text, _)) {
+  said = if screen.app.notice is some(:changed(text, _)) {
     text.cut_text("spread ").1 else ""
   } else {
     ""
