@@ -57,7 +57,9 @@ pub type App {
   // No command, present or future, changes a figure that's beneath a lock.
   claim every method { is_step(old @book.plan, @book.plan) }
   // Nothing changes a figure or a lock on the side.
-  claim every method except [enter, undo, redo] { @book.plan.units == old @book.plan.units }
+  claim every method except [enter, put_back, undo, redo] {
+    @book.plan.units == old @book.plan.units
+  }
   claim every method except [lock_cell, unlock_cell, unlock, undo, redo] {
     @book.plan.locks == old @book.plan.locks
   }
@@ -68,9 +70,16 @@ pub type App {
     @has_failed_save == old @has_failed_save
   }
   // Nor does any other command touch what can be undone.
-  claim every method except [enter, lock_cell, unlock_cell, unlock, undo, redo, mark_saved] {
-    identical(@book, old @book)
-  }
+  claim every method except [
+    enter,
+    put_back,
+    lock_cell,
+    unlock_cell,
+    unlock,
+    undo,
+    redo,
+    mark_saved,
+  ] { identical(@book, old @book) }
 
 pub fn App.new(forecast: Forecast) -> App {
   claim identical(result.book.plan, forecast.plan) and identical(result.book.saved, forecast.plan)
@@ -194,6 +203,29 @@ pub fn App.enter(edit self, typed: Str) {
   free = before.figures - before.frozen
   how = how_spread(outcome.basis, @pattern, earlier, @book.plan)
   @notice = :changed(if free == 1 { "{change}." } else { "{change}, {how}." }, outcome.drift)
+}
+
+// Gives the figures beneath the cursor's cell their saved values, apart from any that are frozen.
+pub fn App.put_back(edit self) {
+  scope = @scope_at(@cursor) else return @refuse(no_figures)
+  before = @book.totals.get(scope)
+  if before.unsaved == 0 { return @refuse("There's nothing to put back here.") }
+
+  @book.put_back(scope) catch refusal { return @refuse(explain(refusal)) }
+  after = @book.totals.get(scope)
+  count = before.unsaved - after.unsaved
+  if count == 0 {
+    return @refuse("Refused: every changed figure here is frozen by a lock.")
+  }
+
+  change = "{before.units.with_commas()} → {after.units.with_commas()}"
+  rest = if after.unsaved > 0 {
+    " Locks still freeze {after.unsaved.with_noun("changed figure")}."
+  } else {
+    ""
+  }
+
+  @notice = :changed("Put back {count.with_noun("figure")}: {change}.{rest}", none)
 }
 
 pub fn App.lock_cell(edit self) {

@@ -19,6 +19,7 @@ const help_lines = [
   ("l  u  L", "lock the cell, unlock it, or list all the locks"),
   ("g", "choose the groupings of the rows and columns"),
   ("x", "swap the rows and columns"),
+  ("r", "put the cell's figures back as they were saved"),
   ("z  y", "undo or redo"),
   ("s  q", "save or quit"),
   ("", ""),

@@ -178,6 +178,7 @@ fn command_keys(edit app: App, path: Path) {
   if ui.is_pressed(:char('L')) { app.mode = :listing_locks(0) }
   if ui.is_pressed(:char('g'), help: "group") { app.mode = :grouping(0) }
   if ui.is_pressed(:char('x'), help: "swap") { app.swap_axes() }
+  if ui.is_pressed(:char('r')) { app.put_back() }
   if ui.is_pressed(:char('z'), help: "undo") { app.undo() }
   if ui.is_pressed(:char('y')) { app.redo() }
   if ui.is_pressed(:char('s'), help: "save") { _ = saving.save(edit app, path) }

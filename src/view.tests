@@ -345,7 +345,7 @@ test "an entry holds all that was typed or pasted, unless its first key is a com
   var screen = Screen.new(), expected = ""
   for (char, is_pasted) in pieces {
     if char.is_unsafe_to_print() or char.is_space() { continue }
-    if expected.is_empty() and not is_pasted and "tbpkluLgxzys?q".contains("{char}") { continue }
+    if expected.is_empty() and not is_pasted and "tbpkluLgxrzys?q".contains("{char}") { continue }
     expected.push_char(char)
     _ = screen.frame(if is_pasted { pasted("{char}") } else { "{char}" })
     expect screen.app.mode == :typing(expected)
@@ -781,7 +781,7 @@ test "only the cells that are wholly frozen have the color of a lock" {
 test "a figure that's typed back to what it was isn't marked" {
   var screen = Screen.new()
   text = screen.press(down.repeat(3) + right + "7\r100\r")
-  expect not ["▲", "▼", "~"].any(mark => text.contains(mark))
+  expect not has_marks(text)
 }
 
 test "x swaps the rows and columns, and the cursor stays on its total" {
@@ -822,6 +822,111 @@ test "z undoes a step at a time, and y redoes it" {
   expect screen.press("z").contains("Total │ 1,045 415")
   expect screen.press("yy").contains("Total │ 2,090▲■")
   expect screen.press("zz5\ry").contains("There's nothing to redo.")
+}
+
+fn has_marks(text: Str) -> Bool { ["▲", "▼", "~"].any(mark => text.contains(mark)) }
+
+// Road bike, North, Q1 2027, which is 310.
+const to_first_quarter = down.repeat(3) + right
+
+test "r puts a total's figures back, and then nothing is unsaved" {
+  var screen = open_bike_shop()
+  original = screen.units()
+  _ = screen.frame(to_first_quarter + "400\r")
+  expect screen.units()[..3] == [116, 129, 155]
+
+  text = screen.press("r")
+  expect text.contains("\nPut back 3 figures: 400 → 310.\n") and screen.units() == original
+  expect words_in(screen.frame(""), :black, :yellow).ends_with(" 90 100 120")
+  expect screen.app.cursor == Position { row: 3, column: 1 }
+  expect not has_marks(text) and not text.contains("Unsaved changes")
+  _ = screen.frame("q")
+  expect screen.session.has_quit()
+}
+
+test "a put-back keeps the other work and is one step, whatever p and k have chosen" {
+  var screen = open_bike_shop()
+  _ = screen.frame("53830\r" + down + down)
+  doubled = screen.units()
+  text = screen.press(each("", "p", "k", "pk") + "r")
+  expect text.contains("\nPut back 36 figures: 9,650 → 4,825.\n")
+  expect text.contains("Bikes │ 13,625▲") and text.contains("Total │ 49,005▲")
+  expect screen.press("z").contains("Total │ 53,830▲") and screen.units() == doubled
+  expect screen.press("y").contains("Total │ 49,005▲")
+}
+
+test "r puts back figures that add up to the same total" {
+  var screen = open_bike_shop()
+  expect screen.press(to_first_figure + "100" + right + "90" + left + left).contains("310~")
+  expect screen.press("r").contains("\nPut back 2 figures: 310 → 310.\n")
+  expect screen.units()[..3] == [90, 100, 120]
+}
+
+test "r goes back to the latest save, even after undo has gone past it" {
+  run_as_written()
+  var screen = open_bike_shop()
+  expect screen.press(to_first_figure + "95\rs99\rr").contains("\nPut back 1 figure: 99 → 95.\n")
+  _ = screen.frame("zzz")
+  expect screen.units()[0] == 90
+  expect screen.press("r").contains("\nPut back 1 figure: 90 → 95.\n")
+  expect screen.press("y").contains("There's nothing to redo.") and screen.units()[0] == 95
+}
+
+test "r isn't a step if there's nothing to put back, or no figure" {
+  var screen = open_bike_shop()
+  expect screen.press(to_first_figure + "95\rzr").contains("\nThere's nothing to put back here.\n")
+  expect screen.press("y").contains("Redone.") and screen.units()[0] == 95
+
+  _ = screen.frame(regrouping_keys(:region, :in_columns) + "t" + home)
+  while not screen.names_at(screen.app.cursor).has("Cargo bike") { _ = screen.frame(down) }
+  while not screen.names_at(screen.app.cursor).has("West") { _ = screen.frame(right) }
+  _ = screen.frame("r")
+  expect screen.app.notice == :refused("There are no figures here.") and screen.units()[0] == 95
+}
+
+test "r works in another layout, and in the groupings dialog it only chooses the rows" {
+  run_as_written()
+  var screen = open_bike_shop()
+  _ = screen.frame("53830\r")
+  doubled = screen.units()
+  _ = screen.frame("g" + ["a", "a", "r", "a", "c", "a"].join(down) + "\r")
+  expect screen.units() == doubled
+
+  text = screen.press("b" + right + right + "r")
+  expect text.contains("West, Q2 2027: 1,590")
+  expect text.contains("\nPut back 12 figures: 3,180 → 1,590.\n")
+    and text.contains("West │ 10,210▲")
+  expect text.contains("Total │ 52,240▲") and screen.totals_by([:quarter])[1] == 12_990
+
+  expect screen.press("s").contains("Saved.")
+  first_text = bike_shop_text.utf8_lossy()
+  var expected = first_text.lines().map(line => "{line}"), untouched = 0
+  for edit row in expected[1..] {
+    var cells = row.split(',').map(cell => "{cell}")
+    if cells[2] == "West" and cells[3] is "2027-04" | "2027-05" | "2027-06" {
+      untouched += 1
+    } else {
+      cells[4] = "{2 * (cells[4].to_int() else panic("units are whole"))}"
+      row = cells.join(",")
+    }
+  }
+
+  expect untouched == 12 and expected.size == 1 + 12 + 156
+  expect Fs.files["shop.csv"] == expected.join("\n") + "\n"
+}
+
+test "r brings back the figures of a total that was cut to zero" {
+  var screen = open_bike_shop()
+  original = screen.units()
+  while screen.names_at(screen.app.cursor).last() != "Helmet" { _ = screen.frame(down) }
+  expect screen.press("0\rr").contains("\nPut back 36 figures: 0 → 10,450.\n")
+  expect screen.units() == original
+}
+
+test "in an entry, r is text" {
+  var screen = open_bike_shop()
+  expect screen.press(to_first_figure + "95\r5r\r").contains("Refused: type a whole number")
+  expect screen.units()[0] == 95
 }
 
 test "s saves, and then nothing is marked as changed" {
@@ -970,12 +1075,17 @@ test "? lists the keys and marks" {
   text = screen.press("?")
   expect text.contains("z y undo or redo") and text.contains("move right, or left with Shift-Tab")
   expect text.contains("k keep months or regions in proportion when rounding")
-  expect text.contains("Arrows move") and text.contains("· no figures")
+  expect text.contains("r put the cell's figures back as they were saved")
+  expect text.contains("Keys and marks")
+    and text.contains("Arrows move")
+    and text.contains("· no figures")
   expect text.contains("accept it too, and then move") and text.contains("escape close")
   expect not screen.press(escape).contains("Keys and marks")
 }
 
-test "whatever keys are pressed, only an entry, undo or redo changes a figure" (choices: List<u8>) {
+test "whatever keys are pressed, only an entry, r, undo or redo changes a figure" (
+  choices: List<u8>,
+) {
   keys: List<tui.Key> = [:up, :down, :left, :right, :page_up, :page_down, :home, :end, :tab]
   moves = keys.map(key => tui.Event.key(key, :plain)) + [tui.Event.key(:tab, :shift)]
   var screen = Screen.new((60, 14))
@@ -989,7 +1099,9 @@ test "whatever keys are pressed, only an entry, undo or redo changes a figure" (
     ends_entry = screen.app.mode is :typing(_) and moves.has(event)
     screen.session.send_event(event)
     _ = screen.frame("")
-    expect screen.units() == before or ends_entry or event is :key(:enter | :char('z' | 'y'), _)
+    expect screen.units() == before
+      or ends_entry
+      or event is :key(:enter | :char('r' | 'z' | 'y'), _)
   }
 }
 
