@@ -144,6 +144,28 @@ fn Model.patterns_followed(self, sizes: [Int], last_year: [Int], difference: Int
   followed
 }
 
+// Returns what the screen should say.
+pub fn Model.put_back(edit self, names: [Text]) -> Text {
+  parts = @beneath(names)
+  if parts.is_empty() { return "There are no figures here." }
+  changed = parts.filter(i => @now().units[i] != @saved.units[i])
+  if changed.is_empty() { return "There's nothing to put back here." }
+  free = changed.filter(i => not @is_frozen(i))
+  if free.is_empty() {
+    return "Refused: every changed figure here is frozen by a lock."
+  }
+
+  var next = copy @now()
+  for i in free { next.units[i] = @saved.units[i] }
+  from = parts.sum(i => @now().units[i]).with_commas()
+  to = parts.sum(i => next.units[i]).with_commas()
+  @take_step(next)
+
+  message = "Put back {free.size.with_noun("figure")}: {from} → {to}."
+  if free == changed { return message }
+  "{message} Locks still freeze {(changed.size - free.size).with_noun("changed figure")}."
+}
+
 pub fn Model.set_lock(edit self, total: Str, is_locked: Bool) {
   var next = copy @now()
   if is_locked { next.locks.add(total) } else { next.locks.retain(lock => lock != total) }

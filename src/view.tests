@@ -4,7 +4,7 @@ import ./app { Position }
 import ./forecast_file
 import ./layout { Destination, Grouping }
 import ./plain_model { Model, PlainFigure, Version, names_in }
-import ./samples { shop, shop_text }
+import ./samples { Below4, shop, shop_text }
 import ./scope { Scope }
 
 with Fs, Disk, FileInfo, FileControl = FakeDisk.new()
@@ -929,6 +929,62 @@ test "in an entry, r is text" {
   expect screen.units()[0] == 95
 }
 
+test "r goes around a lock, and is refused if all that changed is frozen" {
+  var screen = open_bike_shop()
+  text = screen.press(to_first_quarter + "400\r" + right + "l" + left + "r")
+  expect text.contains("\nPut back 2 figures: 400 → 336. Locks still freeze 1 changed figure.\n")
+  expect screen.units()[..3] == [116, 100, 120]
+
+  before = screen.app.book
+  expect screen.press(each("", right, "t" + home) + "r")
+    .contains("\nRefused: every changed figure here is frozen by a lock.\n")
+  expect screen.app.book == before
+}
+
+test "a lock over figures that haven't changed makes no difference to r, and stays" {
+  var screen = open_bike_shop()
+  text = screen.press(to_first_figure + "l" + left + "400\rr")
+  expect text.contains("\nPut back 2 figures: 400 → 310.\n") and text.contains("Unsaved changes")
+  expect screen.press(right + "r").contains("There's nothing to put back here.")
+  expect screen.app.book.plan.locks.size == 1
+}
+
+test "a put-back that would overflow the grand total is refused" {
+  var screen = Screen.new()
+  _ = screen.frame(down + "0\rb{Int.max_value()}\r")
+  before = screen.app.book
+  expect before.plan.units.sum() == Int.max_value()
+  expect screen.press("t" + down + "r").contains("the grand total can't pass")
+  expect screen.app.book == before
+
+  // All together they fit. Bell's April has been 0 throughout.
+  expect screen.press("tr").contains("Put back 7 figures: {Int.max_value().with_commas()} → 1,045.")
+}
+
+test "a put-back's count has commas, and its message takes a second line if it needs one" {
+  rows = List.filled_by(1200, product => "P{product},North,2027-01,1000\n")
+  var screen = open_text("product,region,month,units\n" + rows.join(""), (40, 24))
+  expect screen.press("2400000\rr").contains("\nPut back 1,200 figures:\n2,400,000 → 1,200,000.\n")
+}
+
+test "r goes back to the last save that succeeded, whatever the file holds now" {
+  run_as_written()
+  var screen = open_bike_shop()
+  Fs.syncs_before_failure = 1  // The new file is synced, and its folder isn't.
+  expect screen.press("53830\rs").contains("Not saved")
+  text = screen.press("r")
+  expect text.contains("53,830 → 26,915.") and text.contains("Unsaved changes")
+  expect open_forecast().units().sum() == 53_830
+}
+
+test "in a dialog, r puts nothing back" {
+  run_as_written()
+  var screen = Screen.new()
+  Fs.files["shop.csv"] = copy "theirs".bytes
+  _ = screen.frame("2090\r" + each("g", "L", "?", "q", "s") + "r")
+  expect screen.units().sum() == 2090
+}
+
 test "s saves, and then nothing is marked as changed" {
   var screen = Screen.new()
   expect screen.press("2090\r").contains("Unsaved changes")
@@ -1124,6 +1180,7 @@ data Line { place: Below24, units: u8?, last_year: u8? }
 type Action =
   | type_over(u16)
   | scale(percent: u8)
+  | put_back
   | lock
   | unlock
   | switch_pattern
@@ -1226,6 +1283,11 @@ fn take_turn(edit screen: Screen, edit model: Model, turn: Turn) {
       target = parts.sum(i => model.now().units[i]) * percent / 100
       expect_entry(edit screen, edit model, names, target, ending)
     }
+    :put_back => {
+      cursor = screen.app.cursor
+      expect screen.press("r").contains("\n{model.put_back(names)}\n")
+      expect screen.app.cursor == cursor
+    }
     :lock | :unlock => {
       _ = screen.frame(if turn.action is :lock { "l" } else { "u" })
       if total is some(name) { model.set_lock(name, turn.action is :lock) }
@@ -1293,6 +1355,27 @@ test "whatever is done, the screen and the file agree with a plain model" (
   // What's saved at the end is what the next run shows.
   for action in [Action.save, :quit_and_reopen] {
     take_turn(edit screen, edit model, Turn { row: 0, column: 0, action })
+  }
+}
+
+// Few turns of the test above find both changed figures and a lock beneath their cell.
+test "put-backs among changes and locks agree with the plain model, and can be undone" (
+  lines: [Line; 16],
+  move: (Grouping, Destination),
+  target: u16,
+  rounds: [(Below8, Below8, Below4, Below4); 4],
+) {
+  run_as_written()
+  var model = write_forecast(lines), screen = open_forecast()
+  for action in [Action.regroup(move.0, move.1), :type_over(target)] {
+    take_turn(edit screen, edit model, Turn { row: 0, column: 0, action })
+  }
+
+  for (lock_row, lock_column, row, column) in rounds {
+    take_turn(edit screen, edit model, Turn { row: lock_row, column: lock_column, action: :lock })
+    for action in [Action.put_back, :undo] {
+      take_turn(edit screen, edit model, Turn { row, column, action })
+    }
   }
 }
 
