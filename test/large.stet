@@ -34,7 +34,11 @@ fn main() {
   program.press("t99999999\r", "→ 99,999,999")
   program.press("z", "Undone.")
   program.press("30000000\x1b[6~", "→ 30,000,000")
-  program.press("tz", "Undone.")
+
+  // A tenth of the figures were locked before they could change.
+  program.press("tr", "Put back 216,000 figures: 30,000,000 → 24,000,000.")
+  program.press("z", "Grand total: 30,000,000")
+  program.press("z", "Grand total: 24,000,000")
 
   // This cut is deep enough to take many figures to zero.
   program.press("p5000001\r", "→ 5,000,001")
