@@ -207,17 +207,38 @@ pub fn App.enter(edit self, typed: Str) {
 
 // Gives the figures beneath the cursor's cell their saved values, apart from any that are frozen.
 pub fn App.put_back(edit self) {
+  spec earlier = old @book
+  spec saved = earlier.saved.units.value
+  spec cell = (old self).scope_at(old @cursor)
+  claim if cell is some(scope) and earlier.plan.can_put_back(scope, saved) {
+    @book.plan.is_put_back_of(earlier.plan, scope, saved)
+  } else {
+    identical(@book, earlier)
+  }
+
+  claim @book.follows(earlier) and @cursor == old @cursor
+  claim never uses files
+
+  // No work outside the cell is lost, and no figure gets a value that wasn't saved.
+  claim every i, place in earlier.plan.places.value {
+    @book.plan.units[i] == earlier.plan.units[i]
+      or (cell is some(scope) and scope.covers(place) and @book.plan.units[i] == saved[i])
+  }
+
+  // If the screen says that it was done, there's a step for undo to take back, and otherwise none.
+  claim (@notice is some(:changed(_, _))) == (@book.plan != earlier.plan)
+
   scope = @scope_at(@cursor) else return @refuse(no_figures)
   before = @book.totals.get(scope)
   if before.unsaved == 0 { return @refuse("There's nothing to put back here.") }
 
+  plan = @book.plan
   @book.put_back(scope) catch refusal { return @refuse(explain(refusal)) }
-  after = @book.totals.get(scope)
-  count = before.unsaved - after.unsaved
-  if count == 0 {
+  if @book.plan == plan {
     return @refuse("Refused: every changed figure here is frozen by a lock.")
   }
 
+  after = @book.totals.get(scope)
   change = "{before.units.with_commas()} → {after.units.with_commas()}"
   rest = if after.unsaved > 0 {
     " Locks still freeze {after.unsaved.with_noun("changed figure")}."
@@ -225,7 +246,7 @@ pub fn App.put_back(edit self) {
     ""
   }
 
-  @notice = :changed("Put back {count.with_noun("figure")}: {change}.{rest}", none)
+  @notice = :changed("Put back {after.just_changed.with_noun("figure")}: {change}.{rest}", none)
 }
 
 pub fn App.lock_cell(edit self) {

@@ -87,6 +87,15 @@ pub fn Workbook.set_total(
 }
 
 pub fn Workbook.put_back(edit self, scope: Scope) {
+  claim succeeds == (old @plan).can_put_back(scope, @saved.units.value)
+  claim if succeeds {
+    @plan.is_put_back_of(old @plan, scope, @saved.units.value)
+  } else {
+    identical(self, old self)
+  }
+
+  claim @follows(old self)
+
   var plan = @plan
   plan.put_back(scope, @saved.units.value)
   @take_step(plan)
