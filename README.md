@@ -20,6 +20,7 @@ the road bikes. Then press Up, type `10000` and press Enter: the other bikes tak
 | `l`, `u`, `L` | Lock the cell, unlock it, or list all the locks |
 | `g` | Choose the rows and columns from category, product, region, year, quarter and month |
 | `x` | Swap the rows and columns |
+| `r` | Put the figures beneath the cell back as they were saved |
 | `z`, `y` | Undo or redo |
 | `s`, `q`, `?` | Save, quit, or show help |
 
@@ -38,6 +39,16 @@ still compare with what was last opened or successfully saved.
 The details under the grid take up to three lines, and so does the selected lock in the list of
 locks. That's at most 237 columns of details on a screen that's 80 wide, and 165 for a lock with its
 total. What doesn't fit is cut short, and ends in `…`. A number is never split between lines.
+
+## Putting a cell back
+`r` drops your changes beneath one cell, and keeps the rest. On a single figure or any total, in any
+layout, it gives each figure the value that the marks compare with: the one from when the file was
+opened or last successfully saved. Nothing is spread or rounded, and the file isn't read or written.
+It's one step to undo, and the message counts the figures that changed, as in "Put back 36 figures:
+9,650 → 4,825." If there's nothing to put back, it says so, and you can still redo.
+
+Locks hold against `r` too. It puts back the free figures, and says how many changed ones are still
+frozen. It's refused if all the changed ones are, or if the grand total wouldn't fit in 64 bits.
 
 ## Rounding
 In an entry, a figure's exact value is what the spread gives it before rounding, and a total's is the
@@ -66,7 +77,8 @@ and month that has a forecast. The first line names the columns, in any order. O
 | `locks` (optional) | The locks over this row, which saving fills in. `product+quarter` locks the total of this row's product and quarter, and `all` the grand total |
 
 An entry on the grand total takes about 0.2 s with 120,000 figures. With a million it takes 1.3 s
-and 660 MB, and each edit that can be undone keeps another 8 MB or so.
+and 660 MB, and each edit that can be undone keeps another 8 MB or so. Putting the grand total back
+takes about half as long as an entry on it.
 
 ## What's proved
 **Totals**
@@ -97,10 +109,17 @@ and 660 MB, and each edit that can be undone keeps another 8 MB or so.
   before the move. If it's refused, the cursor stays. No move happens while an entry is still open.
   Which keys move, and how far, is only tested.
 
+**Putting a cell back**
+- Every figure beneath the cursor's cell that isn't frozen gets exactly its saved value, unless the
+  grand total then wouldn't fit in 64 bits, in which case nothing changes. No other figure changes,
+  nor does a lock or the cursor, and no file is read or written.
+- If it changes a figure, it's one step, so undo gives back exactly the figures from before it.
+  Otherwise it leaves undo and redo as they were. What its message says is only tested.
+
 **Locks, undo and views**
-- No command changes a figure that's beneath a lock, and that includes undo and redo.
-- Only an entry, undo or redo changes a figure. Only locking, unlocking, undo or redo changes a lock,
-  and the first two add or remove just the one lock.
+- No command changes a figure that's beneath a lock, and that includes a put-back, undo and redo.
+- Only an entry, a put-back, undo or redo changes a figure. Only locking, unlocking, undo or redo
+  changes a lock, and the first two add or remove just the one lock.
 - Undo gives back the figures and locks from before the latest step, and redo gives back what was
   undone. A new step leaves nothing to redo, and a save keeps the history.
 - Swapping or regrouping the rows and columns changes no figure or lock, and after a swap each cell
@@ -112,7 +131,8 @@ and 660 MB, and each edit that can be undone keeps another 8 MB or so.
   Nothing but a save writes a file, and the work counts as saved only if that write succeeded.
   That the text it writes reads back as the same forecast is only tested.
 - A save writes to one path, and replaces different contents only if they're what this run last read
-  or saved, or you pressed `r`. That the path is the one on the command line is only tested.
+  or saved, or you pressed `r` to replace them, which `r` on the grid never does. That the path is
+  the one on the command line is only tested.
 - `q` ends the program only if nothing is unsaved, a save has just succeeded or you pressed `d` to
   discard when it asked. That Ctrl-C asks too is only tested.
 
