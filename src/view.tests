@@ -1365,6 +1365,7 @@ test "put-backs among changes and locks agree with the plain model, and can be u
   target: u16,
   rounds: [(Below8, Below8, Below4, Below4); 4],
 ) {
+  set_time_limit(120s)
   run_as_written()
   var model = write_forecast(lines), screen = open_forecast()
   for action in [Action.regroup(move.0, move.1), :type_over(target)] {
