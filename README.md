@@ -81,12 +81,17 @@ and 660 MB, and each edit that can be undone keeps another 8 MB or so. Putting t
 takes about half as long as an entry on it.
 
 ## What's proved
+The proofs cover what each command does to the forecast. Three things around them are only tested:
+which key runs which command, what the screen shows, and how figures and locks are read from the file
+and written to it.
+
 **Totals**
-- Every total that's worked out is the sum of the figures beneath it, and is never out of date. The
-  same goes for its sum last year and when it was saved. A cell stands for exactly the figures that
-  are in both its row and its column, where a quarter is three months in a row and a year is twelve.
-- Each total has the right counts of the figures beneath it that are frozen, that are unsaved and
-  that the last step changed. Turning those counts into marks and colors is only tested.
+- Every total is the sum of the figures beneath it, and is never out of date. The same goes for last
+  year's total and the saved one.
+- A cell stands for exactly the figures that are in both its row and its column, where a quarter is
+  three months in a row and a year is twelve.
+- Each total rightly counts how many of its figures are frozen, how many are unsaved and how many
+  the last step changed.
 
 **An entry,** from the text that's entered to the figures
 - It sets the total under the cursor to exactly the number that was typed, and changes no figure
@@ -96,45 +101,45 @@ takes about half as long as an entry on it.
   pattern or by the fallback if that's all zeros. A figure that would go below zero stops there, and
   the others share the rest in the same way. If that empties all that sold last year, the rest of
   the cut is shared by current sizes. Which figures get the odd units is only tested.
-- Every kept total is less than one unit from its exact value. The search for such a rounding isn't
-  proved, so this rule is checked on every entry, as is that the rounded figures still add up to what
-  was typed. The check is proved. That the search always passes it is only tested.
+- After rounding, every kept total is less than one unit from its exact value, and the figures still
+  add up to what was typed. This is checked on every entry, and one that failed the check would
+  change nothing. That none fails it is only tested.
 - The new figures depend only on the forecast and its locks, the total under the cursor, the number,
   the pattern and the choice of months or regions, and so not on the view. That two different totals
   with the same figures beneath them give the same result is only tested.
 - A number that's written plainly, with or without commas between the thousands, is refused exactly
   when the cell has no figures, the free figures can't absorb it, or the grand total wouldn't fit in
   64 bits. A refused entry changes nothing.
-- When a move ends an entry, the entry is accepted once, as it stands, for the cell under the cursor
-  before the move. If it's refused, the cursor stays. No move happens while an entry is still open.
-  Which keys move, and how far, is only tested.
+- A move always ends an open entry first. The entry applies once, to the cell where you typed it, and
+  if it's refused, the cursor stays.
 
 **Putting a cell back**
 - Every figure beneath the cursor's cell that isn't frozen gets exactly its saved value, unless the
   grand total then wouldn't fit in 64 bits, in which case nothing changes. No other figure changes,
   nor does a lock or the cursor, and no file is read or written.
 - If it changes a figure, it's one step, so undo gives back exactly the figures from before it.
-  Otherwise it leaves undo and redo as they were. What its message says is only tested.
+  Otherwise it leaves undo and redo as they were.
 
 **Locks, undo and views**
 - No command changes a figure that's beneath a lock, and that includes a put-back, undo and redo.
 - Only an entry, a put-back, undo or redo changes a figure. Only locking, unlocking, undo or redo
   changes a lock, and the first two add or remove just the one lock.
 - Undo gives back the figures and locks from before the latest step, and redo gives back what was
-  undone. A new step leaves nothing to redo, and a save keeps the history.
+  undone. A new step leaves nothing to redo. That you can still undo after a save is only tested.
 - Swapping or regrouping the rows and columns changes no figure or lock, and after a swap each cell
   stands for the same total as before, and the cursor is on the same one.
 
 **Saving and quitting**
 - There are unsaved changes exactly when a figure or a lock differs from what was last opened or
   saved, or a save has failed since then. Stopping to ask about replacing the file isn't a failure.
-  Nothing but a save writes a file, and the work counts as saved only if that write succeeded.
-  That the text it writes reads back as the same forecast is only tested.
-- A save writes to one path, and replaces different contents only if they're what this run last read
-  or saved, or you pressed `r` to replace them, which `r` on the grid never does. That the path is
-  the one on the command line is only tested.
+- Nothing but a save writes a file, and the work counts as saved only if that write succeeded. A save
+  writes just one file. That it's the one on the command line is only tested.
+- If a save finds that someone else has changed the file, it replaces their work only if you press
+  `r`. That this takes an `r` in answer to its question, and never one on the grid, is only tested.
+  A save can't notice a change that another program makes in the instant before it finishes.
 - `q` ends the program only if nothing is unsaved, a save has just succeeded or you pressed `d` to
-  discard when it asked. That Ctrl-C asks too is only tested.
+  discard when it asked. That Ctrl-C asks too is only tested. Ctrl-C at that question discards the
+  work, and so does closing the terminal at any time.
 
 ## What's only tested
 Generated sessions of keys are compared with a plain model, which checks each cell in view and what a
