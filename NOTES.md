@@ -1,11 +1,5 @@
 # Notes
 
-## Open questions about the spec
-- What should `r` do when a figure that has changed since the save is beneath a lock? Its ticket
-  doesn't mention locks, and rule 3 says that the figure can't change. For now `r` goes around the
-  lock, as an entry does: it puts back the free figures, and says how many changed ones are still
-  frozen. It could instead refuse the whole cell.
-
 ## Rules that must always hold
 1. Every total is the sum of the whole-number figures beneath it, in every view.
 2. When I type over a total, it becomes exactly what I typed, the figures beneath it share the

@@ -27,8 +27,8 @@ Each of these was seen. None breaks a stated rule, but each could hurt a user.
 4. **`x2` and Enter, meant as "times two", swaps the grid and sets the cell to 2,** though `*2` is
    refused. The message says so, and undo takes it back.
 5. **`r` around a lock leaves a total that was never saved.** Change Road bike, North, Q1 from 310 to
-   400, lock its January and press `r` on the quarter: it's 336. The message says why. This is the
-   open question in NOTES.md.
+   400, lock its January and press `r` on the quarter: it's 336. The message says why. The owner has
+   since chosen to keep this.
 6. **Names that look alike are kept apart without warning,** as NOTES.md says. `North` and `north`,
    or `Café` with its accent encoded in two ways, get a row each, so a repeated row counts twice.
 7. **A file that's cut short inside its last number opens as if it were whole,** since its last line
