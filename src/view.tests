@@ -419,6 +419,53 @@ test "Backspace takes back the last character of an entry" {
   expect screen.press("20905\x7f" + down).contains("1,045 → 2,090")
 }
 
+// What a terminal sends for one of the first eight `moving_keys`, with these keys held.
+fn held(key: Str, mods: tui.Mods) -> Text {
+  code = Int(mods) + 1
+  if key.strip_suffix("~") is some(start) { "{start};{code}~" } else { "\x1b[1;{code}{key[2..]}" }
+}
+
+// The same for a key that's a character, on a terminal that tells Shift-Enter from Enter.
+fn held_char(char: Char, mods: tui.Mods) -> Text { "\x1b[{Int(char)};{Int(mods) + 1}u" }
+
+const ctrl_j = "\n"
+
+// Road bike's figures for January, in the north and the south.
+fn Screen.north_and_south(self) -> (Int, Int) { (@units()[0], @units()[12]) }
+
+test "Down ends an entry even with Shift, Ctrl or Alt" {
+  var screen = open_bike_shop()
+  mods: tui.Mods = each(:shift, :ctrl, :alt)
+  _ = screen.frame(to_first_figure + "95" + held(down, mods) + "130\r")
+  expect screen.north_and_south() == (95, 130) and screen.units().sum() == 26_925
+
+  _ = screen.frame(held(up, :shift))
+  expect screen.app.cursor == first_figure
+  expect screen.press("1,2" + held(down, :shift)).contains("Refused: type a whole number")
+  expect screen.app.cursor == first_figure and screen.north_and_south() == (95, 130)
+}
+
+test "Ctrl-J, Shift-Enter and Ctrl-Enter accept an entry" {
+  var screen = open_bike_shop()
+  key = each("{ctrl_j}", held_char('\r', :shift), held_char('\r', :ctrl))
+  _ = screen.frame(to_first_figure + "95" + key + "130\r")
+  expect screen.north_and_south() == (130, 125)
+  _ = screen.frame("z")
+  expect screen.north_and_south() == (95, 125)
+}
+
+test "a paste replaces what the entry holds" {
+  var screen = open_bike_shop()
+  line_break = each("\n", "\r", "\r\n")
+  _ = screen.frame(to_first_figure + pasted("12{line_break}") + pasted("34{line_break}") + "\r")
+  expect screen.units()[0] == 34 and screen.units().sum() == 26_859
+  _ = screen.frame("7" + pasted("56") + "\r")
+  expect screen.units()[0] == 56
+  expect screen.press(each("", "7") + pasted("12{line_break}34") + "\r")
+    .contains("Refused: type a whole number")
+  expect screen.units()[0] == 56
+}
+
 type Entry = number(u16) | empty | not_a_number | over_a_lock(u8)
 
 fn Entry.keys(self) -> Text {
