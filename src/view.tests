@@ -339,17 +339,31 @@ test "a number can be pasted over a cell" {
   expect screen.press(each(pasted("1,200\r\n"), pasted("12") + "00") + "\r").contains("→ 1,200,")
 }
 
-test "an entry holds all that was typed or pasted, unless its first key is a command" (
+test "an entry holds its last paste and all that was typed since, unless its first key is a command" (
   pieces: List<(Char, Bool)>,
 ) {
   var screen = Screen.new(), expected = ""
   for (char, is_pasted) in pieces {
     if char.is_unsafe_to_print() or char.is_space() { continue }
     if expected.is_empty() and not is_pasted and "tbpkluLgxrzys?q".contains("{char}") { continue }
+    if is_pasted { expected = "" }
     expected.push_char(char)
     _ = screen.frame(if is_pasted { pasted("{char}") } else { "{char}" })
     expect screen.app.mode == :typing(expected)
   }
+}
+
+test "a paste gives the same entry as on the grid, whatever the entry held and wherever its caret was" (
+  typed: u16,
+  pieces: List<NamePart>,
+) {
+  paste = pasted(each("", "{typed}\r\n", name_from(pieces)))
+  var fresh = Screen.new(), screen = Screen.new()
+  _ = fresh.frame(paste)
+
+  // Ctrl-A and Ctrl-B move the caret.
+  _ = screen.frame("{typed}" + each("", "\x01", "\x02") + paste)
+  expect screen.app.mode is :typing(_) and screen.app.mode == fresh.app.mode
 }
 
 test "an entry that's canceled or left blank changes nothing" {
@@ -496,6 +510,35 @@ test "a key that moves accepts an entry as Enter does, and then moves unless it 
     _ = screen.frame(entry.keys() + moving_keys[key])
     expect screen.app.mode is :browsing and screen.app.notice == notice
     expect screen.app.cursor == with_enter.app.cursor and screen.app.book == with_enter.app.book
+  }
+}
+
+// Pairs each key that moves with what's sent for it when these keys are held.
+fn moving_keys_with(mods: tui.Mods) -> List<(Text, Text)> {
+  moving_keys[..8].map(key => ("{key}", held(key, mods)))
+    + [("{if mods.has_shift { shift_tab } else { tab }}", held_char('\t', mods))]
+}
+
+fn Screen.expect_same_as(self, other: Screen) {
+  expect @app.mode is :browsing and @app.notice == other.app.notice
+  expect @app.cursor == other.app.cursor and @app.book == other.app.book
+}
+
+test "whatever is held, a key that moves or accepts does just what it does alone" {
+  mods = each(tui.Mods.all)
+  entry = each(none, Entry.number(95), Entry.empty, Entry.not_a_number, Entry.over_a_lock(5))
+  var keys = moving_keys_with(mods)
+  if entry is not none {
+    keys.push(("\r", held_char('\r', mods)))
+    if mods.has_ctrl { keys.push(("\r", held_char('j', mods))) }
+  }
+
+  for (key, key_with_mods) in keys {
+    var alone = Screen.new((80, 12)), screen = Screen.new((80, 12))
+    start = down.repeat(3) + right + right + (entry?.keys() else "")
+    _ = alone.frame(start + key)
+    _ = screen.frame(start + key_with_mods)
+    screen.expect_same_as(alone)
   }
 }
 
