@@ -9,7 +9,8 @@
    nothing, and one that they can absorb is accepted.
 5. Swapping or regrouping rows and columns never changes a figure.
 6. What I save is what I get back, and a save never leaves half a file.
-7. An entry applies to the cell where I typed it, and a key that moves always ends it.
+7. An entry applies to the cell where I typed it. A key that moves or accepts ends it, whether or not
+   I hold Shift, Ctrl or Alt with it.
 8. Unless I choose to discard, `q` never quits while a failed save may have left other figures in the
    file than those on my screen.
 9. After any entry, every figure and every kept total is less than one unit from its exact value.

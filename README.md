@@ -27,6 +27,10 @@ the road bikes. Then press Up, type `10000` and press Enter: the other bikes tak
 In an entry, the arrows, Page Up, Page Down, Home, End, Tab and Shift-Tab accept it just as Enter
 does, for the cell where you typed it, and then move. Enter doesn't move. If the entry is refused, it
 closes, the screen says why and the cursor stays. An empty entry just closes, and the cursor moves.
+Ctrl-J accepts an entry too. A paste replaces all that the entry holds, and leaves it open.
+
+Holding Shift, Ctrl or Alt makes no difference to a key that moves, in an entry or on the grid, or to
+Enter in an entry. The one exception is that Tab goes left with Shift.
 
 Cells that your last step changed light up, and stay yellow until you save. `▲` and `▼` mean higher
 or lower than when it was saved, and `~` means the same total with different figures beneath it.

@@ -43,6 +43,7 @@ pub fn show(edit app: App, path: Path) {
     asks
   })
 
+  entry_keys(edit app)
   title_bar(app, path.display())
   ui.with_size((width, height) => grid_and_details(edit app, Area { width, height }))
   notice_line(app)
@@ -123,16 +124,19 @@ fn cursor_keys(edit app: App) {
 
 type Motion = rows(Int) | columns(Int) | page(direction: Int)
 
+// A key moves whatever is held with it. If an entry ignored one, the next number would join it.
 fn motion_for(event: tui.Event, grid: Grid) -> Motion? {
-  match event {
-    :key(:up, :plain) => :rows(-1)
-    :key(:down, :plain) => :rows(1)
-    :key(:left, :plain) | :key(:tab, :shift) => :columns(-1)
-    :key(:right | :tab, :plain) => :columns(1)
-    :key(:page_up, :plain) => :page(-1)
-    :key(:page_down, :plain) => :page(1)
-    :key(:home, :plain) => :columns(-grid.columns.size)
-    :key(:end, :plain) => :columns(grid.columns.size)
+  :key(key, mods) = event else return none
+  match key {
+    :up => :rows(-1)
+    :down => :rows(1)
+    :left => :columns(-1)
+    :right => :columns(1)
+    :tab => :columns(if mods.has_shift { -1 } else { 1 })
+    :page_up => :page(-1)
+    :page_down => :page(1)
+    :home => :columns(-grid.columns.size)
+    :end => :columns(grid.columns.size)
     else => none
   }
 }
@@ -191,12 +195,33 @@ fn command_keys(edit app: App, path: Path) {
   ui.on_event(event => {
     match event {
       :key(:char(char), :plain) => app.mode = :typing("{char}")
-      :paste(text) => app.mode = :typing(text.words().list().join(" "))
+      :paste(text) => app.mode = :typing(on_one_line(text))
       else => return false
     }
 
     true
   })
+}
+
+fn on_one_line(pasted: Str) -> Text { pasted.words().list().join(" ") }
+
+// These are intercepted, since the entry's input knows only a plain Enter, and inserts a paste.
+fn entry_keys(edit app: App) {
+  ui.intercept_keys(event => {
+    :typing(typed) = app.mode else return false
+    match event {
+      :paste(text) => app.mode = :typing(on_one_line(text))
+      _ if is_enter(event) => app.enter(typed)
+      else => return false
+    }
+
+    true
+  })
+}
+
+// Ctrl-J is a line feed.
+fn is_enter(event: tui.Event) -> Bool {
+  event is :key(key, mods) and (key is :enter or (key is :char('j' | 'J') and mods.has_ctrl))
 }
 
 fn entry_line(edit app: App) {
@@ -205,9 +230,8 @@ fn entry_line(edit app: App) {
   ui.row(gap: 1, padding: (1, 0), () => {
     ui.label("New value:")
     ui.autofocus("entry")
-    is_entered = ui.text_input("entry", edit text)
+    _ = ui.text_input("entry", edit text)
     app.mode = :typing(text)
-    if is_entered { app.enter(text) }
   })
 
   if ui.is_pressed(:escape, help: "cancel") { app.mode = :browsing }
