@@ -73,3 +73,12 @@ test "--out leaves the original alone" {
   expect main() == 0 and Fs.files["shop.csv"] == shop_text
   expect load("new.csv").plan.units.sum() == 2090
 }
+
+test "Alt-Enter accepts an entry, and Esc and then Enter doesn't" {
+  run_as_written()
+  Stdin.after(1s, "2090")
+  Stdin.after(2s, "\x1b\r")
+  Stdin.after(3s, "5\x1b")
+  Stdin.after(3.1s, "\r\rsq")
+  expect main() == 0 and load("shop.csv").plan.units.sum() == 2090
+}

@@ -32,7 +32,9 @@ fn Screen.new(size: (Int, Int) = (80, 24)) -> Screen {
   Screen { app: App.new(shop()), session: ui.Session.new(size) }
 }
 
+// The keys of one call arrive together.
 fn Screen.frame(edit self, keys: Str) -> tui.Frame {
+  @session.advance(1ms)
   @session.send_keys(keys, uses_alt: false)
   @session.render((edit provider) => with ui.View = edit provider { show(edit @app, @path) })
 }
@@ -468,6 +470,27 @@ test "Ctrl-J, Shift-Enter and Ctrl-Enter accept an entry" {
   expect screen.north_and_south() == (95, 125)
 }
 
+test "Alt-Enter and Alt-Down accept an entry, on a terminal that sends Alt as Esc" {
+  var screen = open_bike_shop()
+  _ = screen.frame(to_first_figure + "95")
+  _ = screen.frame(escape + each("\r", ctrl_j, down, tab))
+  expect screen.north_and_south() == (95, 125) and screen.app.mode is :browsing
+}
+
+test "Esc cancels an entry if the next key comes later, or doesn't move or accept" {
+  var screen = open_bike_shop()
+  _ = screen.frame(to_first_figure + "95")
+  _ = screen.frame(escape + each("", "b", "k" + down))
+  _ = screen.frame(each("\r", down))
+  expect screen.north_and_south() == (90, 125)
+}
+
+test "Esc closes a dialog, however soon a key that moves follows it" {
+  var screen = Screen.new()
+  _ = screen.frame("l" + each("g", "L", "?", "q") + escape + down)
+  expect screen.app.mode is :browsing and screen.app.cursor == Position { row: 1 }
+}
+
 test "a paste replaces what the entry holds" {
   var screen = open_bike_shop()
   line_break = each("\n", "\r", "\r\n")
@@ -532,6 +555,9 @@ test "whatever is held, a key that moves or accepts does just what it does alone
     keys.push(("\r", held_char('\r', mods)))
     if mods.has_ctrl { keys.push(("\r", held_char('j', mods))) }
   }
+
+  // Many terminals send Alt as an Esc before the key.
+  if each(false, true) { keys = keys.map(((key, sent)) => (key, escape + sent)) }
 
   for (key, key_with_mods) in keys {
     var alone = Screen.new((80, 12)), screen = Screen.new((80, 12))
@@ -716,7 +742,8 @@ test "a page is a row shorter while a message takes two lines, so no row is pass
   var screen = open_bike_shop()
   screen.session.resize((80, 12))
   first = screen.press(down.repeat(3) + "0\r1000000" + each("", "\r"))
-  expect (first + screen.press(page_down)).contains("pattern,\nas the current sizes are all zero.")
+  key = each("{page_down}", escape + page_down)
+  expect (first + screen.press(key)).contains("pattern,\nas the current sizes are all zero.")
   expect screen.app.cursor.row == 6 and screen.app.scroll.row <= 4
 }
 
