@@ -31,6 +31,9 @@ pub fn Mode.is_on_grid(self) -> Bool { self is :browsing | :typing(_) }
 // What the last command did, or why it did nothing. A change of figures may take two lines.
 pub type Notice = done(Text) | changed(change: Text, drift: Drift?) | refused(Text)
 
+// How things stood when an Esc arrived, so long after the start of the run.
+pub data BeforeEscape { time: Duration, mode: Mode, notice: Notice? }
+
 const no_figures = "There are no figures here."
 
 // The state is copied for each key, so all that's large in it is Frozen.
@@ -53,6 +56,8 @@ pub type App {
   pub notice: Notice? = none,
   // What the latest key cleared. If that took two lines, fewer rows were in view to page by.
   pub cleared_notice: Notice? = none,
+  // This is set if the latest key was Esc, which may turn out to be the Alt of the next one.
+  pub before_escape: BeforeEscape? = none,
 }
   // No command, present or future, changes a figure that's beneath a lock.
   claim every method { is_step(old @book.plan, @book.plan) }

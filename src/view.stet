@@ -1,7 +1,7 @@
 // What the screen shows, and what each key does.
 import extra/term_ui as ui
 import extra/tui { Style }
-import ./app { App, Area, Notice }
+import ./app { App, Area, BeforeEscape, Notice }
 import ./dialogs
 import ./grid { Grid }
 import ./grid_view { Room }
@@ -32,7 +32,9 @@ pub fn show(edit app: App, path: Path) {
       and (not may_replace or (last ui.is_pressed(key, _, _) returned true and key == :char('r')))
   }
 
+  now = ui.elapsed()
   ui.intercept_keys(event => {
+    take_escape_for_alt(edit app, event, now)
     app.cleared_notice = app.notice.take()  // A notice lasts until the next key.
 
     // Ctrl-C asks before it loses any work, and a second one goes through.
@@ -58,6 +60,21 @@ pub fn show(edit app: App, path: Path) {
     :confirming_replace => dialogs.confirm_replace(edit app, path)
     :confirming_quit => dialogs.confirm_quit(edit app, path)
     :reading_help => dialogs.help(edit app)
+  }
+}
+
+// Many terminals send Alt as an Esc before the key. So if an Esc arrived together with a key that
+// moves or accepts, this takes back what it did. The library's `uses_alt` would join an Esc to any
+// quick key, and an entry that was meant to be canceled would stay open.
+fn take_escape_for_alt(edit app: App, event: tui.Event, now: Duration) {
+  if app.before_escape.take() is some(before)
+      and before.time == now
+      and (is_enter(event) or motion_for(event, app.grid) is not none) {
+    (app.mode, app.notice) = (before.mode, before.notice)
+  }
+
+  if event is :key(:escape, :plain) and app.mode.is_on_grid() {
+    app.before_escape = BeforeEscape { time: now, mode: app.mode, notice: app.notice }
   }
 }
 
