@@ -32,6 +32,14 @@ test "Ctrl-C isn't a success" {
   expect main() == 130
 }
 
+test "Ctrl-C cancels an entry, and another one quits" {
+  run_as_written()
+  Stdin.after(1s, "95\x03")
+  Stdin.after(2s, "z")
+  Stdin.after(3s, "\x03")
+  expect main() == 130 and Stdout.out.contains("nothing to undo")
+}
+
 test "the terminal is put back after SIGTERM" {
   run_as_written()  // If the signal were lost, the program would rightly keep running.
   Signals.after(1s, :term)

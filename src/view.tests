@@ -1161,6 +1161,30 @@ test "quitting with unsaved changes asks first" {
   expect screen.session.has_quit() and Fs.files.has("shop.csv") == (answer == "s")
 }
 
+const ctrl_c = "\x03"
+
+test "at the question about quitting, Ctrl-C does nothing, and d discards" {
+  var screen = open_bike_shop()
+  question = screen.press("30000\rq")
+  expect question.contains("Quit?")
+  expect screen.press(ctrl_c.repeat(3)) == question and not screen.session.has_quit()
+  expect screen.press(escape).contains("Grand total: 30,000")
+  expect screen.press(ctrl_c.repeat(2)) == question and not screen.session.has_quit()
+  _ = screen.frame("d")
+  expect screen.session.has_quit() and Fs.files["shop.csv"] == bike_shop_text
+}
+
+test "in an entry, Ctrl-C only cancels it" {
+  var screen = open_bike_shop()
+  _ = screen.frame(to_first_figure + "95" + ctrl_c)
+  expect screen.app.mode is :browsing and not screen.session.has_quit()
+  expect screen.north_and_south() == (90, 125)
+
+  expect not screen.press("95" + down + "130" + ctrl_c).contains("Quit?")
+  expect screen.app.mode is :browsing and screen.north_and_south() == (95, 125)
+  expect screen.press(ctrl_c).contains("Quit?") and not screen.session.has_quit()
+}
+
 test "save and quit doesn't quit if the save fails" {
   var screen = Screen.new()
   Fs.free_bytes = 0
