@@ -34,6 +34,11 @@ pub fn show(edit app: App, path: Path) {
 
   now = ui.elapsed()
   ui.intercept_keys(event => {
+    // The library ends the program at a Ctrl-C that's passed on, so there must be nothing to lose.
+    claim if event is :key(:char('c'), :ctrl) and not result {
+      not app.has_unsaved_changes() and app.mode is not :typing(_)
+    }
+
     take_escape_for_alt(edit app, event, now)
     app.cleared_notice = app.notice.take()  // A notice lasts until the next key.
 

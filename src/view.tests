@@ -1153,10 +1153,10 @@ test "the reason for a failed save is on the screen, whatever the path" (length:
 
 test "quitting with unsaved changes asks first" {
   var screen = Screen.new()
-  expect screen.press("2090\r" + each("q", "\x03", "12\x03", "g\x03"))
+  expect screen.press("2090\r" + each("q", "\x03", "12\x03\x03", "g\x03"))
     .contains("haven't been saved")
   expect not screen.press(escape).contains("Quit?") and not screen.session.has_quit()
-  answer = each("s", "d", "\x03")
+  answer = each("s", "d")
   _ = screen.press("q" + answer)
   expect screen.session.has_quit() and Fs.files.has("shop.csv") == (answer == "s")
 }
@@ -1183,6 +1183,25 @@ test "in an entry, Ctrl-C only cancels it" {
   expect not screen.press("95" + down + "130" + ctrl_c).contains("Quit?")
   expect screen.app.mode is :browsing and screen.north_and_south() == (95, 125)
   expect screen.press(ctrl_c).contains("Quit?") and not screen.session.has_quit()
+}
+
+test "whatever is open, no key ends the program with unsaved work, except d at the question" {
+  run_as_written()
+  var start = Screen.new()
+  Fs.files["shop.csv"] = copy "theirs".bytes  // So no save succeeds without a second key.
+  opening = each("5", "\r", "l", "l5", "lg", "lL", "l?", "ls", "lq", "l\x03", "lg\x03", "ls\x03")
+  _ = start.frame(opening)
+
+  // A screen can be too small to show what's open.
+  size = each((80, 24), (1, 1))
+  keys = List.filled_by(128, code => "{Char(u8(code))}")
+    + moving_keys.map(key => "{key}")
+    + tui.Mods.all.map(mods => held_char('c', mods))
+  for key in keys {
+    var screen = Screen { app: start.app, session: ui.Session.new(size) }
+    _ = screen.frame(key)
+    expect screen.session.has_quit() == (key == "d" and start.app.mode is :confirming_quit)
+  }
 }
 
 test "save and quit doesn't quit if the save fails" {
