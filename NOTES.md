@@ -17,6 +17,7 @@
 10. The view that I type in never affects the figures that I get.
 11. `r` changes no figure outside its cell, and a figure that it changes gets exactly its saved value.
 12. Undo right after a put-back gives me exactly the figures that I had before it.
+13. No key ends the program with unsaved work, except `d` at the question.
 
 ## Other rules that a user would notice
 - Odd units go to the figures whose shares lost most in rounding, and in a tie to the earlier row of
@@ -70,8 +71,8 @@
   hold the new forecast. A later save of other figures then asks before it replaces that.
 - Locks are saved with the forecast, so they hold for whoever opens it. Anyone can remove one.
 - A lock in the file holds if any one row names it, and covers rows that were added beneath it later.
-- Nothing is saved unless the user asks. `q` and Ctrl-C ask about unsaved changes, and a second Ctrl-C
-  discards them. So does a signal, or closing the terminal, and there's no recovery file.
+- Nothing is saved unless the user asks. A signal or closing the terminal discards unsaved changes,
+  and there's no recovery file.
 - A number that's too wide for the screen is shown as `#` signs, and never in part. Only an
   entry that's being typed scrolls instead. A name that's too wide is cut short, and ends in `…`.
 - The details and the selected lock break their lines between names and facts if that shows them

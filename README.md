@@ -14,7 +14,7 @@ the road bikes. Then press Up, type `10000` and press Enter: the other bikes tak
 | Arrows, Page Up, Page Down, Home, End | Move |
 | Tab, Shift-Tab | Move one cell right or left, and stop at the edge |
 | `t`, `b` | Go to the top or the bottom |
-| A digit, a paste, or Enter | Type over the cell. Enter accepts, and Esc cancels |
+| A digit, a paste, or Enter | Type over the cell. Enter accepts, and Esc or Ctrl-C cancels |
 | `p` | Spread by current sizes, or by last year's pattern |
 | `k` | Keep months or regions in proportion when rounding. A run starts with months |
 | `l`, `u`, `L` | Lock the cell, unlock it, or list all the locks |
@@ -35,6 +35,9 @@ Enter in an entry. The one exception is that Tab goes left with Shift.
 Cells that your last step changed light up, and stay yellow until you save. `▲` and `▼` mean higher
 or lower than when it was saved, and `~` means the same total with different figures beneath it.
 `■` is wholly frozen by a lock, `□` is partly frozen, and `·` has no figures.
+
+`q` asks before it loses unsaved changes, and so does Ctrl-C outside an entry. At that question only
+`d` discards them, and Ctrl-C does nothing. With nothing unsaved, Ctrl-C quits with exit code 130.
 
 After a save that says "Not saved", the work counts as unsaved until a save succeeds, even if you undo
 every step, so `q` and Ctrl-C ask. Declining to replace a file isn't a failed save. The marks on cells
@@ -142,8 +145,9 @@ and written to it.
   `r`. That this takes an `r` in answer to its question, and never one on the grid, is only tested.
   A save can't notice a change that another program makes in the instant before it finishes.
 - `q` ends the program only if nothing is unsaved, a save has just succeeded or you pressed `d` to
-  discard when it asked. That Ctrl-C asks too is only tested. Ctrl-C at that question discards the
-  work, and so does closing the terminal at any time.
+  discard when it asked. Ctrl-C is left to end it only if nothing is unsaved and no entry is open.
+  That the terminal library ends it at no other key is only tested. A signal or closing the terminal
+  discards the work at any time.
 
 ## What's only tested
 Generated sessions of keys are compared with a plain model, which checks each cell in view and what a

@@ -42,12 +42,14 @@ pub fn show(edit app: App, path: Path) {
     take_escape_for_alt(edit app, event, now)
     app.cleared_notice = app.notice.take()  // A notice lasts until the next key.
 
-    // Ctrl-C asks before it loses any work, and a second one goes through.
-    asks = event is :key(:char('c'), :ctrl)
-      and app.has_unsaved_changes()
-      and app.mode is not :confirming_quit
-    if asks { app.mode = :confirming_quit }
-    asks
+    if event is not :key(:char('c'), :ctrl) { return false }
+    match app.mode {
+      :typing(_) => app.mode = :browsing
+      _ if app.has_unsaved_changes() => app.mode = :confirming_quit
+      else => return false
+    }
+
+    true
   })
 
   entry_keys(edit app)
