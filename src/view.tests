@@ -559,11 +559,13 @@ test "whatever is held, a key that moves or accepts does just what it does alone
   // Many terminals send Alt as an Esc before the key.
   if each(false, true) { keys = keys.map(((key, sent)) => (key, escape + sent)) }
 
+  var start = Screen.new((80, 12))
+  _ = start.frame(to_first_figure + (entry?.keys() else ""))
   for (key, key_with_mods) in keys {
-    var alone = Screen.new((80, 12)), screen = Screen.new((80, 12))
-    start = down.repeat(3) + right + right + (entry?.keys() else "")
-    _ = alone.frame(start + key)
-    _ = screen.frame(start + key_with_mods)
+    var alone = Screen { app: start.app, session: ui.Session.new((80, 12)) }
+    var screen = Screen { app: start.app, session: ui.Session.new((80, 12)) }
+    _ = alone.frame(key)
+    _ = screen.frame(key_with_mods)
     screen.expect_same_as(alone)
   }
 }
