@@ -56,6 +56,15 @@ test "a mistake is reported with its line" {
   expect problem("{header}A,N,2027-01,1\nA,N").contains("line 3")
 }
 
+test "a spreadsheet's total row is refused, and a name that only begins with Total isn't" {
+  parts = "{header}A,North,2027-01,10\nA,South,2027-01,20\n"
+  expect problem("{parts}A,Total,2027-01,30")
+    == "line 4: region is \"Total\", so remove total rows from the file"
+  expect problem("{parts}GRAND TOTAL,North,2027-01,30")
+    == "line 4: product is \"GRAND TOTAL\", so remove total rows from the file"
+  expect parse("{parts}Total Care,North,2027-01,30").plan.units.sum() == 60
+}
+
 test "the grand total has to fit in 64 bits" {
   largest = "{header}A,N,2027-01,{max_total}\n"
   expect problem("{largest}B,N,2027-01,0") == "none"

@@ -58,6 +58,15 @@ test "it says what's wrong with a file" {
   expect Log.lines[0].starts_with(`sales-totals: shop.csv: line 2: units is "1.5"`)
 }
 
+test "it refuses a file that has a total row" {
+  run_as_written()
+  Fs.files["shop.csv"] = copy "{shop_text}Bikes,Road,Total,2027-03,400,20".bytes
+  Stdin.after(1s, "q")
+  expect main() == 1 and Stdout.out.is_empty()
+  expect Log.lines
+    == [`sales-totals: shop.csv: line 10: region is "Total", so remove total rows from the file`]
+}
+
 test "it says so if the file is missing" {
   Fs.files.clear()
   expect main() == 1 and Log.lines == [`sales-totals: "shop.csv": no such file or folder`]
