@@ -65,6 +65,37 @@ test "a spreadsheet's total row is refused, and a name that only begins with Tot
   expect parse("{parts}Total Care,North,2027-01,30").plan.units.sum() == 60
 }
 
+test "the first total row is named, however it's written and whatever else is wrong with it" (
+  capitals: [Bool; 11],
+  rows_above: Below8,
+  has_other_cells: Bool,
+) {
+  var name = ""
+  for i, char in each("total", "grand total").char_list() {
+    name.push_char(if capitals[i] { char.upper_ascii() } else { char })
+  }
+
+  // A spreadsheet often leaves the rest of such a row blank.
+  space = each("", " ", "\u{a0}")
+  at = each(0..3)
+  var cells: List<Text> = if has_other_cells {
+    ["C", "A", "R0", "2027-01"]
+  } else {
+    ["", "", "", ""]
+  }
+
+  cells[at] = "{space}{name}{space}"
+  parts = List.filled_by(rows_above, i => "C,A,R{i},2027-01,1\n").join("")
+  column = ["category", "product", "region"][at]
+  expect problem("category,{header}{parts}{cells.join(",")},9\nC,B,Total,2027-01,9")
+    == "line {rows_above + 2}: {column} is \"{name}\", so remove total rows from the file"
+}
+
+test "no other name is taken for a total, nor is Total in another column" {
+  name = each("Totals", "Subtotal", "Grand", "Grandtotal", "Grand  total", "Total A", "All regions")
+  expect problem("Total,category,{header}Total,{name},{name},{name},2027-01,1") == "none"
+}
+
 test "the grand total has to fit in 64 bits" {
   largest = "{header}A,N,2027-01,{max_total}\n"
   expect problem("{largest}B,N,2027-01,0") == "none"
