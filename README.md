@@ -83,6 +83,10 @@ and month that has a forecast. The first line names the columns, in any order. O
 | `category` (optional) | The product's category |
 | `locks` (optional) | The locks over this row, which saving fills in. `product+quarter` locks the total of this row's product and quarter, and `all` the grand total |
 
+Leave out a spreadsheet's total rows. A file is refused, with exit code 1 and the first such line, if a
+category, product or region is named `Total` or `Grand total`, in any mix of capitals. Totals under
+other names, such as `All regions`, are taken for figures, and so are counted twice.
+
 An entry on the grand total takes about 0.2 s with 120,000 figures. With a million it takes 1.3 s
 and 660 MB, and each edit that can be undone keeps another 8 MB or so. Putting the grand total back
 takes about half as long as an entry on it.

@@ -35,6 +35,7 @@ fn read_rows(text: Str) -> Forecast {
   var locks = Set<Scope>()
   while reader.next() {
     if is_blank(reader.row) { continue }
+    refuse_total_row(reader)
     place = catalog.place(reader)
     if lines.get(place) is some(earlier) {
       fail invalid(reader, "line {earlier} has the same product, region and month")
@@ -173,6 +174,17 @@ fn column_key(heading: Str) -> Text { unicode.trim(heading).lower_ascii().replac
 
 // A spreadsheet writes an empty row as a line of commas.
 fn is_blank(row: [Text]) -> Bool { row.all(text => text.is_blank()) }
+
+// A spreadsheet's total would be counted on top of its parts. Such a row often has blank cells too,
+// so this comes before the other checks.
+fn refuse_total_row(reader: csv.Reader) {
+  for column in ["category", "product", "region"] {
+    name = cell(reader, column)
+    if name.equals_no_case_ascii("total") or name.equals_no_case_ascii("grand total") {
+      fail invalid(reader, "{column} is \"{name}\", so remove total rows from the file")
+    }
+  }
+}
 
 fn invalid(reader: csv.Reader, problem: Str) -> Invalid {
   Invalid { message: "line {reader.line}: {problem}" }
