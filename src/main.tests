@@ -99,3 +99,19 @@ test "Alt-Enter accepts an entry, and Esc and then Enter doesn't" {
   Stdin.after(3.1s, "\r\rsq")
   expect main() == 0 and load("shop.csv").plan.units.sum() == 2090
 }
+
+test "it doesn't start if --out is in a missing folder, or is a folder" {
+  run_as_written()
+  (out, reason) = each(("nodir/x.csv", "no such file or folder"), (".", "it's a folder"))
+  Env.arguments = ["shop.csv", "--out", out]
+  Stdin.after(1s, "q")
+  expect main() == 1 and Stdout.out.is_empty() and Fs.changes_tried == 0
+  expect Log.lines == ["sales-totals: can't save to \"{out}\": {reason}"]
+}
+
+test "--out creates nothing until a save" {
+  run_as_written()
+  Env.arguments = ["shop.csv", "--out", "plan.csv"]
+  Stdin.after(1s, "q")
+  expect main() == 0 and Fs.changes_tried == 0 and Fs.files.keys() == ["shop.csv"]
+}

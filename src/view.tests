@@ -1,4 +1,5 @@
 // A Session runs the view with no terminal.
+import io
 import system { FakeDisk }
 import ./app { Position }
 import ./forecast_file
@@ -1134,6 +1135,15 @@ test "a save that fails says so, and can be tried again" {
   expect text.contains("Not saved") and text.contains("Unsaved changes")
   Fs.free_bytes = 1 << 20
   expect screen.press("s").contains("Saved.")
+}
+
+test "a save fails while its folder is gone, and succeeds once it's back" {
+  run_as_written()
+  var screen = Screen.new()
+  screen.path = "sub/x.csv"
+  expect screen.press("2090\rs").contains("Not saved")
+  io.make_folders("sub")
+  expect screen.press("s").contains("Saved.") and Fs.files.has("sub/x.csv")
 }
 
 test "a save that fails says why, even if its path is long" {
