@@ -1,4 +1,5 @@
 // These tests run the real main on a fake terminal. Time is simulated, so waiting takes no time.
+import file_details
 import sockets { FakeSignals }
 import system { FakeDisk, FakeEnv, FakeLog, FakeStdin, FakeStdout }
 import unix { FakeTerminal }
@@ -114,4 +115,31 @@ test "--out creates nothing until a save" {
   Env.arguments = ["shop.csv", "--out", "plan.csv"]
   Stdin.after(1s, "q")
   expect main() == 0 and Fs.changes_tried == 0 and Fs.files.keys() == ["shop.csv"]
+}
+
+test "on a sound disk, it starts just if --out can be saved to, however that's spelled" {
+  run_as_written()
+  io.make_folders("sub")
+  file_details.make_symlink("sub", "link")
+  names = ["sub", "link", "nodir", "shop.csv", ".", ".."]
+  out = each("", "sub/", "link/", "nodir/", "shop.csv/") + each(names) + each("", "/", "/x.csv")
+  Env.arguments = ["shop.csv", "--out", out]
+  Stdin.after(1s, "q")
+  changes = Fs.changes_tried
+  code = main()
+  expect Fs.changes_tried == changes
+
+  var can_save = true
+  io.save(system.any_path(out), "x") catch _ { can_save = false }
+  expect (code, Log.lines.size) == if can_save { (0, 0) } else { (1, 1) }
+}
+
+test "a folder that can't be looked into is left for the save to find" {
+  run_as_written()
+  io.make_folders("sub")
+  file_details.chmod("sub", 0)
+  Env.arguments = ["shop.csv", "--out", "sub/x.csv"]
+  Stdin.after(1s, "s")
+  Stdin.after(2s, "qd")
+  expect main() == 0 and Stdout.out.contains("Not saved")
 }
