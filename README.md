@@ -47,6 +47,12 @@ The details under the grid take up to three lines, and so does the selected lock
 locks. That's at most 237 columns of details on a screen that's 80 wide, and 165 for a lock with its
 total. What doesn't fit is cut short, and ends in `…`. A number is never split between lines.
 
+## Saving to another file
+If the folder of `--out` doesn't exist, or `--out` is itself a folder, the program says so and doesn't
+start. The exit code is then 1. Other failures, such as a full disk, no right to write or a folder
+that's removed later, are found only at the save. It says "Not saved" and why, and the work stays on
+the screen so that you can try again.
+
 ## Putting a cell back
 `r` drops your changes beneath one cell, and keeps the rest. On a single figure or any total, in any
 layout, it gives each figure the value that the marks compare with: the one from when the file was

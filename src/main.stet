@@ -55,6 +55,10 @@ fn main() -> u8 {
     }
   }
 
+  if options.out is some(out) {
+    saving.check_path(out.path()) catch e { return io.report(1, "sales-totals: can't save to {e}") }
+  }
+
   var app = App.new(forecast)
   ending = run_on_screen(edit app, options.out?.path() else path) catch e {
     return io.report(1, "sales-totals: can't use the terminal: {e}")

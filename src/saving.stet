@@ -6,6 +6,19 @@ import ./forecast_file
 // The file holds something that this run neither read nor wrote.
 type Conflict {}
 
+// Fails if `path` is a folder, or its folder doesn't exist. Other trouble is left for a save to
+// find.
+pub fn check_path(path: Path) {
+  found = io.stat(path) catch _ { return }
+  if found?.kind is some(:folder) { fail io.error(path, :is_folder) }
+  if path.display().ends_with("/") { fail io.error(path, :missing) }
+
+  // Unlike a stat of the folder, this needs no access beyond `path`.
+  if FileInfo.open_parent(path, :read) is :failed(reason) and reason is :missing | :not_folder {
+    fail io.error(path, reason)
+  }
+}
+
 // Returns whether it saved. If not, the screen says why, or asks whether to replace the file.
 pub fn save(edit app: App, path: Path, may_replace: Bool = false) -> Bool {
   spec earlier = old app
