@@ -143,3 +143,30 @@ test "a folder that can't be looked into is left for the save to find" {
   Stdin.after(2s, "qd")
   expect main() == 0 and Stdout.out.contains("Not saved")
 }
+
+fn mode_of(path: Path) -> Int? { file_details.metadata(path, follow: true)?.mode }
+
+// Opens shop.csv, changes it and saves it as plan.csv, which it replaces if it has to.
+fn save_as_plan() {
+  Env.arguments = ["shop.csv", "--out", "plan.csv"]
+  Stdin.after(1s, if Fs.files.has("plan.csv") { "2090\rsrq" } else { "2090\rsq" })
+  expect main() == 0 and load("plan.csv").plan.units.sum() == 2090
+}
+
+test "a private forecast is saved to a private file" {
+  run_as_written()
+  (opened, created) = each((0o600, 0o600), (0o640, 0o600), (0o644, 0o644))
+  file_details.chmod("shop.csv", opened)
+  save_as_plan()
+  expect mode_of("plan.csv") == created
+}
+
+test "a file that's already there keeps its permissions" {
+  run_as_written()
+  file_details.chmod("shop.csv", each(0o600, 0o644))
+  io.save("plan.csv", "theirs")
+  mode = each(0o664, 0o640, 0o600)
+  file_details.chmod("plan.csv", mode)
+  save_as_plan()
+  expect mode_of("plan.csv") == mode
+}
