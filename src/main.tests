@@ -2,6 +2,7 @@
 import file_details
 import sockets { FakeSignals }
 import system { FakeDisk, FakeEnv, FakeLog, FakeStdin, FakeStdout }
+import tasks
 import unix { FakeTerminal }
 import ./samples { shop_text }
 
@@ -169,4 +170,49 @@ test "a file that's already there keeps its permissions" {
   file_details.chmod("plan.csv", mode)
   save_as_plan()
   expect mode_of("plan.csv") == mode
+}
+
+test "whatever the opened file's mode, a new file is the owner's alone unless all could read that" {
+  run_as_written()
+  Fs.ignores_modes = true
+  (owner, group, others) = (each(0, 4, 7), each(0, 3, 4, 6), each(0, 3, 4, 6))
+  if each(false, true) {
+    io.rename("shop.csv", "linked.csv")
+    file_details.make_symlink("linked.csv", "shop.csv")
+  }
+
+  file_details.chmod("shop.csv", owner * 64 + group * 8 + others)
+  Fs.default_umask = 0o002
+  save_as_plan()
+  expect mode_of("plan.csv")
+    == if owner >= 4 and group >= 4 and others >= 4 { 0o664 } else { 0o600 }
+}
+
+test "a private file that's removed while it's open is saved as a private one" {
+  run_as_written()
+  file_details.chmod("shop.csv", 0o600)
+  Stdin.after(2s, "2090\rsq")
+  (code, _) = tasks.all(
+    () => main(),
+    () => {
+      _ = tasks.sleep(1s)
+      io.remove("shop.csv")
+    },
+  )
+
+  expect code == 0 and mode_of("shop.csv") == 0o600
+}
+
+test "at no step of a save is a private forecast in a file that others can read" {
+  run_as_written()
+  file_details.chmod("shop.csv", 0o600)
+  changes = Fs.changes_tried
+  Fs.snapshot_at = each(0..20)
+  save_as_plan()
+  expect Fs.changes_tried - changes < 20
+  with Fs, Disk, FileInfo, FileControl = Fs.at_snapshot() {
+    for entry in io.list(".") {
+      expect entry.stat.size == 0 or mode_of("./{entry.name}") == 0o600
+    }
+  }
 }
