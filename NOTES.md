@@ -1,5 +1,10 @@
 # Notes
 
+## Open questions about the spec
+- Should a forecast count as private if only its folder, or an access list, keeps people out? For now
+  only the file's own mode counts, so one of mode 644 in a private folder gives a new file with the
+  usual permissions, wherever that's saved.
+
 ## Rules that must always hold
 1. Every total is the sum of the whole-number figures beneath it, in every view.
 2. When I type over a total, it becomes exactly what I typed, the figures beneath it share the
@@ -18,6 +23,7 @@
 11. `r` changes no figure outside its cell, and a figure that it changes gets exactly its saved value.
 12. Undo right after a put-back gives me exactly the figures that I had before it.
 13. No key ends the program with unsaved work, except `d` at the question.
+14. A file that a save creates can't be read by everyone unless the one that I opened could.
 
 ## Other rules that a user would notice
 - Odd units go to the figures whose shares lost most in rounding, and in a tie to the earlier row of
@@ -69,6 +75,8 @@
   The program stays open after that question, even if the save was to quit.
 - If the disk fails at the very end of a save, the screen says "Not saved", but the file may already
   hold the new forecast. A later save of other figures then asks before it replaces that.
+- Everyone can read a file only if its owner, its group and the others all can, so one of mode 604 is
+  private. That's looked at once, when it's opened, and holds too if a save has to create it again.
 - Locks are saved with the forecast, so they hold for whoever opens it. Anyone can remove one.
 - A lock in the file holds if any one row names it, and covers rows that were added beneath it later.
 - Nothing is saved unless the user asks. A signal or closing the terminal discards unsaved changes,

@@ -53,6 +53,10 @@ start. The exit code is then 1. Other failures, such as a full disk, no right to
 that's removed later, are found only at the save. It says "Not saved" and why, and the work stays on
 the screen so that you can try again.
 
+If the permissions of the file that you opened didn't let everyone read it, a file that a save creates
+can be read and written by its owner alone, from the moment that it exists. Otherwise it gets the
+usual permissions. A file that's already there keeps its own, even if they let everyone read it.
+
 ## Putting a cell back
 `r` drops your changes beneath one cell, and keeps the rest. On a single figure or any total, in any
 layout, it gives each figure the value that the marks compare with: the one from when the file was

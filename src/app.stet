@@ -43,6 +43,8 @@ pub type App {
   pub readonly file_text: Frozen<Text>,
   // Whether a save has failed since then. If so, the file may hold what that save was writing.
   pub readonly has_failed_save: Bool = false,
+  // Whether the permissions of the file that was opened kept anyone from reading it.
+  pub readonly is_private: Bool,
   pub readonly book: Workbook,
   pub readonly grid: Grid,
   pub readonly cursor: Position = Position {},
@@ -74,6 +76,7 @@ pub type App {
   claim every method except [mark_saved, mark_not_saved] {
     @has_failed_save == old @has_failed_save
   }
+  claim every method { @is_private == old @is_private }
   // Nor does any other command touch what can be undone.
   claim every method except [
     enter,
@@ -86,14 +89,16 @@ pub type App {
     mark_saved,
   ] { identical(@book, old @book) }
 
-pub fn App.new(forecast: Forecast) -> App {
+pub fn App.new(forecast: Forecast, is_private: Bool) -> App {
   claim identical(result.book.plan, forecast.plan) and identical(result.book.saved, forecast.plan)
   claim result.file_text.value == forecast.text and not result.has_failed_save
+  claim result.is_private == is_private
 
   layout = Layout.usual(has_categories: not forecast.names.categories.is_empty())
   App {
     names: Frozen.of(forecast.names),
     file_text: Frozen.of(forecast.text),
+    is_private,
     book: Workbook.new(forecast.plan),
     grid: Grid.of(forecast.plan.places.value, layout),
   }

@@ -2,6 +2,7 @@
 //
 // Shows a forecast as a grid in which any total can be typed over.
 import cli
+import file_details
 import io
 import screen_io { ScreenIo }
 import system
@@ -29,6 +30,12 @@ Options is cli.Cli { file as "FILE" }
 const time_to_stop = 5s
 
 fn load(path: Path) -> Forecast { forecast_file.parse(io.read_text(path)) }
+
+// Whether its owner, its group or the others can't read a file. If that's not known, it's private.
+fn is_private(path: Path) -> Bool {
+  details = file_details.metadata(path, follow: true) catch _ { none }
+  not (details is some(file) and (file.mode & 0o444) == 0o444)
+}
 
 // Takes over the terminal, runs the view until it ends, and then puts the terminal back.
 fn run_on_screen(edit app: App, path: Path) -> ui.Ending {
@@ -59,7 +66,7 @@ fn main() -> u8 {
     saving.check_path(out.path()) catch e { return io.report(1, "sales-totals: can't save to {e}") }
   }
 
-  var app = App.new(forecast)
+  var app = App.new(forecast, is_private(path))
   ending = run_on_screen(edit app, options.out?.path() else path) catch e {
     return io.report(1, "sales-totals: can't use the terminal: {e}")
   }

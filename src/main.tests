@@ -176,12 +176,12 @@ test "whatever the opened file's mode, a new file is the owner's alone unless al
   run_as_written()
   Fs.ignores_modes = true
   (owner, group, others) = (each(0, 4, 7), each(0, 3, 4, 6), each(0, 3, 4, 6))
+  file_details.chmod("shop.csv", owner * 64 + group * 8 + others)
   if each(false, true) {
     io.rename("shop.csv", "linked.csv")
     file_details.make_symlink("linked.csv", "shop.csv")
   }
 
-  file_details.chmod("shop.csv", owner * 64 + group * 8 + others)
   Fs.default_umask = 0o002
   save_as_plan()
   expect mode_of("plan.csv")

@@ -6,6 +6,9 @@ import ./forecast_file
 // The file holds something that this run neither read nor wrote.
 type Conflict {}
 
+// There's no file yet, and one with the usual permissions would expose a private forecast.
+type WouldExpose {}
+
 // Fails if `path` is a folder, or its folder doesn't exist. Other trouble is left for a save to
 // find.
 pub fn check_path(path: Path) {
@@ -23,8 +26,11 @@ pub fn check_path(path: Path) {
 pub fn save(edit app: App, path: Path, may_replace: Bool = false) -> Bool {
   spec earlier = old app
   claim identical(app.book.plan, earlier.book.plan)
-  claim before write(to, _, known, replaces) {
-    identical(to, path) and known == earlier.file_text.value and replaces == may_replace
+  claim before write(to, _, known, replaces, is_private) {
+    identical(to, path)
+      and known == earlier.file_text.value
+      and replaces == may_replace
+      and is_private == earlier.is_private
   }
 
   // Work counts as saved only once it's been written.
@@ -45,7 +51,7 @@ pub fn save(edit app: App, path: Path, may_replace: Bool = false) -> Bool {
 
   app.mode = :browsing
   text = forecast_file.updated(app.file_text.value, app.book.plan)
-  write(path, text, app.file_text.value, may_replace) catch e {
+  write(path, text, app.file_text.value, may_replace, app.is_private) catch e {
     match e {
       Conflict(_) => app.mode = :confirming_replace
       // The reason comes first, since a long path would push it off the screen.
@@ -59,19 +65,46 @@ pub fn save(edit app: App, path: Path, may_replace: Bool = false) -> Bool {
   true
 }
 
-fn write(path: Path, text: Str, known: Str, may_replace: Bool) {
-  claim if succeeds { io.update returned _ }
+fn write(path: Path, text: Str, known: Str, may_replace: Bool, is_private: Bool) {
+  claim if succeeds { io.update returned _ or create_private returned _ }
   claim before io.update(to) { identical(to, path) }
+  claim before create_private(to, written) {
+    is_private and identical(to, path) and written == text
+  }
 
   io.update(path, wait: 5s, found => {
     claim if succeeds { result == text.bytes }
 
-    // Nobody else's work is lost without leave, and nothing else stops the save.
-    claim succeeds == (may_replace or found is none or found == known.bytes or found == text.bytes)
+    // Nobody else's work is lost without leave, a private forecast gets no new file here, and
+    // nothing else stops the save.
+    claim succeeds
+      == if found is none {
+        not is_private
+      } else {
+        may_replace or found == known.bytes or found == text.bytes
+      }
+
+    if found is none and is_private { fail WouldExpose {} }
 
     // The file may have the new text already, if an earlier save failed only at its last step.
     is_foreign = found is some(bytes) and bytes != known.bytes and bytes != text.bytes
     if is_foreign and not may_replace { fail Conflict {} }
+    copy text.bytes
+  }) catch WouldExpose(_) {
+    create_private(path, text)
+  }
+}
+
+// This would change the permissions of a file that's there, so it stops if one has just appeared.
+fn create_private(path: Path, text: Str) {
+  claim if succeeds { io.update_private returned _ }
+  claim before io.update_private(to) { identical(to, path) }
+
+  io.update_private(path, wait: 5s, found => {
+    claim succeeds == (found is none)
+    claim if succeeds { result == text.bytes }
+
+    if found is not none { fail Conflict {} }
     copy text.bytes
   })
 }

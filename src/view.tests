@@ -30,7 +30,7 @@ fn pasted(text: Str) -> Text { "\x1b[200~{text}\x1b[201~" }
 type Screen { app: App, session: ui.Session, path: Path = "shop.csv" }
 
 fn Screen.new(size: (Int, Int) = (80, 24)) -> Screen {
-  Screen { app: App.new(shop()), session: ui.Session.new(size) }
+  Screen { app: App.new(shop(), is_private: false), session: ui.Session.new(size) }
 }
 
 // The keys of one call arrive together.
@@ -111,14 +111,17 @@ test "the headings scroll with their columns" {
 
 test "a number that doesn't fit isn't shown in part" {
   var screen = Screen.new((30, 12))
-  screen.app = App.new(forecast_file.parse("product,region,month,units\nA,N,2027-01,{10.pow(18)}"))
+  screen.app = App.new(
+    forecast_file.parse("product,region,month,units\nA,N,2027-01,{10.pow(18)}"),
+    is_private: false,
+  )
   expect screen.press("").contains("Total │ ################\n")
 }
 
 test "a name that fills three lines doesn't leave part of a number under the grid" {
   var screen = Screen.new()
   row = "{"m".repeat(196)},Europe and Middle East,2027-01,1234567"
-  screen.app = App.new(forecast_file.parse("product,region,month,units\n{row}"))
+  screen.app = App.new(forecast_file.parse("product,region,month,units\n{row}"), is_private: false)
   expect screen.press("b" + end).contains("Jan 2027: ####…")
 }
 
@@ -137,7 +140,10 @@ fn open_named(products: [Str], regions: [Str], size: (Int, Int)) -> Screen {
     }
   }
 
-  Screen { app: App.new(forecast_file.parse(text)), session: ui.Session.new(size) }
+  Screen {
+    app: App.new(forecast_file.parse(text), is_private: false),
+    session: ui.Session.new(size),
+  }
 }
 
 fn open_look_alikes(size: (Int, Int) = (80, 24)) -> Screen {
@@ -288,7 +294,11 @@ test "however narrow the screen is, each number on it is one that a wide screen 
   keys = each("", "987654321\r", "-\r", "blt1\r", "lL")
   forecast =
     forecast_file.parse("product,region,month,units\nA,N,2027-01,5\n自\t車,N,2027-01,7654321")
-  var screen = Screen { app: App.new(forecast), session: ui.Session.new((200, 24)) }
+  var screen = Screen {
+    app: App.new(forecast, is_private: false),
+    session: ui.Session.new((200, 24)),
+  }
+
   whole = numbers_in(screen.press(each("", "b") + keys))
   for width in 0..90 {
     screen.session.resize((width, 24))
@@ -923,7 +933,8 @@ test "g chooses the groupings, and locks and edits carry over" {
 
 test "categories aren't offered for a file that has none" {
   var screen = Screen.new()
-  screen.app = App.new(forecast_file.parse("product,region,month,units\nA,N,2027-01,1"))
+  screen.app =
+    App.new(forecast_file.parse("product,region,month,units\nA,N,2027-01,1"), is_private: false)
   text = screen.press("g")
   expect text.contains("Product in the rows") and not text.contains("Category")
 }
@@ -1392,7 +1403,7 @@ fn write_forecast(lines: [Line]) -> Model {
 }
 
 fn open_forecast(size: (Int, Int) = (100, 20)) -> Screen {
-  app = App.new(forecast_file.parse(Fs.files["shop.csv"].utf8_lossy()))
+  app = App.new(forecast_file.parse(Fs.files["shop.csv"].utf8_lossy()), is_private: false)
   Screen { app, session: ui.Session.new(size) }
 }
 
