@@ -1,4 +1,5 @@
 // Locks, edits, swaps and saves in the built program, and checks the file that it leaves.
+import file_details
 import io
 import ./driver { Driver }
 
@@ -29,4 +30,14 @@ fn main() {
   program.quit()
   saved = io.read_text("plan.csv")
   if saved != after { panic("it saved {saved}") }
+
+  // A private file is private when it's created again. The entry ends with Alt-Enter.
+  file_details.chmod("plan.csv", 0o640)
+  var again = Driver.start()
+  again.wait_for("Grand total: 90")
+  again.press("150\x1b\r", "90 → 150")
+  io.remove("plan.csv")
+  again.press("s", "Saved.")
+  again.quit()
+  if file_details.metadata("plan.csv", follow: true)?.mode != 0o600 { panic("it isn't private") }
 }
