@@ -158,6 +158,9 @@ and written to it.
 - If a save finds that someone else has changed the file, it replaces their work only if you press
   `r`. That this takes an `r` in answer to its question, and never one on the grid, is only tested.
   A save can't notice a change that another program makes in the instant before it finishes.
+- A save that finds no file creates a private one exactly when the forecast counts as private, and it
+  never makes a file private that it finds there. Which forecasts count, and the permissions that
+  the files really get, are only tested.
 - `q` ends the program only if nothing is unsaved, a save has just succeeded or you pressed `d` to
   discard when it asked. Ctrl-C is left to end it only if nothing is unsaved and no entry is open.
   That the terminal library ends it at no other key is only tested. A signal or closing the terminal
@@ -166,7 +169,9 @@ and written to it.
 ## What's only tested
 Generated sessions of keys are compared with a plain model, which checks each cell in view and what a
 saved file holds when it's opened again. Those and other tests cover:
-- That each key runs the right command, that an entry holds what was typed, and what the screen shows.
+- That each key runs the right command, whatever is held with it, that an entry holds what was typed
+  or pasted, and what the screen shows.
+- Which files and which `--out` paths are refused at the start.
 - That the details and the selected lock are whole if they fit, with no number split, and that the
   cursor's cell stays in view.
 - That a view lists all the parts of each total, and that the names and months in the file become the
