@@ -1,9 +1,9 @@
 # Notes
 
 ## Open questions about the spec
-- Should a forecast count as private if only its folder, or an access list, keeps people out? For now
-  only the file's own mode counts, so one of mode 644 in a private folder gives a new file with the
-  usual permissions, wherever that's saved.
+- Should a forecast count as private if only its folder, or an access list, keeps people out? For
+  now only the file's own mode counts, so one of mode 644 in a private folder gives a new file with
+  the usual permissions, wherever that's saved.
 
 ## Rules that must always hold
 1. Every total is the sum of the whole-number figures beneath it, in every view.
@@ -46,9 +46,9 @@
 - An entry is a plain whole number. Commas are allowed only between thousands, and signs aren't.
   Any character that isn't a command starts one, so `*2` is refused, and isn't taken for 2.
 - In an entry, `t`, `b`, `k` and `r` are text, so `5b` is refused, and isn't taken for 5.
-- Many terminals send Alt as an Esc before the key. So outside a dialog, an Esc counts as Alt if a key
-  that moves or accepts follows within about 50 ms, or if both are pressed while the program is busy.
-  Alt with a letter is Esc and that letter, even where Option-Left is sent as Alt-B.
+- Many terminals send Alt as an Esc before the key. So outside a dialog, an Esc counts as Alt if a
+  key that moves or accepts follows within about 50 ms, or if both are pressed while the program is
+  busy. Alt with a letter is Esc and that letter, even where Option-Left is sent as Alt-B.
 - An entry's message stays on the screen after the key that ended it has moved the cursor.
 - A cell with no figures can't be typed over, put back or locked. The program never adds a row to
   the forecast.

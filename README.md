@@ -48,14 +48,15 @@ locks. That's at most 237 columns of details on a screen that's 80 wide, and 165
 total. What doesn't fit is cut short, and ends in `…`. A number is never split between lines.
 
 ## Saving to another file
-If the folder of `--out` doesn't exist, or `--out` is itself a folder, the program says so and doesn't
-start. The exit code is then 1. Other failures, such as a full disk, no right to write or a folder
-that's removed later, are found only at the save. It says "Not saved" and why, and the work stays on
-the screen so that you can try again.
+If the folder of `--out` doesn't exist, or `--out` is itself a folder, the program says so and
+doesn't start. The exit code is then 1. Other failures, such as a full disk, no right to write or a
+folder that's removed later, are found only at the save. It says "Not saved" and why, and the work
+stays on the screen so that you can try again.
 
-If the permissions of the file that you opened didn't let everyone read it, a file that a save creates
-can be read and written by its owner alone, from the moment that it exists. Otherwise it gets the
-usual permissions. A file that's already there keeps its own, even if they let everyone read it.
+If the permissions of the file that you opened didn't let everyone read it, a file that a save
+creates can be read and written by its owner alone, from the moment that it exists. Otherwise it
+gets the usual permissions. A file that's already there keeps its own, even if they let everyone
+read it.
 
 ## Putting a cell back
 `r` drops your changes beneath one cell, and keeps the rest. On a single figure or any total, in any
@@ -93,9 +94,9 @@ and month that has a forecast. The first line names the columns, in any order. O
 | `category` (optional) | The product's category |
 | `locks` (optional) | The locks over this row, which saving fills in. `product+quarter` locks the total of this row's product and quarter, and `all` the grand total |
 
-Leave out a spreadsheet's total rows. A file is refused, with exit code 1 and the first such line, if a
-category, product or region is named `Total` or `Grand total`, in any mix of capitals. Totals under
-other names, such as `All regions`, are taken for figures, and so are counted twice.
+Leave out a spreadsheet's total rows. A file is refused, with exit code 1 and the first such line,
+if a category, product or region is named `Total` or `Grand total`, in any mix of capitals. Totals
+under other names, such as `All regions`, are taken for figures, and so are counted twice.
 
 An entry on the grand total takes about 0.2 s with 120,000 figures. With a million it takes 1.3 s
 and 660 MB, and each edit that can be undone keeps another 8 MB or so. Putting the grand total back
@@ -169,8 +170,9 @@ and written to it.
 ## What's only tested
 Generated sessions of keys are compared with a plain model, which checks each cell in view and what a
 saved file holds when it's opened again. Those and other tests cover:
-- That each key runs the right command, whatever is held with it, that an entry holds what was typed
-  or pasted, and what the screen shows.
+- That each key runs the right command, that an entry holds what was typed or pasted, and what the
+  screen shows.
+- That a key that moves or accepts does so with Shift, Ctrl or Alt too.
 - Which files and which `--out` paths are refused at the start.
 - That the details and the selected lock are whole if they fit, with no number split, and that the
   cursor's cell stays in view.

@@ -31,7 +31,7 @@ pub fn Mode.is_on_grid(self) -> Bool { self is :browsing | :typing(_) }
 // What the last command did, or why it did nothing. A change of figures may take two lines.
 pub type Notice = done(Text) | changed(change: Text, drift: Drift?) | refused(Text)
 
-// How things stood when an Esc arrived, so long after the start of the run.
+// How things stood when an Esc arrived. `time` counts from the start of the run.
 pub data BeforeEscape { time: Duration, mode: Mode, notice: Notice? }
 
 const no_figures = "There are no figures here."

@@ -67,6 +67,7 @@ pub fn save(edit app: App, path: Path, may_replace: Bool = false) -> Bool {
 
 fn write(path: Path, text: Str, known: Str, may_replace: Bool, is_private: Bool) {
   claim if succeeds { io.update returned _ or create_private returned _ }
+  claim never uses files except [io.update, create_private]
   claim before io.update(to) { identical(to, path) }
   claim before create_private(to, written) {
     is_private and identical(to, path) and written == text
