@@ -1,10 +1,5 @@
 # Notes
 
-## Open questions about the spec
-- Should a forecast count as private if only its folder, or an access list, keeps people out? For
-  now only the file's own mode counts, so one of mode 644 in a private folder gives a new file with
-  the usual permissions, wherever that's saved.
-
 ## Rules that must always hold
 1. Every total is the sum of the whole-number figures beneath it, in every view.
 2. When I type over a total, it becomes exactly what I typed, the figures beneath it share the

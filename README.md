@@ -56,7 +56,7 @@ stays on the screen so that you can try again.
 If the permissions of the file that you opened didn't let everyone read it, a file that a save
 creates can be read and written by its owner alone, from the moment that it exists. Otherwise it
 gets the usual permissions. A file that's already there keeps its own, even if they let everyone
-read it.
+read it. Only a file's own mode makes it private, and not its folder or an access list.
 
 ## Putting a cell back
 `r` drops your changes beneath one cell, and keeps the rest. On a single figure or any total, in any
