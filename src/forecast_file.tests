@@ -1,4 +1,4 @@
-import ./samples { Row, north, shop, shop_text }
+import ./samples { Below8, Row, north, shop, shop_text }
 
 const header = "product,region,month,units\n"
 
@@ -211,8 +211,6 @@ test "a line break in a heading isn't taken for the file's line ending" {
   text = "product,region,month,units,\"Stock\ncode\"\r\nA,N,2027-01,1,x\r\n"
   expect updated(text, parse(text).plan) == text
 }
-
-type Below8 = Int where 0 <= it < 8
 
 // A cell in a column of the user's own, as some other program might write it.
 data Note { pieces: List<Below8>, has_spare_quotes: Bool, is_before_empty_line: Bool }

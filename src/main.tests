@@ -4,6 +4,8 @@ import sockets { FakeSignals }
 import system { FakeDisk, FakeEnv, FakeLog, FakeStdin, FakeStdout }
 import tasks
 import unix { FakeTerminal }
+import ./disk { mode_of, write_shop_file }
+import ./keyboard { ctrl_c, escape }
 import ./samples { shop_text }
 
 fn disk_with_shop() -> FakeDisk {
@@ -30,15 +32,15 @@ test "q quits, and the terminal is put back" {
 
 test "Ctrl-C isn't a success" {
   run_as_written()
-  Stdin.after(1s, "\x03")
+  Stdin.after(1s, ctrl_c)
   expect main() == 130
 }
 
 test "Ctrl-C cancels an entry, and another one quits" {
   run_as_written()
-  Stdin.after(1s, "95\x03")
+  Stdin.after(1s, "95{ctrl_c}")
   Stdin.after(2s, "z")
-  Stdin.after(3s, "\x03")
+  Stdin.after(3s, ctrl_c)
   expect main() == 130 and Stdout.out.contains("nothing to undo")
 }
 
@@ -55,14 +57,14 @@ test "it says so if there's no terminal" {
 }
 
 test "it says what's wrong with a file" {
-  Fs.files["shop.csv"] = copy "product,region,month,units\nA,N,2027-01,1.5".bytes
+  write_shop_file("product,region,month,units\nA,N,2027-01,1.5")
   expect main() == 1
   expect Log.lines[0].starts_with(`sales-totals: shop.csv: line 2: units is "1.5"`)
 }
 
 test "it refuses a file that has a total row" {
   run_as_written()
-  Fs.files["shop.csv"] = copy "{shop_text}Bikes,Road,Total,2027-03,400,20".bytes
+  write_shop_file("{shop_text}Bikes,Road,Total,2027-03,400,20")
   Stdin.after(1s, "q")
   expect main() == 1 and Stdout.out.is_empty()
   expect Log.lines
@@ -76,7 +78,7 @@ test "it says so if the file is missing" {
 
 test "edits and locks are still there in the next run" {
   run_as_written()
-  Fs.files["shop.csv"] = copy "\u{feff}{shop_text}".bytes
+  write_shop_file("\u{feff}{shop_text}")
   Stdin.after(1s, "2090\rlsq")
   expect main() == 0 and Fs.files["shop.csv"].starts_with("\u{feff}category")
   Stdin.after(1s, "5\r")
@@ -96,8 +98,8 @@ test "--out leaves the original alone" {
 test "Alt-Enter accepts an entry, and Esc and then Enter doesn't" {
   run_as_written()
   Stdin.after(1s, "2090")
-  Stdin.after(2s, "\x1b\r")
-  Stdin.after(3s, "5\x1b")
+  Stdin.after(2s, "{escape}\r")
+  Stdin.after(3s, "5{escape}")
   Stdin.after(3.1s, "\r\rsq")
   expect main() == 0 and load("shop.csv").plan.units.sum() == 2090
 }
@@ -144,8 +146,6 @@ test "a folder that can't be looked into is left for the save to find" {
   Stdin.after(2s, "qd")
   expect main() == 0 and Stdout.out.contains("Not saved")
 }
-
-fn mode_of(path: Path) -> Int? { file_details.metadata(path, follow: true)?.mode }
 
 // Opens shop.csv, changes it and saves it as plan.csv, which it replaces if it has to.
 fn save_as_plan() {

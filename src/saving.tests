@@ -1,16 +1,10 @@
-import file_details
 import sim
 import system { FakeDisk }
 import tasks
+import ./disk { mode_of, write_shop_file }
 import ./samples { shop, shop_text }
 
-fn disk_with_shop() -> FakeDisk {
-  var disk = FakeDisk.new()
-  disk.files["shop.csv"] = copy shop_text.bytes
-  disk
-}
-
-with Fs, Disk, FileInfo, FileControl = disk_with_shop()
+with Fs, Disk, FileInfo, FileControl = FakeDisk.new()
 
 // Opens the shop, types over its grand total and saves.
 fn edit_and_save(typed: Str, path: Path = "shop.csv", is_private: Bool = false) -> Bool {
@@ -24,18 +18,18 @@ fn saved_total(name: Str = "shop.csv") -> Int {
 }
 
 test "of two people who save at once, one is asked before anything is lost" {
+  write_shop_file(shop_text)
   saved = tasks.map(["1000", "2000"], typed => edit_and_save(typed))
   expect saved.count(is_saved => is_saved) == 1
   expect saved_total() == if saved[0] { 1000 } else { 2000 }
 }
 
 test "whatever fails, the file has the old forecast or the new one" {
+  write_shop_file(shop_text)
   is_saved = simulate(() => sim.with_crashes(() => edit_and_save("2090")))
   Disk.restart(Sim.below(9))
   expect saved_total() == 2090 or (not is_saved and Fs.files["shop.csv"] == shop_text)
 }
-
-fn mode_of(path: Path) -> Int? { file_details.metadata(path, follow: true)?.mode }
 
 test "of two people who create a file at once, one is asked, and the other's permissions hold" {
   is_private = [true, each(false, true)]

@@ -1,52 +1,26 @@
-// A Session runs the view with no terminal.
 import io
 import system { FakeDisk }
 import ./app { Position }
-import ./forecast_file
+import ./disk { write_shop_file }
+import ./keyboard {
+  ctrl_c, ctrl_j, down, end, escape, held, held_char, home, left, moving_keys, page_down, page_up,
+  pasted, right, shift_tab, tab, up,
+}
 import ./layout { Destination, Grouping }
 import ./plain_model { Model, PlainFigure, Version, names_in }
-import ./samples { Below4, shop, shop_text }
+import ./samples {
+  Below4, Below8, Below10, Below24, NamePart, baltics, bike_shop_text, file_naming, large_bike,
+  look_alikes_file, medium_bike, name_from, shop, shop_text,
+}
 import ./scope { Scope }
+import ./screen {
+  Screen, first_figure, has_marks, regrouping_keys, to_first_figure, to_first_quarter, words_in,
+}
 
 with Fs, Disk, FileInfo, FileControl = FakeDisk.new()
 
-const up = "\x1b[A"
-const down = "\x1b[B"
-const right = "\x1b[C"
-const left = "\x1b[D"
-const home = "\x1b[H"
-const end = "\x1b[F"
-const escape = "\x1b"
-const page_up = "\x1b[5~"
-const page_down = "\x1b[6~"
-const tab = "\t"
-const shift_tab = "\x1b[Z"
-
-const moving_keys = [up, down, left, right, page_up, page_down, home, end, tab, shift_tab]
-type Below10 = Int where 0 <= it < 10
-
-fn pasted(text: Str) -> Text { "\x1b[200~{text}\x1b[201~" }
-
-type Screen { app: App, session: ui.Session, path: Path = "shop.csv" }
-
-fn Screen.new(size: (Int, Int) = (80, 24)) -> Screen {
-  Screen { app: App.new(shop(), is_private: false), session: ui.Session.new(size) }
-}
-
-// The keys of one call arrive together.
-fn Screen.frame(edit self, keys: Str) -> tui.Frame {
-  @session.advance(1ms)
-  @session.send_keys(keys, uses_alt: false)
-  @session.render((edit provider) => with ui.View = edit provider { show(edit @app, @path) })
-}
-
-// Types the keys, and returns the text on the screen with each run of spaces as one.
-fn Screen.press(edit self, keys: Str) -> Text {
-  @frame(keys).text().lines().map(line => line.words().list().join(" ")).join("\n")
-}
-
 test "the first screen has products down the side and months across the top" {
-  var screen = Screen.new((100, 24))
+  var screen = Screen.in_memory(shop_text, (100, 24))
   expect screen.press("").lines()[1..8] == [
     "│ Total Q1 2027 Q2 2027",
     "Category›Product›Region │ Total Mar 2027 Total Apr 2027",
@@ -59,14 +33,14 @@ test "the first screen has products down the side and months across the top" {
 }
 
 test "the cell under the cursor is described" {
-  var screen = Screen.new()
+  var screen = Screen.in_memory(shop_text)
   expect screen.press("").contains("Grand total: 1,045 · last year 110 · 8 figures")
   expect screen.press(down + down + right).contains("Road, Q1 2027: 400 · last year 20 · 2 figures")
   expect screen.press(down.repeat(5)).contains("There are no figures here.")
 }
 
 test "the grid scrolls to keep the cursor in view" {
-  var screen = Screen.new((45, 12))
+  var screen = Screen.in_memory(shop_text, (45, 12))
   expect not screen.press("").contains("Bell") and screen.press("").contains("▶")
   text = screen.press(page_down.repeat(4) + end)
   expect screen.app.cursor == Position { row: 10, column: 4 }
@@ -75,7 +49,7 @@ test "the grid scrolls to keep the cursor in view" {
 }
 
 test "Up, Left and Page Up go back the way that Down, Right and Page Down came" {
-  var screen = Screen.new((80, 12))
+  var screen = Screen.in_memory(shop_text, (80, 12))
   (there, back) = each((down, up), (right, left), (page_down, page_up))
   _ = screen.press(down + right + there)
   expect screen.app.cursor != Position { row: 1, column: 1 }
@@ -84,7 +58,7 @@ test "Up, Left and Page Up go back the way that Down, Right and Page Down came" 
 }
 
 test "Tab and Shift-Tab move one cell across, and stop at the edges" {
-  var screen = Screen.new()
+  var screen = Screen.in_memory(shop_text)
   for column in [1, 2, 3, 4, 4] {
     _ = screen.frame(tab)
     expect screen.app.cursor == Position { column }
@@ -97,67 +71,37 @@ test "Tab and Shift-Tab move one cell across, and stop at the edges" {
 }
 
 test "no key moves the cursor behind a dialog" {
-  var screen = Screen.new()
+  var screen = Screen.in_memory(shop_text)
   _ = screen.frame(down + right + "l" + each("g", "L", "?", "q") + moving_keys[each(0..10)])
   expect screen.app.cursor == Position { row: 1, column: 1 }
 }
 
 test "the headings scroll with their columns" {
-  var screen = Screen.new((45, 12))
+  var screen = Screen.in_memory(shop_text, (45, 12))
   expect screen.press(right.repeat(3)).lines()[1..3]
     == ["│ Q1 2027 Q2 2027", "Category›Prod…│ Mar 2027 Total"]
   expect screen.press("").contains("Total │ 415 630\n")
 }
 
 test "a number that doesn't fit isn't shown in part" {
-  var screen = Screen.new((30, 12))
-  screen.app = App.new(
-    forecast_file.parse("product,region,month,units\nA,N,2027-01,{10.pow(18)}"),
-    is_private: false,
-  )
+  var screen = Screen.in_memory("product,region,month,units\nA,N,2027-01,{10.pow(18)}", (30, 12))
   expect screen.press("").contains("Total │ ################\n")
 }
 
 test "a name that fills three lines doesn't leave part of a number under the grid" {
-  var screen = Screen.new()
   row = "{"m".repeat(196)},Europe and Middle East,2027-01,1234567"
-  screen.app = App.new(forecast_file.parse("product,region,month,units\n{row}"), is_private: false)
+  var screen = Screen.in_memory("product,region,month,units\n{row}")
   expect screen.press("b" + end).contains("Jan 2027: ####…")
 }
 
-const medium_bike = "Trailblazer full-suspension mountain bike 29in, medium"
-const large_bike = "Trailblazer full-suspension mountain bike 29in, large"
-const baltics = "Northern Europe and the Baltics"
-
-// Opens a forecast for a quarter, in which each figure is 1,200 and was 1,100 last year.
-fn open_named(products: [Str], regions: [Str], size: (Int, Int)) -> Screen {
-  var text = "category,product,region,month,units,last_year\n"
-  for product in products {
-    for region in regions {
-      for month in 1..=3 {
-        text.add("Mountain bikes,\"{product}\",\"{region}\",2027-0{month},1200,1100\n")
-      }
-    }
-  }
-
-  Screen {
-    app: App.new(forecast_file.parse(text), is_private: false),
-    session: ui.Session.new(size),
-  }
-}
-
-fn open_look_alikes(size: (Int, Int) = (80, 24)) -> Screen {
-  open_named([medium_bike, large_bike], [baltics, "Northern Europe and Iceland"], size)
-}
-
 test "the details tell apart names that begin alike" {
-  var screen = open_look_alikes()
+  var screen = Screen.in_memory(look_alikes_file())
   expect screen.press(to_first_figure).lines()[20..22]
     == ["{medium_bike},", "{baltics}, Jan 2027: 1,200 · last year 1,100 · 1 figure"]
 }
 
 test "the list of locks tells apart names that begin alike" {
-  var screen = open_look_alikes()
+  var screen = Screen.in_memory(look_alikes_file())
   first = ui.highlighted_text(screen.frame(to_first_figure + "l" + down.repeat(3) + "ltL"))
   medium_lock = screen.app.book.plan.locks.keys()[0]
   second = ui.highlighted_text(screen.frame(down))
@@ -174,22 +118,6 @@ fn numbers_in(text: Str) -> List<Text> {
   ascii = text.char_list().map(char => if Int(char) < 128 { "{char}" } else { " " }).join("")
   runs = ascii.split_in(others).map(run => "{run.trim_chars(",")}")
   runs.filter(run => not run.is_empty())
-}
-
-// Names have words, numbers, wide characters and tabs, and may go on for lines without a space.
-type NamePart = word(Below24) | number(u16) | wide(Below8) | space | comma | tab
-
-fn name_from(parts: [NamePart]) -> Text {
-  texts: List<Text> = parts.map(part => match part {
-    :word(size) => "m".repeat(size + 1)
-    :number(value) => "v{Int(value).with_commas()}"
-    :wide(size) => "車".repeat(size + 1)
-    :space => " "
-    :comma => ", "
-    :tab => "\t"
-  })
-
-  "A{texts.join("")}z"
 }
 
 fn without_spaces(text: Str) -> Text { text.words().list().join("") }
@@ -232,7 +160,7 @@ test "whatever the names, the details and the selected lock are whole if three l
   product = name_from(product_parts)
   region = name_from(region_parts)
   name = "{product}, {region}, Jan 2027"
-  var screen = open_named([product], [region], (columns, 24))
+  var screen = Screen.in_memory(file_naming([product], [region]), (columns, 24))
   details = details_in(screen.frame(to_first_figure))
   expect_wrapped(
     details.map(line => line[..]),
@@ -247,14 +175,14 @@ test "whatever the names, the details and the selected lock are whole if three l
 }
 
 test "a lock's name that fills three lines leaves its total, and no part of a number" {
-  var screen = open_named(["m".repeat(148)], ["N"], (80, 24))
+  var screen = Screen.in_memory(file_naming(["m".repeat(148)], ["N"]), (80, 24))
   expect screen.press(to_first_figure + "lL").contains("m, N, Jan #… 1,200")
 }
 
 test "however few lines there are, long details leave the cursor's cell in view" {
   // These are the shortest screens that have a row of the grid.
   (columns, rows) = each((45, 10), (80, 9))
-  var screen = open_look_alikes((columns, rows + each(0..4)))
+  var screen = Screen.in_memory(look_alikes_file(), (columns, rows + each(0..4)))
   _ = screen.frame(right + right + down + down)
   for key in [down, down, down, down, down, up, page_up, page_down, "b"] {
     expect ui.highlighted_text(screen.frame(key)).lines().last()?.contains("00") == true
@@ -265,7 +193,10 @@ test "however few lines there are, long details leave the cursor's cell in view"
 
 test "however many locks and few lines there are, the selected lock is in view" {
   regions = ["Northern Europe and Iceland", baltics, "Iberia", "Alps"]
-  var screen = open_named([medium_bike, large_bike], regions.map(r => r), (80, each(6, 9, 13, 24)))
+  var screen = Screen.in_memory(
+    file_naming([medium_bike, large_bike], regions.map(r => r)),
+    (80, each(6, 9, 13, 24)),
+  )
   _ = screen.frame(right + right + ("l" + down).repeat(12) + "L")
   locks = screen.app.book.plan.locks.keys()
   for (key, at) in List.filled_by(11, i => (down, i + 1)) + [(home, 0), (end, 11), (up, 10)] {
@@ -278,7 +209,10 @@ test "however many locks and few lines there are, the selected lock is in view" 
 }
 
 test "paging passes no row unseen, though the details change in height" {
-  var screen = open_named([medium_bike, "B", large_bike, "D"], [baltics, "N"], (45, each(11..16)))
+  var screen = Screen.in_memory(
+    file_naming([medium_bike, "B", large_bike, "D"], [baltics, "N"]),
+    (45, each(11..16)),
+  )
   (start, key) = each(("t", page_down), ("b", page_up))
   var seen = Set<Int>(), keys = "{start}"
   for _ in screen.app.grid.rows.value {
@@ -292,13 +226,8 @@ test "paging passes no row unseen, though the details change in height" {
 
 test "however narrow the screen is, each number on it is one that a wide screen shows" {
   keys = each("", "987654321\r", "-\r", "blt1\r", "lL")
-  forecast =
-    forecast_file.parse("product,region,month,units\nA,N,2027-01,5\n自\t車,N,2027-01,7654321")
-  var screen = Screen {
-    app: App.new(forecast, is_private: false),
-    session: ui.Session.new((200, 24)),
-  }
-
+  text = "product,region,month,units\nA,N,2027-01,5\n自\t車,N,2027-01,7654321"
+  var screen = Screen.in_memory(text, (200, 24))
   whole = numbers_in(screen.press(each("", "b") + keys))
   for width in 0..90 {
     screen.session.resize((width, 24))
@@ -307,15 +236,13 @@ test "however narrow the screen is, each number on it is one that a wide screen 
 }
 
 test "any size of screen can be drawn" {
-  var screen = Screen.new((each(0, 1, 5, 20, 300), each(0, 1, 4, 8, 100)))
+  var screen = Screen.in_memory(shop_text, (each(0, 1, 5, 20, 300), each(0, 1, 4, 8, 100)))
   _ = screen.press("b" + end)
   expect screen.app.cursor == Position { row: 10, column: 4 }
 }
 
-fn Screen.units(self) -> List<Int> { @app.book.plan.units.map(units => Int(units)) }
-
 test "typing over a total changes its parts and the totals above it" {
-  var screen = Screen.new()
+  var screen = Screen.in_memory(shop_text)
   expect screen.press(down + down + "1,100").contains("Road │ 1,100 400 400")
   text = screen.press("\r")
   expect text.contains("1,000 → 1,100, spread by current sizes.") and text.contains("Total │ 1,145")
@@ -324,7 +251,7 @@ test "typing over a total changes its parts and the totals above it" {
 }
 
 test "p switches to last year's pattern, and back" {
-  var screen = Screen.new()
+  var screen = Screen.in_memory(shop_text)
   expect screen.press("p").contains("Spread by last year's pattern")
   expect screen.press(down + down + "\r1100\r").contains("spread by last year's pattern.")
   expect screen.press(down.repeat(3) + "80\r")
@@ -334,28 +261,28 @@ test "p switches to last year's pattern, and back" {
 }
 
 test "what isn't a whole number is refused" {
-  var screen = Screen.new()
+  var screen = Screen.in_memory(shop_text)
   expect screen.press(each("-5", "+5", ".5", "12.5", "1,5", "5q") + "\r")
     .contains("Refused: type a whole number")
   expect screen.app.book.plan.units == shop().plan.units and not screen.session.has_quit()
 }
 
 test "what's typed or pasted before the first digit isn't dropped" {
-  var screen = Screen.new()
+  var screen = Screen.in_memory(shop_text)
   expect screen.press(each("*2", "/2", "−500", pasted("-") + "5") + "\r")
     .contains("Refused: type a whole number")
   expect screen.app.book.plan.units == shop().plan.units
 }
 
 test "a number can be pasted over a cell" {
-  var screen = Screen.new()
+  var screen = Screen.in_memory(shop_text)
   expect screen.press(each(pasted("1,200\r\n"), pasted("12") + "00") + "\r").contains("→ 1,200,")
 }
 
 test "an entry holds its last paste and all that was typed since, unless its first key is a command" (
   pieces: List<(Char, Bool)>,
 ) {
-  var screen = Screen.new(), expected = ""
+  var screen = Screen.in_memory(shop_text), expected = ""
   for (char, is_pasted) in pieces {
     if char.is_unsafe_to_print() or char.is_space() { continue }
     if expected.is_empty() and not is_pasted and "tbpkluLgxrzys?q".contains("{char}") { continue }
@@ -371,7 +298,7 @@ test "a paste gives the same entry as on the grid, whatever the entry held and w
   pieces: List<NamePart>,
 ) {
   paste = pasted(each("", "{typed}\r\n", name_from(pieces)))
-  var fresh = Screen.new(), screen = Screen.new()
+  var fresh = Screen.in_memory(shop_text), screen = Screen.in_memory(shop_text)
   _ = fresh.frame(paste)
 
   // Ctrl-A and Ctrl-B move the caret.
@@ -380,24 +307,13 @@ test "a paste gives the same entry as on the grid, whatever the entry held and w
 }
 
 test "an entry that's canceled or left blank changes nothing" {
-  var screen = Screen.new()
+  var screen = Screen.in_memory(shop_text)
   _ = screen.press(each("5" + escape, "\r\r"))
   expect screen.app.mode is :browsing and screen.app.book.plan.units == shop().plan.units
 }
 
-const bike_shop_text: [u8] = embed "../examples/bike-shop.csv"
-
-fn open_bike_shop() -> Screen {
-  Fs.files["shop.csv"] = copy bike_shop_text
-  open_forecast((80, 24))
-}
-
-// Road bike, North, Jan 2027, which is 90.
-const first_figure = Position { row: 3, column: 2 }
-const to_first_figure = down.repeat(3) + right.repeat(2)
-
 test "Down ends an entry, and each entry is a step to undo" {
-  var screen = open_bike_shop()
+  var screen = Screen.in_memory(bike_shop_text)
   text = screen.press(to_first_figure + "100" + down + "200\r")
   expect text.contains("Road bike, South, Jan 2027: 200 (was 125)")
   expect screen.units()[0] == 100 and screen.units().sum() == 27_000
@@ -406,7 +322,7 @@ test "Down ends an entry, and each entry is a step to undo" {
 }
 
 test "Right, Tab and Shift-Tab end an entry, and its message stays" {
-  var screen = open_bike_shop()
+  var screen = Screen.in_memory(bike_shop_text)
   text = screen.press(to_first_figure + "100" + right + "110" + tab + "130" + shift_tab)
   expect text.contains("340▲ 100▲ 110▲ 130▲") and screen.units().sum() == 26_945
   expect text.contains("Road bike, North, Feb 2027: 110") and text.contains("\n120 → 130.\n")
@@ -417,7 +333,7 @@ test "Right, Tab and Shift-Tab end an entry, and its message stays" {
 }
 
 test "a refused entry closes, and the cursor stays on its cell" {
-  var screen = open_bike_shop()
+  var screen = Screen.in_memory(bike_shop_text)
   expect screen.press(to_first_figure + "l100" + down)
     .contains("Refused: every figure here is frozen by a lock.")
   expect screen.units()[0] == 90 and screen.app.cursor == first_figure
@@ -428,7 +344,7 @@ test "a refused entry closes, and the cursor stays on its cell" {
 }
 
 test "a key ends an entry even at the edge of the grid" {
-  var screen = open_bike_shop()
+  var screen = Screen.in_memory(bike_shop_text)
   expect screen.press("30000" + up).contains("Grand total: 30,000")
   _ = screen.press("28000" + end)
   expect screen.units().sum() == 28_000
@@ -436,32 +352,21 @@ test "a key ends an entry even at the edge of the grid" {
 }
 
 test "a page is as long from an entry as from the grid, though the list of keys is shorter" {
-  var screen = Screen.new((60, 12))
+  var screen = Screen.in_memory(shop_text, (60, 12))
   _ = screen.press(each("", "\r", "5") + page_down + each("", "\r") + page_down)
   expect screen.app.cursor.row == 6
 }
 
 test "Backspace takes back the last character of an entry" {
-  var screen = Screen.new()
+  var screen = Screen.in_memory(shop_text)
   expect screen.press("20905\x7f" + down).contains("1,045 → 2,090")
 }
-
-// What a terminal sends for one of the first eight `moving_keys`, with these keys held.
-fn held(key: Str, mods: tui.Mods) -> Text {
-  code = Int(mods) + 1
-  if key.strip_suffix("~") is some(start) { "{start};{code}~" } else { "\x1b[1;{code}{key[2..]}" }
-}
-
-// The same for a key that's a character, on a terminal that tells Shift-Enter from Enter.
-fn held_char(char: Char, mods: tui.Mods) -> Text { "\x1b[{Int(char)};{Int(mods) + 1}u" }
-
-const ctrl_j = "\n"
 
 // Road bike's figures for January, in the north and the south.
 fn Screen.north_and_south(self) -> (Int, Int) { (@units()[0], @units()[12]) }
 
 test "Down ends an entry even with Shift, Ctrl or Alt" {
-  var screen = open_bike_shop()
+  var screen = Screen.in_memory(bike_shop_text)
   mods: tui.Mods = each(:shift, :ctrl, :alt)
   _ = screen.frame(to_first_figure + "95" + held(down, mods) + "130\r")
   expect screen.north_and_south() == (95, 130) and screen.units().sum() == 26_925
@@ -473,7 +378,7 @@ test "Down ends an entry even with Shift, Ctrl or Alt" {
 }
 
 test "Ctrl-J, Shift-Enter and Ctrl-Enter accept an entry" {
-  var screen = open_bike_shop()
+  var screen = Screen.in_memory(bike_shop_text)
   key = each("{ctrl_j}", held_char('\r', :shift), held_char('\r', :ctrl))
   _ = screen.frame(to_first_figure + "95" + key + "130\r")
   expect screen.north_and_south() == (130, 125)
@@ -482,14 +387,14 @@ test "Ctrl-J, Shift-Enter and Ctrl-Enter accept an entry" {
 }
 
 test "Alt-Enter and Alt-Down accept an entry, on a terminal that sends Alt as Esc" {
-  var screen = open_bike_shop()
+  var screen = Screen.in_memory(bike_shop_text)
   _ = screen.frame(to_first_figure + "95")
   _ = screen.frame(escape + each("\r", ctrl_j, down, tab))
   expect screen.north_and_south() == (95, 125) and screen.app.mode is :browsing
 }
 
 test "Esc cancels an entry if the next key comes later, or doesn't move or accept" {
-  var screen = open_bike_shop()
+  var screen = Screen.in_memory(bike_shop_text)
   _ = screen.frame(to_first_figure + "95")
   _ = screen.frame(escape + each("", "b", "k" + down))
   _ = screen.frame(each("\r", down))
@@ -497,13 +402,13 @@ test "Esc cancels an entry if the next key comes later, or doesn't move or accep
 }
 
 test "Esc closes a dialog, however soon a key that moves follows it" {
-  var screen = Screen.new()
+  var screen = Screen.in_memory(shop_text)
   _ = screen.frame("l" + each("g", "L", "?", "q") + escape + down)
   expect screen.app.mode is :browsing and screen.app.cursor == Position { row: 1 }
 }
 
 test "a paste replaces what the entry holds" {
-  var screen = open_bike_shop()
+  var screen = Screen.in_memory(bike_shop_text)
   line_break = each("\n", "\r", "\r\n")
   _ = screen.frame(to_first_figure + pasted("12{line_break}") + pasted("34{line_break}") + "\r")
   expect screen.units()[0] == 34 and screen.units().sum() == 26_859
@@ -532,8 +437,8 @@ test "a key that moves accepts an entry as Enter does, and then moves unless it 
 ) {
   // With long names, or on a narrow screen, an entry can change how many rows are in view.
   size = (if is_narrow { 45 } else { 80 }, 12)
-  var screen = if has_long_names { open_look_alikes(size) } else { Screen.new(size) }
-  var with_enter = Screen { app: screen.app, session: ui.Session.new(size) }
+  var screen = Screen.in_memory(if has_long_names { look_alikes_file() } else { shop_text }, size)
+  var with_enter = screen.twin(size)
   for (entry, key) in steps {
     cell = with_enter.app.cursor
     _ = with_enter.frame(entry.keys() + "\r")
@@ -570,24 +475,19 @@ test "whatever is held, a key that moves or accepts does just what it does alone
   // Many terminals send Alt as an Esc before the key.
   if each(false, true) { keys = keys.map(((key, sent)) => (key, escape + sent)) }
 
-  var start = Screen.new((80, 12))
+  var start = Screen.in_memory(shop_text, (80, 12))
   _ = start.frame(to_first_figure + (entry?.keys() else ""))
   for (key, key_with_mods) in keys {
-    var alone = Screen { app: start.app, session: ui.Session.new((80, 12)) }
-    var screen = Screen { app: start.app, session: ui.Session.new((80, 12)) }
+    var alone = start.twin((80, 12))
+    var screen = start.twin((80, 12))
     _ = alone.frame(key)
     _ = screen.frame(key_with_mods)
     screen.expect_same_as(alone)
   }
 }
 
-fn open_text(text: Str, size: (Int, Int) = (80, 24)) -> Screen {
-  Fs.files["shop.csv"] = copy text.bytes
-  open_forecast(size)
-}
-
 // 960 figures of 2, for 20 products in four regions.
-fn open_equal_file() -> Screen {
+fn equal_file() -> Text {
   var text = "category,product,region,month,units,last_year\n"
   for product in 1..=20 {
     for region in ["North", "South", "East", "West"] {
@@ -597,19 +497,7 @@ fn open_equal_file() -> Screen {
     }
   }
 
-  open_text(text)
-}
-
-// Returns each total that these groupings make, in the order of the file.
-fn Screen.totals_by(self, groupings: [Grouping]) -> List<Int> {
-  var totals = Map<Scope, Int>()
-  for i, place in @app.book.plan.places.value {
-    var total = Scope {}
-    for grouping in groupings { total = grouping.narrow(total, place) }
-    totals.get_or_insert(total, 0) += @app.book.plan.units[i]
-  }
-
-  totals.values()
+  text
 }
 
 // Whether each total is the lower bound at its position, or one more.
@@ -619,7 +507,7 @@ fn are_just_above(totals: [Int], bounds: [Int]) -> Bool {
 }
 
 test "equal products rise alike" {
-  var screen = open_equal_file()
+  var screen = Screen.in_memory(equal_file())
   expect screen.press(each("", "k") + "2112\r")
     .contains("\n1,920 → 2,112, spread by current sizes.\n")
   expect screen.units().all(units => units is 2 | 3)
@@ -631,7 +519,7 @@ test "equal products rise alike" {
 }
 
 test "totals are kept around a lock" {
-  var screen = open_equal_file()
+  var screen = Screen.in_memory(equal_file())
   _ = screen.frame(down + down + "lt2110\r")
   expect screen.units()[..48] == List.filled(48, 2)
   expect screen.totals_by([:product]) == [96] + List.filled(19, 106)
@@ -643,7 +531,7 @@ test "totals are kept around a lock" {
 }
 
 test "a deep cut leaves each of the bike shop's products its share" {
-  var screen = open_bike_shop()
+  var screen = Screen.in_memory(bike_shop_text)
   _ = screen.frame("100\r")
   expect screen.totals_by([:category])[0] is 34 | 35
   expect are_just_above(screen.totals_by([:product]), [17, 13, 2, 38, 26])
@@ -655,7 +543,7 @@ test "a deep cut leaves each of the bike shop's products its share" {
 }
 
 test "totals are kept when some figures stop at zero" {
-  var screen = open_text("""
+  var screen = Screen.in_memory("""
     product,region,month,units,last_year
     A,North,2027-01,1,10
     A,North,2027-02,1,10
@@ -669,7 +557,7 @@ test "totals are kept when some figures stop at zero" {
 }
 
 test "odd units go to the largest remainders if that keeps every total" {
-  var screen = open_bike_shop()
+  var screen = Screen.in_memory(bike_shop_text)
   expect screen.press(each("", "k") + down.repeat(3) + right + "312\r").contains("310 → 312")
   expect screen.units()[..3] == [90, 101, 121]
 }
@@ -691,7 +579,7 @@ fn side_of_share(total: Int) -> Str {
 }
 
 test "the message names the region or the month that rounding left a unit off" {
-  var screen = open_text(crossed_file())
+  var screen = Screen.in_memory(crossed_file())
   by_months = screen.press("6\r")
   expect screen.totals_by([:product]) == [3, 3] and screen.totals_by([:month]) == [3, 3]
   north = side_of_share(screen.totals_by([:region])[0])
@@ -706,25 +594,25 @@ test "the message names the region or the month that rounding left a unit off" {
 }
 
 test "a long message takes a second line, and a long name is cut before the number is lost" {
-  var screen = open_text(crossed_file(baltics))
+  var screen = Screen.in_memory(crossed_file(baltics))
   lines = screen.press("6\r").lines()
   side = side_of_share(screen.totals_by([:region])[0])
   expect lines[20].starts_with("Grand total: 6") and lines[23].ends_with("q quit")
   expect lines[21..23]
     == ["4 → 6, spread by current sizes.", "Rounding left {baltics} 1.0 {side} its share."]
 
-  screen = open_text(crossed_file(medium_bike.replace(",", "")))
+  screen = Screen.in_memory(crossed_file(medium_bike.replace(",", "")))
   expect screen.press("6\r")
     .replace("\n", " ")
     .contains("Rounding left {medium_bike.replace(",", "")} 1.0 {side} its share.")
 
-  screen = open_text(crossed_file("m".repeat(200)))
+  screen = Screen.in_memory(crossed_file("m".repeat(200)))
   expect screen.press("6\r").lines()[21..23]
     == ["4 → 6, spread by current sizes. Rounding left", "{"m".repeat(57)}… 1.0 {side} its share."]
 }
 
 test "a message that says nothing of rounding takes a second line too, if it needs one" {
-  var screen = Screen.new((45, 24))
+  var screen = Screen.in_memory(shop_text, (45, 24))
   expect screen.press("p20\r")
     .contains("\n1,045 → 20, spread by last year's pattern,\nand then by current sizes.\n")
 }
@@ -738,7 +626,7 @@ test "whatever the name, a message keeps its change and its number, and the curs
   // This is the shortest screen that has a row of the grid, and any width's list of keys.
   rows = (if columns >= 80 { 9 } else if columns >= 45 { 10 } else { 11 }) + extra_rows
   name = name_from(parts)
-  var screen = open_text(crossed_file("\"{name}\""), (columns, rows))
+  var screen = Screen.in_memory(crossed_file("\"{name}\""), (columns, rows))
   frame = screen.frame((if has_fallback { "p" } else { "" }) + "6" + page_down)
   side = side_of_share(screen.totals_by([:region])[0])
   cell = screen.app.book.totals.get(screen.app.scope_at(screen.app.cursor) else Scope {}).units
@@ -752,7 +640,7 @@ test "whatever the name, a message keeps its change and its number, and the curs
 
 test "a page is a row shorter while a message takes two lines, so no row is passed unseen" {
   // On this screen every cell's details take one line, and four rows are in view.
-  var screen = open_bike_shop()
+  var screen = Screen.in_memory(bike_shop_text)
   screen.session.resize((80, 12))
   first = screen.press(down.repeat(3) + "0\r1000000" + each("", "\r"))
   key = each("{page_down}", escape + page_down)
@@ -762,7 +650,7 @@ test "a page is a row shorter while a message takes two lines, so no row is pass
 
 // Presses the keys in a new run on the bike shop, and returns the file that it then saves.
 fn bike_shop_after(keys: Str) -> List<u8> {
-  var screen = open_bike_shop()
+  var screen = Screen.on_disk(bike_shop_text)
   expect screen.press(keys + "s").contains("Saved.") and screen.units().sum() == 100
   Fs.files["shop.csv"]
 }
@@ -775,7 +663,7 @@ test "an entry gives the same file in another layout, and when it's redone after
 }
 
 test "k only switches what's kept, until the run ends" {
-  var screen = open_bike_shop()
+  var screen = Screen.on_disk(bike_shop_text)
   expect screen.press("").lines()[0].ends_with("Spread by current sizes, keeping months")
   expect screen.press("k").lines()[0] == "shop.csv Spread by current sizes, keeping regions"
   expect screen.press("z").contains("There's nothing to undo.")
@@ -783,13 +671,13 @@ test "k only switches what's kept, until the run ends" {
   expect text.contains("Refused: type a whole number") and text.contains("keeping regions")
   _ = screen.frame("q")
   expect screen.session.has_quit()
-  var next_run = open_forecast()
+  var next_run = Screen.from_disk()
   expect next_run.press("").contains("keeping months")
     and next_run.press("kk").contains("keeping months")
 }
 
 test "the longest title fits on 80 columns, even beside a long path" {
-  var screen = Screen.new()
+  var screen = Screen.in_memory(shop_text)
   screen.path = each("shop.csv", "shared-drive/sales-and-marketing/forecasts/2027/shop.csv")
   expect screen.press("pkl")
     .lines()[0]
@@ -797,31 +685,31 @@ test "the longest title fits on 80 columns, even beside a long path" {
 }
 
 test "the longer title doesn't crowd out the mark of unsaved changes on a narrow screen" {
-  var screen = Screen.new((each(30, 45, 60), 24))
+  var screen = Screen.in_memory(shop_text, (each(30, 45, 60), 24))
   expect screen.press(each("", "pk") + "l").lines()[0].contains("Unsaved changes")
 }
 
 test "an empty cell can't be typed over" {
-  var screen = Screen.new()
+  var screen = Screen.in_memory(shop_text)
   _ = screen.press(down.repeat(7) + right + "5\r")
   expect screen.app.notice == :refused("There are no figures here.")
 }
 
 test "an empty cell can't be locked or unlocked" {
-  var screen = Screen.new()
+  var screen = Screen.in_memory(shop_text)
   _ = screen.press(down.repeat(7) + right + each("l", "u"))
   expect screen.app.notice == :refused("There are no figures here.")
   expect screen.app.book.plan.locks.is_empty()
 }
 
 test "the screen says when a total of zero can't follow the chosen pattern" {
-  var screen = Screen.new()
+  var screen = Screen.in_memory(shop_text)
   expect screen.press("0\r" + down + down + "10\r").contains("as the current sizes are all zero.")
   expect screen.press(down.repeat(3) + "5\r").contains("spread evenly, as both patterns are")
 }
 
 test "the screen says when a cut goes beyond what last year's pattern can take" {
-  var screen = Screen.new()
+  var screen = Screen.in_memory(shop_text)
   expect screen.press("p40\r").contains("1,045 → 40, spread by last year's pattern.")
   expect screen.press("z20\r").contains("spread by last year's pattern, and then by current sizes.")
   expect screen.press("8\r")
@@ -830,21 +718,21 @@ test "the screen says when a cut goes beyond what last year's pattern can take" 
 }
 
 test "an edit that would overflow the grand total is refused" {
-  var screen = Screen.new()
+  var screen = Screen.in_memory(shop_text)
   expect screen.press(down + "{Int.max_value()}\r").contains("the grand total can't pass")
   expect screen.app.book.plan.units == shop().plan.units
 }
 
 test "the largest grand total can be added up, drawn, saved and cut again" {
-  var screen = Screen.new()
+  var screen = Screen.in_memory(shop_text)
   largest = Int.max_value().with_commas()
   expect screen.press(each("", "p") + largest + "\rs").contains("Total │ {largest}")
-  expect open_forecast().units() == screen.units() and screen.units().sum() == Int.max_value()
+  expect Screen.from_disk().units() == screen.units() and screen.units().sum() == Int.max_value()
   expect screen.press("p1\r").contains("Grand total: 1 (was {largest})")
 }
 
 test "a lock is marked on every cell that it freezes, wholly or in part" {
-  var screen = Screen.new()
+  var screen = Screen.in_memory(shop_text)
   text = screen.press(down + down + right + "l")
   expect text.contains("Locked Road, Q1 2027.") and text.contains("2 figures · locked")
   expect text.contains("Road │ 1,000 □ 400 ■ 400 ■ 600 600\n")
@@ -853,7 +741,7 @@ test "a lock is marked on every cell that it freezes, wholly or in part" {
 }
 
 test "an edit goes around a lock, or is refused" {
-  var screen = Screen.new()
+  var screen = Screen.in_memory(shop_text)
   expect screen.press(down + down + right + "l5\r").contains("every figure here is frozen")
   expect screen.press(home + "399\r").contains("the frozen figures alone add up to 400.")
   expect screen.app.book.plan.units == shop().plan.units
@@ -862,7 +750,7 @@ test "an edit goes around a lock, or is refused" {
 }
 
 test "a part of a locked total can't be unlocked" {
-  var screen = Screen.new()
+  var screen = Screen.in_memory(shop_text)
   expect screen.press(down + "l" + down + "u").contains("frozen by the lock on Bikes.")
   expect screen.press("lu").contains("Unlocked Road. Other locks still freeze 4 of its figures.")
   expect screen.press("tu").contains("This has no lock of its own.")
@@ -870,7 +758,7 @@ test "a part of a locked total can't be unlocked" {
 }
 
 test "a lock can be removed from the list of locks" {
-  var screen = Screen.new()
+  var screen = Screen.in_memory(shop_text)
   expect screen.press("L").contains("Nothing is locked.")
   text = screen.press(escape + down + "l" + down + right + "lL")
   expect text.contains("Bikes 1,040") and text.contains("Road, Q1 2027 400")
@@ -879,15 +767,8 @@ test "a lock can be removed from the list of locks" {
   expect screen.press("uu").contains("Nothing is locked.")
 }
 
-// Returns the words on the screen that have this foreground and background.
-fn words_in(frame: tui.Frame, color: tui.Color, background: tui.Color) -> Text {
-  runs = frame.runs().flat_map(row => row)
-  matching = runs.filter(run => run.style.color == color and run.style.background == background)
-  matching.map(run => run.text).join(" ").words().list().join(" ")
-}
-
 test "the latest change lights up, and earlier ones stay colored" {
-  var screen = Screen.new()
+  var screen = Screen.in_memory(shop_text)
   expect words_in(screen.frame(""), :black, :yellow) == ""
 
   // Road in the north in March, under the cursor, and all the totals above it.
@@ -903,19 +784,19 @@ test "the latest change lights up, and earlier ones stay colored" {
 }
 
 test "only the cells that are wholly frozen have the color of a lock" {
-  var screen = Screen.new()
+  var screen = Screen.in_memory(shop_text)
   frame = screen.frame(down.repeat(3) + right + "lt")
   expect words_in(frame, :magenta, :usual) == "100 ■ 100 ■"
 }
 
 test "a figure that's typed back to what it was isn't marked" {
-  var screen = Screen.new()
+  var screen = Screen.in_memory(shop_text)
   text = screen.press(down.repeat(3) + right + "7\r100\r")
   expect not has_marks(text)
 }
 
 test "x swaps the rows and columns, and the cursor stays on its total" {
-  var screen = Screen.new()
+  var screen = Screen.in_memory(shop_text)
   before = screen.press(down + down + right)
   text = screen.press("x")
   expect text.contains("Q1 2027 │ 415 410 400 100 300\n") and text.contains("Road, Q1 2027: 400")
@@ -923,7 +804,7 @@ test "x swaps the rows and columns, and the cursor stays on its total" {
 }
 
 test "g chooses the groupings, and locks and edits carry over" {
-  var screen = Screen.new()
+  var screen = Screen.in_memory(shop_text)
   _ = screen.press(down + down + "lga" + down + "c" + down.repeat(3) + "a" + down + "a")
   text = screen.press(escape)
   expect text.contains("Region │ Total Road Cargo Bell\n")
@@ -932,21 +813,19 @@ test "g chooses the groupings, and locks and edits carry over" {
 }
 
 test "categories aren't offered for a file that has none" {
-  var screen = Screen.new()
-  screen.app =
-    App.new(forecast_file.parse("product,region,month,units\nA,N,2027-01,1"), is_private: false)
+  var screen = Screen.in_memory("product,region,month,units\nA,N,2027-01,1")
   text = screen.press("g")
   expect text.contains("Product in the rows") and not text.contains("Category")
 }
 
 test "after regrouping, the cursor is on the narrowest total that includes its cell" {
-  var screen = Screen.new()
+  var screen = Screen.in_memory(shop_text)
   _ = screen.press(down.repeat(4) + end + "g" + down + "a")
   expect screen.press(escape).contains("Bikes, South, Apr 2027: 430")
 }
 
 test "z undoes a step at a time, and y redoes it" {
-  var screen = Screen.new()
+  var screen = Screen.in_memory(shop_text)
   expect screen.press("z").contains("There's nothing to undo.")
   expect screen.press("2090\rl").contains("Total │ 2,090▲■")
   expect screen.press("z").contains("Total │ 2,090▲ ")
@@ -955,13 +834,8 @@ test "z undoes a step at a time, and y redoes it" {
   expect screen.press("zz5\ry").contains("There's nothing to redo.")
 }
 
-fn has_marks(text: Str) -> Bool { ["▲", "▼", "~"].any(mark => text.contains(mark)) }
-
-// Road bike, North, Q1 2027, which is 310.
-const to_first_quarter = down.repeat(3) + right
-
 test "r puts a total's figures back, and then nothing is unsaved" {
-  var screen = open_bike_shop()
+  var screen = Screen.in_memory(bike_shop_text)
   original = screen.units()
   _ = screen.frame(to_first_quarter + "400\r")
   expect screen.units()[..3] == [116, 129, 155]
@@ -976,7 +850,7 @@ test "r puts a total's figures back, and then nothing is unsaved" {
 }
 
 test "a put-back keeps the other work and is one step, whatever p and k have chosen" {
-  var screen = open_bike_shop()
+  var screen = Screen.in_memory(bike_shop_text)
   _ = screen.frame("53830\r" + down + down)
   doubled = screen.units()
   text = screen.press(each("", "p", "k", "pk") + "r")
@@ -987,7 +861,7 @@ test "a put-back keeps the other work and is one step, whatever p and k have cho
 }
 
 test "r puts back figures that add up to the same total" {
-  var screen = open_bike_shop()
+  var screen = Screen.in_memory(bike_shop_text)
   expect screen.press(to_first_figure + "100" + right + "90" + left + left).contains("310~")
   expect screen.press("r").contains("\nPut back 2 figures: 310 → 310.\n")
   expect screen.units()[..3] == [90, 100, 120]
@@ -995,7 +869,7 @@ test "r puts back figures that add up to the same total" {
 
 test "r goes back to the latest save, even after undo has gone past it" {
   run_as_written()
-  var screen = open_bike_shop()
+  var screen = Screen.on_disk(bike_shop_text)
   expect screen.press(to_first_figure + "95\rs99\rr").contains("\nPut back 1 figure: 99 → 95.\n")
   _ = screen.frame("zzz")
   expect screen.units()[0] == 90
@@ -1004,7 +878,7 @@ test "r goes back to the latest save, even after undo has gone past it" {
 }
 
 test "r isn't a step if there's nothing to put back, or no figure" {
-  var screen = open_bike_shop()
+  var screen = Screen.in_memory(bike_shop_text)
   expect screen.press(to_first_figure + "95\rzr").contains("\nThere's nothing to put back here.\n")
   expect screen.press("y").contains("Redone.") and screen.units()[0] == 95
 
@@ -1017,7 +891,7 @@ test "r isn't a step if there's nothing to put back, or no figure" {
 
 test "r works in another layout, and in the groupings dialog it only chooses the rows" {
   run_as_written()
-  var screen = open_bike_shop()
+  var screen = Screen.on_disk(bike_shop_text)
   _ = screen.frame("53830\r")
   doubled = screen.units()
   _ = screen.frame("g" + ["a", "a", "r", "a", "c", "a"].join(down) + "\r")
@@ -1030,8 +904,7 @@ test "r works in another layout, and in the groupings dialog it only chooses the
   expect text.contains("Total │ 52,240▲") and screen.totals_by([:quarter])[1] == 12_990
 
   expect screen.press("s").contains("Saved.")
-  first_text = bike_shop_text.utf8_lossy()
-  var expected = first_text.lines().map(line => "{line}"), untouched = 0
+  var expected = bike_shop_text.lines().map(line => "{line}"), untouched = 0
   for edit row in expected[1..] {
     var cells = row.split(',').map(cell => "{cell}")
     if cells[2] == "West" and cells[3] is "2027-04" | "2027-05" | "2027-06" {
@@ -1047,7 +920,7 @@ test "r works in another layout, and in the groupings dialog it only chooses the
 }
 
 test "r brings back the figures of a total that was cut to zero" {
-  var screen = open_bike_shop()
+  var screen = Screen.in_memory(bike_shop_text)
   original = screen.units()
   while screen.names_at(screen.app.cursor).last() != "Helmet" { _ = screen.frame(down) }
   expect screen.press("0\rr").contains("\nPut back 36 figures: 0 → 10,450.\n")
@@ -1055,13 +928,13 @@ test "r brings back the figures of a total that was cut to zero" {
 }
 
 test "in an entry, r is text" {
-  var screen = open_bike_shop()
+  var screen = Screen.in_memory(bike_shop_text)
   expect screen.press(to_first_figure + "95\r5r\r").contains("Refused: type a whole number")
   expect screen.units()[0] == 95
 }
 
 test "r goes around a lock, and is refused if all that changed is frozen" {
-  var screen = open_bike_shop()
+  var screen = Screen.in_memory(bike_shop_text)
   text = screen.press(to_first_quarter + "400\r" + right + "l" + left + "r")
   expect text.contains("\nPut back 2 figures: 400 → 336. Locks still freeze 1 changed figure.\n")
   expect screen.units()[..3] == [116, 100, 120]
@@ -1073,7 +946,7 @@ test "r goes around a lock, and is refused if all that changed is frozen" {
 }
 
 test "a lock over figures that haven't changed makes no difference to r, and stays" {
-  var screen = open_bike_shop()
+  var screen = Screen.in_memory(bike_shop_text)
   text = screen.press(to_first_figure + "l" + left + "400\rr")
   expect text.contains("\nPut back 2 figures: 400 → 310.\n") and text.contains("Unsaved changes")
   expect screen.press(right + "r").contains("There's nothing to put back here.")
@@ -1081,7 +954,7 @@ test "a lock over figures that haven't changed makes no difference to r, and sta
 }
 
 test "a put-back that would overflow the grand total is refused" {
-  var screen = Screen.new()
+  var screen = Screen.in_memory(shop_text)
   _ = screen.frame(down + "0\rb{Int.max_value()}\r")
   before = screen.app.book
   expect before.plan.units.sum() == Int.max_value()
@@ -1094,30 +967,30 @@ test "a put-back that would overflow the grand total is refused" {
 
 test "a put-back's count has commas, and its message takes a second line if it needs one" {
   rows = List.filled_by(1200, product => "P{product},North,2027-01,1000\n")
-  var screen = open_text("product,region,month,units\n" + rows.join(""), (40, 24))
+  var screen = Screen.in_memory("product,region,month,units\n" + rows.join(""), (40, 24))
   expect screen.press("2400000\rr").contains("\nPut back 1,200 figures:\n2,400,000 → 1,200,000.\n")
 }
 
 test "r goes back to the last save that succeeded, whatever the file holds now" {
   run_as_written()
-  var screen = open_bike_shop()
+  var screen = Screen.on_disk(bike_shop_text)
   Fs.syncs_before_failure = 1  // The new file is synced, and its folder isn't.
   expect screen.press("53830\rs").contains("Not saved")
   text = screen.press("r")
   expect text.contains("53,830 → 26,915.") and text.contains("Unsaved changes")
-  expect open_forecast().units().sum() == 53_830
+  expect Screen.from_disk().units().sum() == 53_830
 }
 
 test "in a dialog, r puts nothing back" {
   run_as_written()
-  var screen = Screen.new()
-  Fs.files["shop.csv"] = copy "theirs".bytes
+  var screen = Screen.in_memory(shop_text)
+  write_shop_file("theirs")
   _ = screen.frame("2090\r" + each("g", "L", "?", "q", "s") + "r")
   expect screen.units().sum() == 2090
 }
 
 test "s saves, and then nothing is marked as changed" {
-  var screen = Screen.new()
+  var screen = Screen.in_memory(shop_text)
   expect screen.press("2090\r").contains("Unsaved changes")
   text = screen.press("s")
   expect text.contains("Saved.") and not text.contains("Unsaved") and not text.contains("▲")
@@ -1126,21 +999,21 @@ test "s saves, and then nothing is marked as changed" {
 }
 
 test "a lock is a change to save" {
-  var screen = Screen.new()
+  var screen = Screen.in_memory(shop_text)
   expect screen.press("l").contains("Unsaved changes")
   expect not screen.press("u").contains("Unsaved changes")
 }
 
 test "a file that someone else has changed is replaced only if the user says so" {
-  var screen = Screen.new()
-  Fs.files["shop.csv"] = copy "theirs".bytes
+  var screen = Screen.in_memory(shop_text)
+  write_shop_file("theirs")
   expect screen.press("2090\rs").contains("Replace the file?")
   expect screen.press(escape).contains("Unsaved changes") and Fs.files["shop.csv"] == "theirs"
   expect screen.press("sr").contains("Saved.") and Fs.files["shop.csv"].starts_with("category,")
 }
 
 test "a save that fails says so, and can be tried again" {
-  var screen = Screen.new()
+  var screen = Screen.in_memory(shop_text)
   Fs.free_bytes = 0
   text = screen.press("2090\rs")
   expect text.contains("Not saved") and text.contains("Unsaved changes")
@@ -1150,7 +1023,7 @@ test "a save that fails says so, and can be tried again" {
 
 test "a save fails while its folder is gone, and succeeds once it's back" {
   run_as_written()
-  var screen = Screen.new()
+  var screen = Screen.in_memory(shop_text)
   screen.path = "sub/x.csv"
   expect screen.press("2090\rs").contains("Not saved")
   io.make_folders("sub")
@@ -1158,14 +1031,14 @@ test "a save fails while its folder is gone, and succeeds once it's back" {
 }
 
 test "a save that fails says why, even if its path is long" {
-  var screen = Screen.new()
+  var screen = Screen.in_memory(shop_text)
   screen.path = "shared-drive/sales-and-marketing/forecasts/2027/regional-planning/shop.csv"
   expect screen.press("s").contains("no such file or folder")
 }
 
 test "the reason for a failed save is on the screen, whatever the path" (length: u8) {
   run_as_written()  // Another fault would give another reason.
-  var screen = Screen.new()
+  var screen = Screen.in_memory(shop_text)
   name = "x".repeat(length / 2 + 1)
   is_full = each(false, true)
   screen.path = if is_full { "./{name}" } else { "gone/{name}" }
@@ -1175,8 +1048,8 @@ test "the reason for a failed save is on the screen, whatever the path" (length:
 }
 
 test "quitting with unsaved changes asks first" {
-  var screen = Screen.new()
-  expect screen.press("2090\r" + each("q", "\x03", "12\x03\x03", "g\x03"))
+  var screen = Screen.in_memory(shop_text)
+  expect screen.press("2090\r" + each("q", ctrl_c, "12{ctrl_c}{ctrl_c}", "g{ctrl_c}"))
     .contains("haven't been saved")
   expect not screen.press(escape).contains("Quit?") and not screen.session.has_quit()
   answer = each("s", "d")
@@ -1184,10 +1057,8 @@ test "quitting with unsaved changes asks first" {
   expect screen.session.has_quit() and Fs.files.has("shop.csv") == (answer == "s")
 }
 
-const ctrl_c = "\x03"
-
 test "at the question about quitting, Ctrl-C does nothing, and d discards" {
-  var screen = open_bike_shop()
+  var screen = Screen.on_disk(bike_shop_text)
   question = screen.press("30000\rq")
   expect question.contains("Quit?")
   expect screen.press(ctrl_c.repeat(3)) == question and not screen.session.has_quit()
@@ -1198,7 +1069,7 @@ test "at the question about quitting, Ctrl-C does nothing, and d discards" {
 }
 
 test "in an entry, Ctrl-C only cancels it" {
-  var screen = open_bike_shop()
+  var screen = Screen.in_memory(bike_shop_text)
   _ = screen.frame(to_first_figure + "95" + ctrl_c)
   expect screen.app.mode is :browsing and not screen.session.has_quit()
   expect screen.north_and_south() == (90, 125)
@@ -1210,9 +1081,22 @@ test "in an entry, Ctrl-C only cancels it" {
 
 test "whatever is open, no key ends the program with unsaved work, except d at the question" {
   run_as_written()
-  var start = Screen.new()
-  Fs.files["shop.csv"] = copy "theirs".bytes  // So no save succeeds without a second key.
-  opening = each("5", "\r", "l", "l5", "lg", "lL", "l?", "ls", "lq", "l\x03", "lg\x03", "ls\x03")
+  var start = Screen.in_memory(shop_text)
+  write_shop_file("theirs")  // So no save succeeds without a second key.
+  opening = each(
+    "5",
+    "\r",
+    "l",
+    "l5",
+    "lg",
+    "lL",
+    "l?",
+    "ls",
+    "lq",
+    "l{ctrl_c}",
+    "lg{ctrl_c}",
+    "ls{ctrl_c}",
+  )
   _ = start.frame(opening)
 
   // A screen can be too small to show what's open.
@@ -1221,23 +1105,24 @@ test "whatever is open, no key ends the program with unsaved work, except d at t
     + moving_keys.map(key => "{key}")
     + tui.Mods.all.map(mods => held_char('c', mods))
   for key in keys {
-    var screen = Screen { app: start.app, session: ui.Session.new(size) }
+    var screen = start.twin(size)
     _ = screen.frame(key)
     expect screen.session.has_quit() == (key == "d" and start.app.mode is :confirming_quit)
   }
 }
 
 test "save and quit doesn't quit if the save fails" {
-  var screen = Screen.new()
+  var screen = Screen.in_memory(shop_text)
   Fs.free_bytes = 0
   expect screen.press("2090\rqs").contains("Not saved") and not screen.session.has_quit()
 }
 
 test "a save that fails at its last step leaves the work unsaved, even if it's undone" {
   run_as_written()
-  var screen = open_bike_shop()
+  var screen = Screen.on_disk(bike_shop_text)
   Fs.syncs_before_failure = 1  // The new file is synced, and its folder isn't.
-  expect screen.press("30000\rs").contains("Not saved") and open_forecast().units().sum() == 30_000
+  expect screen.press("30000\rs").contains("Not saved")
+    and Screen.from_disk().units().sum() == 30_000
   text = screen.press("z")
   expect text.contains("Grand total: 26,915 ·") and text.contains("Unsaved changes")
   expect not text.contains("▼") and not text.contains("~")
@@ -1246,15 +1131,15 @@ test "a save that fails at its last step leaves the work unsaved, even if it's u
   Fs.syncs_before_failure = none
   expect screen.press(escape + "s").contains("Replace the file?")
   expect screen.press(escape).contains("Unsaved changes")
-  expect screen.press("sr").contains("Saved.") and open_forecast().units().sum() == 26_915
+  expect screen.press("sr").contains("Saved.") and Screen.from_disk().units().sum() == 26_915
   _ = screen.press("q")
   expect screen.session.has_quit()
 }
 
 test "after a save to a missing folder, Ctrl-C and q ask, even if the work is undone" {
-  var screen = open_bike_shop()
+  var screen = Screen.on_disk(bike_shop_text)
   screen.path = "gone/plan.csv"
-  expect screen.press("30000\rsz\x03").contains("Quit?") and not screen.session.has_quit()
+  expect screen.press("30000\rsz{ctrl_c}").contains("Quit?") and not screen.session.has_quit()
   expect screen.press(escape + "q").contains("Quit?") and not screen.session.has_quit()
   _ = screen.press("d")
   expect screen.session.has_quit()
@@ -1262,8 +1147,8 @@ test "after a save to a missing folder, Ctrl-C and q ask, even if the work is un
 
 test "declining to replace a file isn't a failed save" {
   run_as_written()
-  var screen = Screen.new()
-  Fs.files["shop.csv"] = copy "theirs".bytes
+  var screen = Screen.in_memory(shop_text)
+  write_shop_file("theirs")
   expect screen.press("2090\rs").contains("Replace the file?")
   expect not screen.press(escape + "z").contains("Unsaved changes")
   _ = screen.press("q")
@@ -1280,8 +1165,8 @@ test "whichever step of a save fails, the program quits unasked only if the file
   power_cut: Below10,
 ) {
   run_as_written()  // The steps choose the faults.
-  Fs.files["shop.csv"] = copy shop_text.bytes
-  var screen = open_forecast()
+  write_shop_file(shop_text)
+  var screen = Screen.from_disk((100, 20))
   for step in steps {
     match step {
       :type_over(units) => _ = screen.frame("{units}\r")
@@ -1300,17 +1185,17 @@ test "whichever step of a save fails, the program quits unasked only if the file
 
   if undoes_all { _ = screen.frame("z".repeat(steps.size)) }
   is_marked = screen.press("").contains("Unsaved changes")
-  expect screen.press(if uses_ctrl_c { "\x03" } else { "q" }).contains("Quit?") == is_marked
+  expect screen.press(if uses_ctrl_c { ctrl_c } else { "q" }).contains("Quit?") == is_marked
   expect screen.session.has_quit() == not is_marked
   if is_marked { return }
 
-  expect open_forecast().app.book.plan == screen.app.book.plan
+  expect Screen.from_disk().app.book.plan == screen.app.book.plan
   Disk.restart(power_cut)
-  expect open_forecast().app.book.plan == screen.app.book.plan
+  expect Screen.from_disk().app.book.plan == screen.app.book.plan
 }
 
 test "? lists the keys and marks" {
-  var screen = Screen.new()
+  var screen = Screen.in_memory(shop_text)
   text = screen.press("?")
   expect text.contains("z y undo or redo") and text.contains("move right, or left with Shift-Tab")
   expect text.contains("k keep months or regions in proportion when rounding")
@@ -1327,7 +1212,7 @@ test "whatever keys are pressed, only an entry, r, undo or redo changes a figure
 ) {
   keys: List<tui.Key> = [:up, :down, :left, :right, :page_up, :page_down, :home, :end, :tab]
   moves = keys.map(key => tui.Event.key(key, :plain)) + [tui.Event.key(:tab, :shift)]
-  var screen = Screen.new((60, 14))
+  var screen = Screen.in_memory(shop_text, (60, 14))
   _ = screen.frame("")
   for choice in choices.first_items(40) {
     // The session doesn't list the keys that `on_event` or `intercept_keys` takes.
@@ -1354,9 +1239,6 @@ const calendar = [
 
 const goods = [("Bikes", "Road"), ("Parts", "Bell"), ("Bikes", "Cargo")]
 
-type Below24 = Int where 0 <= it < 24
-type Below8 = Int where 0 <= it < 8
-
 // A row of the file. None stands for zero, which makes zeros common.
 data Line { place: Below24, units: u8?, last_year: u8? }
 
@@ -1380,6 +1262,8 @@ type Action =
 // one of the `moving_keys`, or else with Enter.
 data Turn { row: Below8, column: Below8, action: Action, moving_key: Below10? = none }
 
+const screen_size = (100, 20)
+
 // Writes shop.csv, and returns a model of it.
 fn write_forecast(lines: [Line]) -> Model {
   var text = "category,product,region,month,units,last_year\n", seen = Set<Int>()
@@ -1398,19 +1282,8 @@ fn write_forecast(lines: [Line]) -> Model {
     units.push(line.units else 0)
   }
 
-  Fs.files["shop.csv"] = copy text.bytes
+  write_shop_file(text)
   Model(figures, calendar.map(names => "{names.1}"), Version { units, locks: Set() })
-}
-
-fn open_forecast(size: (Int, Int) = (100, 20)) -> Screen {
-  app = App.new(forecast_file.parse(Fs.files["shop.csv"].utf8_lossy()), is_private: false)
-  Screen { app, session: ui.Session.new(size) }
-}
-
-// Returns the names of a cell's row and column.
-fn Screen.names_at(self, at: Position) -> List<Text> {
-  groups = @app.grid.rows[at.row].path + @app.grid.columns[at.column].path
-  groups.map(group => @app.names.describe(group))
 }
 
 // Checks the number, the marks and the color of each cell in view.
@@ -1444,10 +1317,6 @@ fn Screen.expect_shows(edit self, model: Model) {
   expect not rows.is_empty()
   expect words_in(frame, :black, :yellow) == lit.join(" ")
   expect words_in(frame, :yellow, :usual) == yellow.join(" ")
-}
-
-fn regrouping_keys(grouping: Grouping, to: Destination) -> Text {
-  "g" + down.repeat(Int(grouping)) + ["r", "c", "a"][Int(to)] + escape
 }
 
 fn take_turn(edit screen: Screen, edit model: Model, turn: Turn) {
@@ -1502,7 +1371,7 @@ fn take_turn(edit screen: Screen, edit model: Model, turn: Turn) {
     :quit_and_reopen => {
       _ = screen.frame("q")
       expect screen.session.has_quit() == not model.is_unsaved()
-      screen = open_forecast()
+      screen = Screen.from_disk(screen_size)
       model = Model(model.figures, model.months, model.saved)
     }
   }
@@ -1532,7 +1401,7 @@ test "whatever is done, the screen and the file agree with a plain model" (
 ) {
   set_time_limit(120s)
   run_as_written()  // The tests of saving try a disk that fails.
-  var model = write_forecast(lines), screen = open_forecast()
+  var model = write_forecast(lines), screen = Screen.from_disk(screen_size)
   for turn in turns { take_turn(edit screen, edit model, turn) }
 
   // What's saved at the end is what the next run shows.
@@ -1550,7 +1419,7 @@ test "put-backs among changes and locks agree with the plain model, and can be u
 ) {
   set_time_limit(120s)
   run_as_written()
-  var model = write_forecast(lines), screen = open_forecast()
+  var model = write_forecast(lines), screen = Screen.from_disk(screen_size)
   for action in [Action.regroup(move.0, move.1), :type_over(target)] {
     take_turn(edit screen, edit model, Turn { row: 0, column: 0, action })
   }
@@ -1587,7 +1456,7 @@ test "an entry gives the same figures in every view, in any cell that has the sa
 ) {
   run_as_written()
   model = write_forecast(lines)
-  var usual = open_forecast(), other = open_forecast()
+  var usual = Screen.from_disk(screen_size), other = Screen.from_disk(screen_size)
   for (is_chosen, keys) in [(has_lock, "blt"), (uses_last_year, "p"), (keeps_regions, "k")] {
     if not is_chosen { continue }
     _ = usual.frame(keys)

@@ -1,10 +1,8 @@
-import ./samples { Row, Spot, plan_of }
+import ./samples { Below24, Row, Spot, plan_of }
 import ./scope { Place }
 
-type ScopeChoice = Int where 0 <= it < 24
-
 // One of the totals above a place.
-data Cell { spot: Spot, choice: ScopeChoice }
+data Cell { spot: Spot, choice: Below24 }
 
 fn Cell.scope(self) -> Scope { @spot.place().scopes()[@choice] }
 
