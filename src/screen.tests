@@ -60,6 +60,9 @@ pub fn regrouping_keys(grouping: Grouping, to: Destination) -> Text {
 
 pub fn Screen.units(self) -> List<Int> { @app.book.plan.units.map(units => Int(units)) }
 
+// In the bike shop, Road bike's figures for January, in the north and the south.
+pub fn Screen.north_and_south(self) -> (Int, Int) { (@units()[0], @units()[12]) }
+
 // Returns each total that these groupings make, in the order of the file.
 pub fn Screen.totals_by(self, groupings: [Grouping]) -> List<Int> {
   var totals = Map<Scope, Int>()

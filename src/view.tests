@@ -1,10 +1,9 @@
-import io
 import system { FakeDisk }
 import ./app { Position }
 import ./disk { write_shop_file }
 import ./keyboard {
-  ctrl_c, ctrl_j, down, end, escape, held, held_char, home, left, moving_keys, page_down, page_up,
-  pasted, right, shift_tab, tab, up,
+  ctrl_j, down, end, escape, held, held_char, home, left, moving_keys, page_down, page_up, pasted,
+  right, shift_tab, tab, up,
 }
 import ./samples {
   Below8, Below10, NamePart, baltics, bike_shop_text, file_naming, large_bike, look_alikes_file,
@@ -359,9 +358,6 @@ test "Backspace takes back the last character of an entry" {
   var screen = Screen.in_memory(shop_text)
   expect screen.press("20905\x7f" + down).contains("1,045 → 2,090")
 }
-
-// Road bike's figures for January, in the north and the south.
-fn Screen.north_and_south(self) -> (Int, Int) { (@units()[0], @units()[12]) }
 
 test "Down ends an entry even with Shift, Ctrl or Alt" {
   var screen = Screen.in_memory(bike_shop_text)
@@ -985,211 +981,6 @@ test "in a dialog, r puts nothing back" {
   write_shop_file("theirs")
   _ = screen.frame("2090\r" + each("g", "L", "?", "q", "s") + "r")
   expect screen.units().sum() == 2090
-}
-
-test "s saves, and then nothing is marked as changed" {
-  var screen = Screen.in_memory(shop_text)
-  expect screen.press("2090\r").contains("Unsaved changes")
-  text = screen.press("s")
-  expect text.contains("Saved.") and not text.contains("Unsaved") and not text.contains("▲")
-  expect Fs.files["shop.csv"].contains("Bikes,Road,North,2027-03,200,10\n")
-  expect screen.press("z").contains("1,045▼")
-}
-
-test "a lock is a change to save" {
-  var screen = Screen.in_memory(shop_text)
-  expect screen.press("l").contains("Unsaved changes")
-  expect not screen.press("u").contains("Unsaved changes")
-}
-
-test "a file that someone else has changed is replaced only if the user says so" {
-  var screen = Screen.in_memory(shop_text)
-  write_shop_file("theirs")
-  expect screen.press("2090\rs").contains("Replace the file?")
-  expect screen.press(escape).contains("Unsaved changes") and Fs.files["shop.csv"] == "theirs"
-  expect screen.press("sr").contains("Saved.") and Fs.files["shop.csv"].starts_with("category,")
-}
-
-test "a save that fails says so, and can be tried again" {
-  var screen = Screen.in_memory(shop_text)
-  Fs.free_bytes = 0
-  text = screen.press("2090\rs")
-  expect text.contains("Not saved") and text.contains("Unsaved changes")
-  Fs.free_bytes = 1 << 20
-  expect screen.press("s").contains("Saved.")
-}
-
-test "a save fails while its folder is gone, and succeeds once it's back" {
-  run_as_written()
-  var screen = Screen.in_memory(shop_text)
-  screen.path = "sub/x.csv"
-  expect screen.press("2090\rs").contains("Not saved")
-  io.make_folders("sub")
-  expect screen.press("s").contains("Saved.") and Fs.files.has("sub/x.csv")
-}
-
-test "a save that fails says why, even if its path is long" {
-  var screen = Screen.in_memory(shop_text)
-  screen.path = "shared-drive/sales-and-marketing/forecasts/2027/regional-planning/shop.csv"
-  expect screen.press("s").contains("no such file or folder")
-}
-
-test "the reason for a failed save is on the screen, whatever the path" (length: u8) {
-  run_as_written()  // Another fault would give another reason.
-  var screen = Screen.in_memory(shop_text)
-  name = "x".repeat(length / 2 + 1)
-  is_full = each(false, true)
-  screen.path = if is_full { "./{name}" } else { "gone/{name}" }
-  if is_full { Fs.free_bytes = 0 }
-  reason: system.FsError = if is_full { :full } else { :missing }
-  expect screen.press(each("s", "lqs")).contains("{reason}")
-}
-
-test "quitting with unsaved changes asks first" {
-  var screen = Screen.in_memory(shop_text)
-  expect screen.press("2090\r" + each("q", ctrl_c, "12{ctrl_c}{ctrl_c}", "g{ctrl_c}"))
-    .contains("haven't been saved")
-  expect not screen.press(escape).contains("Quit?") and not screen.session.has_quit()
-  answer = each("s", "d")
-  _ = screen.press("q" + answer)
-  expect screen.session.has_quit() and Fs.files.has("shop.csv") == (answer == "s")
-}
-
-test "at the question about quitting, Ctrl-C does nothing, and d discards" {
-  var screen = Screen.on_disk(bike_shop_text)
-  question = screen.press("30000\rq")
-  expect question.contains("Quit?")
-  expect screen.press(ctrl_c.repeat(3)) == question and not screen.session.has_quit()
-  expect screen.press(escape).contains("Grand total: 30,000")
-  expect screen.press(ctrl_c.repeat(2)) == question and not screen.session.has_quit()
-  _ = screen.frame("d")
-  expect screen.session.has_quit() and Fs.files["shop.csv"] == bike_shop_text
-}
-
-test "in an entry, Ctrl-C only cancels it" {
-  var screen = Screen.in_memory(bike_shop_text)
-  _ = screen.frame(to_first_figure + "95" + ctrl_c)
-  expect screen.app.mode is :browsing and not screen.session.has_quit()
-  expect screen.north_and_south() == (90, 125)
-
-  expect not screen.press("95" + down + "130" + ctrl_c).contains("Quit?")
-  expect screen.app.mode is :browsing and screen.north_and_south() == (95, 125)
-  expect screen.press(ctrl_c).contains("Quit?") and not screen.session.has_quit()
-}
-
-test "whatever is open, no key ends the program with unsaved work, except d at the question" {
-  run_as_written()
-  var start = Screen.in_memory(shop_text)
-  write_shop_file("theirs")  // So no save succeeds without a second key.
-  opening = each(
-    "5",
-    "\r",
-    "l",
-    "l5",
-    "lg",
-    "lL",
-    "l?",
-    "ls",
-    "lq",
-    "l{ctrl_c}",
-    "lg{ctrl_c}",
-    "ls{ctrl_c}",
-  )
-  _ = start.frame(opening)
-
-  // A screen can be too small to show what's open.
-  size = each((80, 24), (1, 1))
-  keys = List.filled_by(128, code => "{Char(u8(code))}")
-    + moving_keys.map(key => "{key}")
-    + tui.Mods.all.map(mods => held_char('c', mods))
-  for key in keys {
-    var screen = start.twin(size)
-    _ = screen.frame(key)
-    expect screen.session.has_quit() == (key == "d" and start.app.mode is :confirming_quit)
-  }
-}
-
-test "save and quit doesn't quit if the save fails" {
-  var screen = Screen.in_memory(shop_text)
-  Fs.free_bytes = 0
-  expect screen.press("2090\rqs").contains("Not saved") and not screen.session.has_quit()
-}
-
-test "a save that fails at its last step leaves the work unsaved, even if it's undone" {
-  run_as_written()
-  var screen = Screen.on_disk(bike_shop_text)
-  Fs.syncs_before_failure = 1  // The new file is synced, and its folder isn't.
-  expect screen.press("30000\rs").contains("Not saved")
-    and Screen.from_disk().units().sum() == 30_000
-  text = screen.press("z")
-  expect text.contains("Grand total: 26,915 ·") and text.contains("Unsaved changes")
-  expect not text.contains("▼") and not text.contains("~")
-  expect screen.press("q").contains("Quit?") and not screen.session.has_quit()
-
-  Fs.syncs_before_failure = none
-  expect screen.press(escape + "s").contains("Replace the file?")
-  expect screen.press(escape).contains("Unsaved changes")
-  expect screen.press("sr").contains("Saved.") and Screen.from_disk().units().sum() == 26_915
-  _ = screen.press("q")
-  expect screen.session.has_quit()
-}
-
-test "after a save to a missing folder, Ctrl-C and q ask, even if the work is undone" {
-  var screen = Screen.on_disk(bike_shop_text)
-  screen.path = "gone/plan.csv"
-  expect screen.press("30000\rsz{ctrl_c}").contains("Quit?") and not screen.session.has_quit()
-  expect screen.press(escape + "q").contains("Quit?") and not screen.session.has_quit()
-  _ = screen.press("d")
-  expect screen.session.has_quit()
-}
-
-test "declining to replace a file isn't a failed save" {
-  run_as_written()
-  var screen = Screen.in_memory(shop_text)
-  write_shop_file("theirs")
-  expect screen.press("2090\rs").contains("Replace the file?")
-  expect not screen.press(escape + "z").contains("Unsaved changes")
-  _ = screen.press("q")
-  expect screen.session.has_quit()
-}
-
-// A failing save lets so many changes to the disk through, and fails the next.
-type SavingStep = type_over(u8) | lock | undo | save(failing_at: Below8?, replaces: Bool)
-
-test "whichever step of a save fails, the program quits unasked only if the file is as on the screen" (
-  steps: [SavingStep; 8],
-  undoes_all: Bool,
-  uses_ctrl_c: Bool,
-  power_cut: Below10,
-) {
-  run_as_written()  // The steps choose the faults.
-  write_shop_file(shop_text)
-  var screen = Screen.from_disk((100, 20))
-  for step in steps {
-    match step {
-      :type_over(units) => _ = screen.frame("{units}\r")
-      :lock => _ = screen.frame("l")
-      :undo => _ = screen.frame("z")
-      :save(failing_at, replaces) => {
-        Fs.failing_changes = if failing_at is some(count) { [count] } else { [] }
-        if screen.press("s").contains("Replace the file?") {
-          _ = screen.frame(if replaces { "r" } else { escape })
-        }
-
-        Fs.failing_changes = []
-      }
-    }
-  }
-
-  if undoes_all { _ = screen.frame("z".repeat(steps.size)) }
-  is_marked = screen.press("").contains("Unsaved changes")
-  expect screen.press(if uses_ctrl_c { ctrl_c } else { "q" }).contains("Quit?") == is_marked
-  expect screen.session.has_quit() == not is_marked
-  if is_marked { return }
-
-  expect Screen.from_disk().app.book.plan == screen.app.book.plan
-  Disk.restart(power_cut)
-  expect Screen.from_disk().app.book.plan == screen.app.book.plan
 }
 
 test "? lists the keys and marks" {
