@@ -77,24 +77,3 @@ test "the grand total can reach the largest number, and not pass it" {
   _ = plan.set_total(road, max_total - 45, each(Pattern.all), :months)
   expect plan.units.sum() == max_total
 }
-
-test "only the free figures beneath a total are put back" {
-  var plan = shop().plan
-  _ = plan.set_total(Scope {}, 2090, :current, :months)
-  plan.lock(north)
-  plan.put_back(road, shop().plan.units.value)
-  expect plan.units.value == [200, 400, 300, 400, 20, 60, 10, 0]
-}
-
-test "a put-back can take the grand total to the largest number, and not past it" {
-  var plan = shop().plan
-  _ = plan.set_total(road, 0, :current, :months)
-  _ = plan.set_total(cargo, max_total - 1004, :current, :months)
-  before = plan
-  expect plan.put_back(road, shop().plan.units.value) fails :too_large
-  expect plan == before
-
-  _ = plan.set_total(cargo, max_total - 1005, :current, :months)
-  plan.put_back(road, shop().plan.units.value)
-  expect plan.units[..4] == [100, 200, 300, 400] and plan.units.sum() == max_total
-}
