@@ -1,11 +1,16 @@
 import random
-import ./samples { Row, plan_of }
+import system { FakeDisk }
+import ./keyboard { down, right }
+import ./samples { Row, bike_shop_text, plan_of }
+import ./screen { Screen }
 import ./spread { spread }
+
+with Fs, Disk, FileInfo, FileControl = FakeDisk.new()
 
 const january = 2027 * 12
 
-// The ticket's list of kept totals, spelled out apart from the program's. A key is a kind of total
-// and the numbers that tell it from the others of its kind.
+// The kept totals that README.md lists under Rounding, spelled out apart from the program's. A key
+// is a kind of total and the numbers that tell it from the others of its kind.
 fn kept_keys(place: Place, keeping: Keeping) -> List<(Text, Int, Int)> {
   Place { category, product, region, month } = place
   var keys: List<(Text, Int, Int)> = [
@@ -136,4 +141,108 @@ test "the drift is the furthest, and in a tie the first region or the earliest m
   close = [(0, 0, 60), (0, 0, 60), (1, 1, -60), (1, 1, -61)]
   expect drift_of(close, :months)?.total == Scope { area: :region(1) }
   expect drift_of(close, :regions)?.total == Scope { period: :month(1) }
+}
+
+// 960 figures of 2, for 20 products in four regions.
+fn equal_file() -> Text {
+  var text = "category,product,region,month,units,last_year\n"
+  for product in 1..=20 {
+    for region in ["North", "South", "East", "West"] {
+      for month in 1..=12 {
+        text.add("All,P{product},{region},2027-{month.zero_pad(2)},2,2\n")
+      }
+    }
+  }
+
+  text
+}
+
+// Whether each total is the lower bound at its position, or one more.
+fn are_just_above(totals: [Int], bounds: [Int]) -> Bool {
+  totals.size == bounds.size
+    and List.filled_by(totals.size, i => totals[i] - bounds[i]).all(over => over is 0 | 1)
+}
+
+test "equal products rise alike" {
+  var screen = Screen.in_memory(equal_file())
+  expect screen.press(each("", "k") + "2112\r")
+    .contains("\n1,920 → 2,112, spread by current sizes.\n")
+  expect screen.units().all(units => units is 2 | 3)
+  expect screen.totals_by([:product]).sorted() == List.filled(8, 105) + List.filled(12, 106)
+  expect screen.totals_by([:product, :region]).all(total => total is 26 | 27)
+  expect screen.totals_by([:region, :month]) == List.filled(48, 44)
+  expect screen.totals_by([:month]) == List.filled(12, 176)
+  expect screen.totals_by([:region]) == List.filled(4, 528)
+}
+
+test "totals are kept around a lock" {
+  var screen = Screen.in_memory(equal_file())
+  _ = screen.frame(down + down + "lt2110\r")
+  expect screen.units()[..48] == List.filled(48, 2)
+  expect screen.totals_by([:product]) == [96] + List.filled(19, 106)
+  expect screen.totals_by([:month]).sorted() == [175, 175] + List.filled(10, 176)
+
+  _ = screen.frame("zk2110\r")
+  expect screen.totals_by([:product]) == [96] + List.filled(19, 106)
+  expect screen.totals_by([:region]).sorted() == [527, 527, 528, 528]
+}
+
+test "a deep cut leaves each of the bike shop's products its share" {
+  var screen = Screen.in_memory(bike_shop_text)
+  _ = screen.frame("100\r")
+  expect screen.totals_by([:category])[0] is 34 | 35
+  expect are_just_above(screen.totals_by([:product]), [17, 13, 2, 38, 26])
+  expect screen.totals_by([:quarter])[3] is 24 | 25
+
+  _ = screen.frame("zk100\r")
+  expect are_just_above(screen.totals_by([:product]), [17, 13, 2, 38, 26])
+  expect are_just_above(screen.totals_by([:region]), [32, 45, 21])
+}
+
+test "totals are kept when some figures stop at zero" {
+  var screen = Screen.in_memory("""
+    product,region,month,units,last_year
+    A,North,2027-01,1,10
+    A,North,2027-02,1,10
+    B,North,2027-01,10,10
+    B,North,2027-02,10,10
+    C,North,2027-01,10,10
+    C,North,2027-02,10,10
+    """)
+  _ = screen.frame("p30\r")
+  expect screen.totals_by([:product]) == [0, 15, 15] and screen.totals_by([:month]) == [15, 15]
+}
+
+test "odd units go to the largest remainders if that keeps every total" {
+  var screen = Screen.in_memory(bike_shop_text)
+  expect screen.press(each("", "k") + down.repeat(3) + right + "312\r").contains("310 → 312")
+  expect screen.units()[..3] == [90, 101, 121]
+}
+
+// Presses the keys in a new run on the bike shop, and returns the file that it then saves.
+fn bike_shop_after(keys: Str) -> List<u8> {
+  var screen = Screen.on_disk(bike_shop_text)
+  expect screen.press(keys + "s").contains("Saved.") and screen.units().sum() == 100
+  Fs.files["shop.csv"]
+}
+
+test "an entry gives the same file in another layout, and when it's redone after k" {
+  run_as_written()
+  regions_by_products = "g" + ["a", "c", "r", "a", "a", "a"].join(down) + "\r"
+  expect bike_shop_after(each(regions_by_products + "x100\r", "100\rzky"))
+    == bike_shop_after("100\r")
+}
+
+test "k only switches what's kept, until the run ends" {
+  var screen = Screen.on_disk(bike_shop_text)
+  expect screen.press("").lines()[0].ends_with("Spread by current sizes, keeping months")
+  expect screen.press("k").lines()[0] == "shop.csv Spread by current sizes, keeping regions"
+  expect screen.press("z").contains("There's nothing to undo.")
+  text = screen.press("5k\r")
+  expect text.contains("Refused: type a whole number") and text.contains("keeping regions")
+  _ = screen.frame("q")
+  expect screen.session.has_quit()
+  var next_run = Screen.from_disk()
+  expect next_run.press("").contains("keeping months")
+    and next_run.press("kk").contains("keeping months")
 }

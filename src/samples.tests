@@ -56,6 +56,9 @@ pub type Below8 = Int where 0 <= it < 8
 pub type Below10 = Int where 0 <= it < 10
 pub type Below24 = Int where 0 <= it < 24
 
+// The width of a screen.
+pub type Columns = Int where 30 <= it <= 120
+
 // Names have words, numbers, wide characters and tabs, and may go on for lines without a space.
 pub type NamePart = word(Below24) | number(u16) | wide(Below8) | space | comma | tab
 

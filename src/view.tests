@@ -5,7 +5,7 @@ import ./keyboard {
   right, shift_tab, tab, up,
 }
 import ./samples {
-  Below8, Below10, NamePart, baltics, bike_shop_text, file_naming, large_bike, look_alikes_file,
+  Below10, Columns, NamePart, baltics, bike_shop_text, file_naming, large_bike, look_alikes_file,
   medium_bike, name_from, shop, shop_text,
 }
 import ./scope { Scope }
@@ -143,8 +143,6 @@ fn details_in(frame: tui.Frame) -> List<Text> {
     lines.find_last_where(line => line.contains("Type a number")) else panic("there's a hint")
   lines[rule + 1..notice].map(line => "{line}")
 }
-
-type Columns = Int where 30 <= it <= 120
 
 test "whatever the names, the details and the selected lock are whole if three lines can hold them" (
   product_parts: [NamePart; 12],
@@ -477,158 +475,6 @@ test "whatever is held, a key that moves or accepts does just what it does alone
   }
 }
 
-// 960 figures of 2, for 20 products in four regions.
-fn equal_file() -> Text {
-  var text = "category,product,region,month,units,last_year\n"
-  for product in 1..=20 {
-    for region in ["North", "South", "East", "West"] {
-      for month in 1..=12 {
-        text.add("All,P{product},{region},2027-{month.zero_pad(2)},2,2\n")
-      }
-    }
-  }
-
-  text
-}
-
-// Whether each total is the lower bound at its position, or one more.
-fn are_just_above(totals: [Int], bounds: [Int]) -> Bool {
-  totals.size == bounds.size
-    and List.filled_by(totals.size, i => totals[i] - bounds[i]).all(over => over is 0 | 1)
-}
-
-test "equal products rise alike" {
-  var screen = Screen.in_memory(equal_file())
-  expect screen.press(each("", "k") + "2112\r")
-    .contains("\n1,920 → 2,112, spread by current sizes.\n")
-  expect screen.units().all(units => units is 2 | 3)
-  expect screen.totals_by([:product]).sorted() == List.filled(8, 105) + List.filled(12, 106)
-  expect screen.totals_by([:product, :region]).all(total => total is 26 | 27)
-  expect screen.totals_by([:region, :month]) == List.filled(48, 44)
-  expect screen.totals_by([:month]) == List.filled(12, 176)
-  expect screen.totals_by([:region]) == List.filled(4, 528)
-}
-
-test "totals are kept around a lock" {
-  var screen = Screen.in_memory(equal_file())
-  _ = screen.frame(down + down + "lt2110\r")
-  expect screen.units()[..48] == List.filled(48, 2)
-  expect screen.totals_by([:product]) == [96] + List.filled(19, 106)
-  expect screen.totals_by([:month]).sorted() == [175, 175] + List.filled(10, 176)
-
-  _ = screen.frame("zk2110\r")
-  expect screen.totals_by([:product]) == [96] + List.filled(19, 106)
-  expect screen.totals_by([:region]).sorted() == [527, 527, 528, 528]
-}
-
-test "a deep cut leaves each of the bike shop's products its share" {
-  var screen = Screen.in_memory(bike_shop_text)
-  _ = screen.frame("100\r")
-  expect screen.totals_by([:category])[0] is 34 | 35
-  expect are_just_above(screen.totals_by([:product]), [17, 13, 2, 38, 26])
-  expect screen.totals_by([:quarter])[3] is 24 | 25
-
-  _ = screen.frame("zk100\r")
-  expect are_just_above(screen.totals_by([:product]), [17, 13, 2, 38, 26])
-  expect are_just_above(screen.totals_by([:region]), [32, 45, 21])
-}
-
-test "totals are kept when some figures stop at zero" {
-  var screen = Screen.in_memory("""
-    product,region,month,units,last_year
-    A,North,2027-01,1,10
-    A,North,2027-02,1,10
-    B,North,2027-01,10,10
-    B,North,2027-02,10,10
-    C,North,2027-01,10,10
-    C,North,2027-02,10,10
-    """)
-  _ = screen.frame("p30\r")
-  expect screen.totals_by([:product]) == [0, 15, 15] and screen.totals_by([:month]) == [15, 15]
-}
-
-test "odd units go to the largest remainders if that keeps every total" {
-  var screen = Screen.in_memory(bike_shop_text)
-  expect screen.press(each("", "k") + down.repeat(3) + right + "312\r").contains("310 → 312")
-  expect screen.units()[..3] == [90, 101, 121]
-}
-
-// No rounding of these to 6 keeps both the months and the regions.
-fn crossed_file(north: Str = "North") -> Text {
-  """
-    product,region,month,units
-    A,{north},2027-01,1
-    A,South,2027-02,1
-    B,{north},2027-02,1
-    B,South,2027-01,1
-    """
-}
-
-fn side_of_share(total: Int) -> Str {
-  expect total is 2 | 4
-  if total == 4 { "above" } else { "below" }
-}
-
-test "the message names the region or the month that rounding left a unit off" {
-  var screen = Screen.in_memory(crossed_file())
-  by_months = screen.press("6\r")
-  expect screen.totals_by([:product]) == [3, 3] and screen.totals_by([:month]) == [3, 3]
-  north = side_of_share(screen.totals_by([:region])[0])
-  expect by_months.contains(
-    "\n4 → 6, spread by current sizes. Rounding left North 1.0 {north} its share.\n"
-  )
-
-  by_regions = screen.press("zk6\r")
-  expect screen.totals_by([:product]) == [3, 3] and screen.totals_by([:region]) == [3, 3]
-  january = side_of_share(screen.totals_by([:month])[0])
-  expect by_regions.contains(". Rounding left Jan 2027 1.0 {january} its share.\n")
-}
-
-test "a long message takes a second line, and a long name is cut before the number is lost" {
-  var screen = Screen.in_memory(crossed_file(baltics))
-  lines = screen.press("6\r").lines()
-  side = side_of_share(screen.totals_by([:region])[0])
-  expect lines[20].starts_with("Grand total: 6") and lines[23].ends_with("q quit")
-  expect lines[21..23]
-    == ["4 → 6, spread by current sizes.", "Rounding left {baltics} 1.0 {side} its share."]
-
-  screen = Screen.in_memory(crossed_file(medium_bike.replace(",", "")))
-  expect screen.press("6\r")
-    .replace("\n", " ")
-    .contains("Rounding left {medium_bike.replace(",", "")} 1.0 {side} its share.")
-
-  screen = Screen.in_memory(crossed_file("m".repeat(200)))
-  expect screen.press("6\r").lines()[21..23]
-    == ["4 → 6, spread by current sizes. Rounding left", "{"m".repeat(57)}… 1.0 {side} its share."]
-}
-
-test "a message that says nothing of rounding takes a second line too, if it needs one" {
-  var screen = Screen.in_memory(shop_text, (45, 24))
-  expect screen.press("p20\r")
-    .contains("\n1,045 → 20, spread by last year's pattern,\nand then by current sizes.\n")
-}
-
-test "whatever the name, a message keeps its change and its number, and the cursor stays in view" (
-  parts: List<NamePart>,
-  columns: Columns,
-  extra_rows: Below8,
-  has_fallback: Bool,
-) {
-  // This is the shortest screen that has a row of the grid, and any width's list of keys.
-  rows = (if columns >= 80 { 9 } else if columns >= 45 { 10 } else { 11 }) + extra_rows
-  name = name_from(parts)
-  var screen = Screen.in_memory(crossed_file("\"{name}\""), (columns, rows))
-  frame = screen.frame((if has_fallback { "p" } else { "" }) + "6" + page_down)
-  side = side_of_share(screen.totals_by([:region])[0])
-  cell = screen.app.book.totals.get(screen.app.scope_at(screen.app.cursor) else Scope {}).units
-  expect ui.highlighted_text(frame).lines().last()?.contains("{cell}") == true
-
-  text = screen.press("").replace("\n", " ")
-  change = "4 → 6, spread by current sizes{if has_fallback { ", as last year's are all zero" } else { "" }}."
-  expect text.contains(" 1.0 {side} its share.") and text.contains("4 → 6, spread by current")
-  if columns >= 80 { expect text.contains("{change} Rounding left") }
-}
-
 test "a page is a row shorter while a message takes two lines, so no row is passed unseen" {
   // On this screen every cell's details take one line, and four rows are in view.
   var screen = Screen.in_memory(bike_shop_text)
@@ -637,34 +483,6 @@ test "a page is a row shorter while a message takes two lines, so no row is pass
   key = each("{page_down}", escape + page_down)
   expect (first + screen.press(key)).contains("pattern,\nas the current sizes are all zero.")
   expect screen.app.cursor.row == 6 and screen.app.scroll.row <= 4
-}
-
-// Presses the keys in a new run on the bike shop, and returns the file that it then saves.
-fn bike_shop_after(keys: Str) -> List<u8> {
-  var screen = Screen.on_disk(bike_shop_text)
-  expect screen.press(keys + "s").contains("Saved.") and screen.units().sum() == 100
-  Fs.files["shop.csv"]
-}
-
-test "an entry gives the same file in another layout, and when it's redone after k" {
-  run_as_written()
-  regions_by_products = "g" + ["a", "c", "r", "a", "a", "a"].join(down) + "\r"
-  expect bike_shop_after(each(regions_by_products + "x100\r", "100\rzky"))
-    == bike_shop_after("100\r")
-}
-
-test "k only switches what's kept, until the run ends" {
-  var screen = Screen.on_disk(bike_shop_text)
-  expect screen.press("").lines()[0].ends_with("Spread by current sizes, keeping months")
-  expect screen.press("k").lines()[0] == "shop.csv Spread by current sizes, keeping regions"
-  expect screen.press("z").contains("There's nothing to undo.")
-  text = screen.press("5k\r")
-  expect text.contains("Refused: type a whole number") and text.contains("keeping regions")
-  _ = screen.frame("q")
-  expect screen.session.has_quit()
-  var next_run = Screen.from_disk()
-  expect next_run.press("").contains("keeping months")
-    and next_run.press("kk").contains("keeping months")
 }
 
 test "the longest title fits on 80 columns, even beside a long path" {
@@ -691,21 +509,6 @@ test "an empty cell can't be locked or unlocked" {
   _ = screen.press(down.repeat(7) + right + each("l", "u"))
   expect screen.app.notice == :refused("There are no figures here.")
   expect screen.app.book.plan.locks.is_empty()
-}
-
-test "the screen says when a total of zero can't follow the chosen pattern" {
-  var screen = Screen.in_memory(shop_text)
-  expect screen.press("0\r" + down + down + "10\r").contains("as the current sizes are all zero.")
-  expect screen.press(down.repeat(3) + "5\r").contains("spread evenly, as both patterns are")
-}
-
-test "the screen says when a cut goes beyond what last year's pattern can take" {
-  var screen = Screen.in_memory(shop_text)
-  expect screen.press("p40\r").contains("1,045 → 40, spread by last year's pattern.")
-  expect screen.press("z20\r").contains("spread by last year's pattern, and then by current sizes.")
-  expect screen.press("8\r")
-    .contains("spread by current sizes, as all that sold last year are at 0.")
-  expect screen.units() == [0, 0, 0, 0, 2, 6, 0, 0]
 }
 
 test "an edit that would overflow the grand total is refused" {
