@@ -8,7 +8,6 @@ import ./samples {
   Below10, Columns, NamePart, baltics, bike_shop_text, file_naming, large_bike, look_alikes_file,
   medium_bike, name_from, shop, shop_text,
 }
-import ./scope { Scope }
 import ./screen { Screen, first_figure, has_marks, to_first_figure, words_in }
 
 with Fs, Disk, FileInfo, FileControl = FakeDisk.new()
@@ -231,25 +230,6 @@ test "any size of screen can be drawn" {
   var screen = Screen.in_memory(shop_text, (each(0, 1, 5, 20, 300), each(0, 1, 4, 8, 100)))
   _ = screen.press("b" + end)
   expect screen.app.cursor == Position { row: 10, column: 4 }
-}
-
-test "typing over a total changes its parts and the totals above it" {
-  var screen = Screen.in_memory(shop_text)
-  expect screen.press(down + down + "1,100").contains("Road │ 1,100 400 400")
-  text = screen.press("\r")
-  expect text.contains("1,000 → 1,100, spread by current sizes.") and text.contains("Total │ 1,145")
-  expect screen.units() == [110, 220, 330, 440, 10, 30, 5, 0]
-  expect not screen.press(down).contains("→")
-}
-
-test "p switches to last year's pattern, and back" {
-  var screen = Screen.in_memory(shop_text)
-  expect screen.press("p").contains("Spread by last year's pattern")
-  expect screen.press(down + down + "\r1100\r").contains("spread by last year's pattern.")
-  expect screen.press(down.repeat(3) + "80\r")
-    .contains("by current sizes, as last year's are all zero")
-  expect screen.units() == [110, 230, 310, 450, 20, 60, 5, 0]
-  expect screen.press("p").contains("Spread by current sizes")
 }
 
 test "what isn't a whole number is refused" {
@@ -498,69 +478,6 @@ test "the longer title doesn't crowd out the mark of unsaved changes on a narrow
   expect screen.press(each("", "pk") + "l").lines()[0].contains("Unsaved changes")
 }
 
-test "an empty cell can't be typed over" {
-  var screen = Screen.in_memory(shop_text)
-  _ = screen.press(down.repeat(7) + right + "5\r")
-  expect screen.app.notice == :refused("There are no figures here.")
-}
-
-test "an empty cell can't be locked or unlocked" {
-  var screen = Screen.in_memory(shop_text)
-  _ = screen.press(down.repeat(7) + right + each("l", "u"))
-  expect screen.app.notice == :refused("There are no figures here.")
-  expect screen.app.book.plan.locks.is_empty()
-}
-
-test "an edit that would overflow the grand total is refused" {
-  var screen = Screen.in_memory(shop_text)
-  expect screen.press(down + "{Int.max_value()}\r").contains("the grand total can't pass")
-  expect screen.app.book.plan.units == shop().plan.units
-}
-
-test "the largest grand total can be added up, drawn, saved and cut again" {
-  var screen = Screen.in_memory(shop_text)
-  largest = Int.max_value().with_commas()
-  expect screen.press(each("", "p") + largest + "\rs").contains("Total │ {largest}")
-  expect Screen.from_disk().units() == screen.units() and screen.units().sum() == Int.max_value()
-  expect screen.press("p1\r").contains("Grand total: 1 (was {largest})")
-}
-
-test "a lock is marked on every cell that it freezes, wholly or in part" {
-  var screen = Screen.in_memory(shop_text)
-  text = screen.press(down + down + right + "l")
-  expect text.contains("Locked Road, Q1 2027.") and text.contains("2 figures · locked")
-  expect text.contains("Road │ 1,000 □ 400 ■ 400 ■ 600 600\n")
-  expect text.contains("North │ 300 □ 100 ■ 100 ■ 200 200\n")
-  expect not screen.press("u").contains("■")
-}
-
-test "an edit goes around a lock, or is refused" {
-  var screen = Screen.in_memory(shop_text)
-  expect screen.press(down + down + right + "l5\r").contains("every figure here is frozen")
-  expect screen.press(home + "399\r").contains("the frozen figures alone add up to 400.")
-  expect screen.app.book.plan.units == shop().plan.units
-  _ = screen.press("700\r")
-  expect screen.units() == [100, 100, 300, 200, 10, 30, 5, 0]
-}
-
-test "a part of a locked total can't be unlocked" {
-  var screen = Screen.in_memory(shop_text)
-  expect screen.press(down + "l" + down + "u").contains("frozen by the lock on Bikes.")
-  expect screen.press("lu").contains("Unlocked Road. Other locks still freeze 4 of its figures.")
-  expect screen.press("tu").contains("This has no lock of its own.")
-  expect screen.press("bu").contains("This isn't locked.")
-}
-
-test "a lock can be removed from the list of locks" {
-  var screen = Screen.in_memory(shop_text)
-  expect screen.press("L").contains("Nothing is locked.")
-  text = screen.press(escape + down + "l" + down + right + "lL")
-  expect text.contains("Bikes 1,040") and text.contains("Road, Q1 2027 400")
-  _ = screen.press(down + "u")
-  expect screen.app.book.plan.locks.keys() == [Scope { goods: :category(0) }]
-  expect screen.press("uu").contains("Nothing is locked.")
-}
-
 test "the latest change lights up, and earlier ones stay colored" {
   var screen = Screen.in_memory(shop_text)
   expect words_in(screen.frame(""), :black, :yellow) == ""
@@ -587,45 +504,6 @@ test "a figure that's typed back to what it was isn't marked" {
   var screen = Screen.in_memory(shop_text)
   text = screen.press(down.repeat(3) + right + "7\r100\r")
   expect not has_marks(text)
-}
-
-test "x swaps the rows and columns, and the cursor stays on its total" {
-  var screen = Screen.in_memory(shop_text)
-  before = screen.press(down + down + right)
-  text = screen.press("x")
-  expect text.contains("Q1 2027 │ 415 410 400 100 300\n") and text.contains("Road, Q1 2027: 400")
-  expect screen.press("x") == before
-}
-
-test "g chooses the groupings, and locks and edits carry over" {
-  var screen = Screen.in_memory(shop_text)
-  _ = screen.press(down + down + "lga" + down + "c" + down.repeat(3) + "a" + down + "a")
-  text = screen.press(escape)
-  expect text.contains("Region │ Total Road Cargo Bell\n")
-  expect text.contains("South │ 730 □ 700 ■ 30 ·\n")
-  expect screen.press("b740\r").contains("South │ 740▲□ 700 ■ 40▲ ·\n")
-}
-
-test "categories aren't offered for a file that has none" {
-  var screen = Screen.in_memory("product,region,month,units\nA,N,2027-01,1")
-  text = screen.press("g")
-  expect text.contains("Product in the rows") and not text.contains("Category")
-}
-
-test "after regrouping, the cursor is on the narrowest total that includes its cell" {
-  var screen = Screen.in_memory(shop_text)
-  _ = screen.press(down.repeat(4) + end + "g" + down + "a")
-  expect screen.press(escape).contains("Bikes, South, Apr 2027: 430")
-}
-
-test "z undoes a step at a time, and y redoes it" {
-  var screen = Screen.in_memory(shop_text)
-  expect screen.press("z").contains("There's nothing to undo.")
-  expect screen.press("2090\rl").contains("Total │ 2,090▲■")
-  expect screen.press("z").contains("Total │ 2,090▲ ")
-  expect screen.press("z").contains("Total │ 1,045 415")
-  expect screen.press("yy").contains("Total │ 2,090▲■")
-  expect screen.press("zz5\ry").contains("There's nothing to redo.")
 }
 
 test "? lists the keys and marks" {

@@ -1,5 +1,9 @@
-import ./samples { Below24, Row, Spot, plan_of }
+import system { FakeDisk }
+import ./samples { Below24, Row, Spot, plan_of, shop_text }
 import ./scope { Place }
+import ./screen { Screen }
+
+with Fs, Disk, FileInfo, FileControl = FakeDisk.new()
 
 // One of the totals above a place.
 data Cell { spot: Spot, choice: Below24 }
@@ -99,4 +103,14 @@ test "any run of steps respects the locks, and can be undone" (rows: List<Row>, 
     expect snapshot(book) == versions[at]
     expect book.totals.get(Scope {}).units == book.plan.units.sum()
   }
+}
+
+test "z undoes a step at a time, and y redoes it" {
+  var screen = Screen.in_memory(shop_text)
+  expect screen.press("z").contains("There's nothing to undo.")
+  expect screen.press("2090\rl").contains("Total │ 2,090▲■")
+  expect screen.press("z").contains("Total │ 2,090▲ ")
+  expect screen.press("z").contains("Total │ 1,045 415")
+  expect screen.press("yy").contains("Total │ 2,090▲■")
+  expect screen.press("zz5\ry").contains("There's nothing to redo.")
 }

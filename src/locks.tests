@@ -1,0 +1,68 @@
+// Locking and unlocking, and what a lock freezes.
+import system { FakeDisk }
+import ./keyboard { down, escape, home, right }
+import ./plan { Plan }
+import ./samples { north, road, shop, shop_text }
+import ./scope { Scope }
+import ./screen { Screen }
+
+with Fs, Disk, FileInfo, FileControl = FakeDisk.new()
+
+fn frozen_flags(plan: Plan) -> List<Bool> { plan.places.map(place => plan.is_frozen(place)) }
+
+test "a lock freezes everything beneath it" {
+  var plan = shop().plan
+  plan.lock(road)
+  expect frozen_flags(plan) == [true, true, true, true, false, false, false, false]
+}
+
+test "removing a lock leaves frozen what another lock covers" {
+  var plan = shop().plan
+  plan.lock(road)
+  plan.lock(north)
+  plan.unlock(road)
+  expect frozen_flags(plan) == [true, true, false, false, true, false, true, true]
+}
+
+test "an empty cell can't be locked or unlocked" {
+  var screen = Screen.in_memory(shop_text)
+  _ = screen.press(down.repeat(7) + right + each("l", "u"))
+  expect screen.app.notice == :refused("There are no figures here.")
+  expect screen.app.book.plan.locks.is_empty()
+}
+
+test "a lock is marked on every cell that it freezes, wholly or in part" {
+  var screen = Screen.in_memory(shop_text)
+  text = screen.press(down + down + right + "l")
+  expect text.contains("Locked Road, Q1 2027.") and text.contains("2 figures · locked")
+  expect text.contains("Road │ 1,000 □ 400 ■ 400 ■ 600 600\n")
+  expect text.contains("North │ 300 □ 100 ■ 100 ■ 200 200\n")
+  expect not screen.press("u").contains("■")
+}
+
+test "an edit goes around a lock, or is refused" {
+  var screen = Screen.in_memory(shop_text)
+  expect screen.press(down + down + right + "l5\r").contains("every figure here is frozen")
+  expect screen.press(home + "399\r").contains("the frozen figures alone add up to 400.")
+  expect screen.app.book.plan.units == shop().plan.units
+  _ = screen.press("700\r")
+  expect screen.units() == [100, 100, 300, 200, 10, 30, 5, 0]
+}
+
+test "a part of a locked total can't be unlocked" {
+  var screen = Screen.in_memory(shop_text)
+  expect screen.press(down + "l" + down + "u").contains("frozen by the lock on Bikes.")
+  expect screen.press("lu").contains("Unlocked Road. Other locks still freeze 4 of its figures.")
+  expect screen.press("tu").contains("This has no lock of its own.")
+  expect screen.press("bu").contains("This isn't locked.")
+}
+
+test "a lock can be removed from the list of locks" {
+  var screen = Screen.in_memory(shop_text)
+  expect screen.press("L").contains("Nothing is locked.")
+  text = screen.press(escape + down + "l" + down + right + "lL")
+  expect text.contains("Bikes 1,040") and text.contains("Road, Q1 2027 400")
+  _ = screen.press(down + "u")
+  expect screen.app.book.plan.locks.keys() == [Scope { goods: :category(0) }]
+  expect screen.press("uu").contains("Nothing is locked.")
+}
