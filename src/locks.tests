@@ -1,10 +1,12 @@
 // Locking and unlocking, and what a lock freezes.
 import system { FakeDisk }
-import ./keyboard { down, escape, home, right }
+import ./app { Position }
+import ./disk { read_shop_file }
+import ./keyboard { down, escape, home, right, up }
 import ./plan { Plan }
-import ./samples { north, road, shop, shop_text }
+import ./samples { bike_shop_text, north, road, shop, shop_text }
 import ./scope { Scope }
-import ./screen { Screen }
+import ./screen { Screen, to_first_figure }
 
 with Fs, Disk, FileInfo, FileControl = FakeDisk.new()
 
@@ -65,4 +67,47 @@ test "a lock can be removed from the list of locks" {
   _ = screen.press(down + "u")
   expect screen.app.book.plan.locks.keys() == [Scope { goods: :category(0) }]
   expect screen.press("uu").contains("Nothing is locked.")
+}
+
+test "locking a total twice is one step" {
+  var screen = Screen.in_memory(bike_shop_text)
+  expect screen.press(down + down + "ll").contains("This is already locked. Press u to unlock it.")
+  expect screen.press(up).contains("96 figures · 36 frozen\n")
+  expect screen.press("z").contains("Undone.") and screen.app.book.plan.locks.is_empty()
+  expect screen.press("z").contains("There's nothing to undo.")
+}
+
+test "typing the value that a locked figure has isn't refused, and isn't a step" {
+  var screen = Screen.in_memory(bike_shop_text)
+  _ = screen.frame(to_first_figure + "l" + down + "130\rz")
+  text = screen.press(up + "90" + down)
+  expect text.contains("Road bike, South, Jan 2027: 125 ·") and not text.contains("Refused")
+  expect screen.press("y").contains("Redone.") and screen.north_and_south() == (90, 130)
+}
+
+test "Enter only closes the list of locks, and an unlock there can be undone" {
+  var screen = Screen.in_memory(bike_shop_text)
+  expect not screen.press(down + down + "ltLu\r").contains("Unsaved changes")
+  expect screen.app.mode is :browsing and screen.app.cursor == Position {}
+  text = screen.press("z")
+  expect text.contains("168 figures · 36 frozen\n") and text.contains("Unsaved changes")
+}
+
+test "a lock that one row names freezes all beneath it, and is saved on each of those rows" {
+  run_as_written()
+  var screen = Screen.on_disk("""
+    product,region,month,units,locks
+    A,North,2027-01,10,quarter+product
+    A,South,2027-02,20,
+    A,North,2027-04,30,
+    """)
+  text = screen.press("")
+  expect text.contains("3 figures · 2 frozen\n") and not text.contains("Unsaved changes")
+  expect screen.press("90\r").contains("\n60 → 90.\n")
+  expect screen.press("s").contains("Saved.")
+  expect read_shop_file().lines()[1..] == [
+    "A,North,2027-01,10,product+quarter",
+    "A,South,2027-02,20,product+quarter",
+    "A,North,2027-04,60,",
+  ]
 }

@@ -6,7 +6,7 @@ import tasks
 import unix { FakeTerminal }
 import ./disk { mode_of, write_shop_file }
 import ./keyboard { ctrl_c, escape }
-import ./samples { shop_text }
+import ./samples { bike_shop_text, shop_text }
 
 fn disk_with_shop() -> FakeDisk {
   var disk = FakeDisk.new()
@@ -85,6 +85,21 @@ test "edits and locks are still there in the next run" {
   Stdin.after(2s, "q")
   expect main() == 0 and Stdout.out.contains("every figure here is frozen")
   expect load("shop.csv").plan.units.sum() == 2090
+}
+
+test "q is a success after a save has replaced a file that changed" {
+  run_as_written()
+  write_shop_file(bike_shop_text)
+  Stdin.after(2s, "30000\rqsrq")
+  (code, _) = tasks.all(
+    () => main(),
+    () => {
+      _ = tasks.sleep(1s)
+      io.save("shop.csv", bike_shop_text + "\n")
+    },
+  )
+
+  expect code == 0 and load("shop.csv").plan.units.sum() == 30_000
 }
 
 test "--out leaves the original alone" {

@@ -78,6 +78,17 @@ test "save and quit doesn't quit if the save fails" {
   expect screen.press("2090\rqs").contains("Not saved") and not screen.session.has_quit()
 }
 
+test "save and quit stays open if it had to ask about replacing the file" {
+  run_as_written()
+  var screen = Screen.on_disk(bike_shop_text)
+  _ = screen.frame("30000\r")
+  write_shop_file(bike_shop_text + "\n")
+  expect screen.press("qs").contains("Replace the file?")
+  expect screen.press("r").contains("Saved.") and not screen.session.has_quit()
+  _ = screen.frame("q")
+  expect screen.session.has_quit() and Screen.from_disk().units().sum() == 30_000
+}
+
 test "after a save to a missing folder, Ctrl-C and q ask, even if the work is undone" {
   var screen = Screen.on_disk(bike_shop_text)
   screen.path = "gone/plan.csv"
