@@ -4,9 +4,10 @@ import ./grid { Grid, Header }
 import ./keeping { Keeping }
 import ./layout { Destination, Grouping, Layout }
 import ./names { Names }
-import ./plan { Basis, Pattern, Plan, Refusal, Units, max_total }
+import ./plan { Basis, Pattern, Plan, Refusal, max_total }
 import ./rounding { Drift }
 import ./scope { Place, Scope, grand_total }
+import ./typed_number { parse_units }
 import ./workbook { Workbook, is_step }
 
 // A row and a column of the grid.
@@ -353,32 +354,6 @@ pub fn App.has_unsaved_changes(self) -> Bool {
 
 fn App.refuse(edit self, reason: Str) { @notice = :refused(reason) }
 
-// Commas have to be in their usual places, since someone who types 1,5 may mean one and a half.
-fn parse_units(typed: Str) -> Units? {
-  claim if result is some(units) {
-    if typed.has(',') { typed == decimal_with_commas(units) } else { parsed_int(typed) == units }
-  }
-
-  claim every units: Units {
-    if typed == signed_decimal(units) or typed == decimal_with_commas(units) { result == units }
-  } by {
-    commas_are_dropped(typed.bytes)
-    decimal_without_commas(units)
-  }
-
-  units = try Units.of(try typed.replace(",", "").to_u64())
-  if typed.has(',') and typed != units.with_commas() { none } else { units }
-}
-
-proof fn commas_are_dropped(text: [u8]) {
-  claim text.replace(",", "") == text.filter(c => c != ',')
-
-  if text.find_bytes(",") is some(at) {
-    commas_are_dropped(text[at + 1..])
-    prove text == text[..at] + "," + text[at + 1..]
-  }
-}
-
 fn explain(refusal: Refusal) -> Text {
   match refusal {
     :all_frozen => "Refused: every figure here is frozen by a lock."
@@ -410,10 +385,4 @@ fn how_spread(basis: Basis, asked: Pattern, before: Plan, after: Plan) -> Str {
     (:last_year, :current) => "spread by last year's pattern, as the current sizes are all zero"
     (:even, _) => "spread evenly, as both patterns are all zero"
   }
-}
-
-test "a number may have commas, but only in their usual places" {
-  expect parse_units(each("1200", "1,200", "01200")) == 1200
-  expect parse_units(each("1,2", "12,00", ",1", "1.5", "-1", "+1", "1e3", "9223372036854775808"))
-    is none
 }
