@@ -1,11 +1,12 @@
-// The program's state, and what each command does to it. This module doesn't draw anything.
+// The program's state, and what each command does to it. This module doesn't draw or word anything.
+import io
 import ./forecast_file { Forecast }
 import ./grid { Grid, Header }
 import ./keeping { Keeping }
 import ./layout { Destination, Grouping, Layout }
+import ./messages { Notice }
 import ./names { Names }
-import ./plan { Basis, Pattern, Plan, Refusal, max_total }
-import ./rounding { Drift }
+import ./plan { Pattern }
 import ./scope { Place, Scope, grand_total }
 import ./typed_number { parse_units }
 import ./workbook { Workbook, is_step }
@@ -29,13 +30,8 @@ pub type Mode =
 // Whether no dialog is open.
 pub fn Mode.is_on_grid(self) -> Bool { self is :browsing | :typing(_) }
 
-// What the last command did, or why it did nothing. A change of figures may take two lines.
-pub type Notice = done(Text) | changed(change: Text, drift: Drift?) | refused(Text)
-
 // How things stood when an Esc arrived. `time` counts from the start of the run.
 pub data BeforeEscape { time: Duration, mode: Mode, notice: Notice? }
-
-const no_figures = "There are no figures here."
 
 // The state is copied for each key, so all that's large in it is Frozen.
 pub type App {
@@ -198,22 +194,19 @@ pub fn App.enter(edit self, typed: Str) {
 
   @mode = :browsing
   if typed.is_blank() { return }
-  scope = @scope_at(@cursor) else return @refuse(no_figures)
-  target = parse_units(typed.trim())
-    else return @refuse("Refused: type a whole number from 0 to {max_total.with_commas()}.")
+  scope = @scope_at(@cursor) else return @refuse(messages.no_figures)
+  target = parse_units(typed.trim()) else return @refuse(messages.not_a_number())
 
-  before = @book.totals.get(scope)
-  earlier = @book.plan
-  outcome = @book.set_total(scope, target, @pattern, @keeping) catch refusal {
-    return @refuse(explain(refusal))
+  total_before = @book.totals.get(scope)
+  plan_before = @book.plan
+  outcome = @book.set_total(scope, target, @pattern, @keeping) catch reason {
+    return @refuse(messages.refusal(reason))
   }
 
-  if target == before.units { return }
+  if target == total_before.units { return }
 
-  change = "{before.units.with_commas()} → {target.with_commas()}"
-  free = before.figures - before.frozen
-  how = how_spread(outcome.basis, @pattern, earlier, @book.plan)
-  @notice = :changed(if free == 1 { "{change}." } else { "{change}, {how}." }, outcome.drift)
+  how = messages.how_spread(outcome.basis, @pattern, plan_before, @book.plan)
+  @notice = :changed(messages.entered(total_before, target, how), outcome.drift)
 }
 
 // Gives the figures beneath the cursor's cell their saved values, apart from any that are frozen.
@@ -239,25 +232,15 @@ pub fn App.put_back(edit self) {
   // If the screen says that it was done, there's a step for undo to take back, and otherwise none.
   claim (@notice is some(:changed(_, _))) == (@book.plan != earlier.plan)
 
-  scope = @scope_at(@cursor) else return @refuse(no_figures)
-  before = @book.totals.get(scope)
-  if before.unsaved == 0 { return @refuse("There's nothing to put back here.") }
+  scope = @scope_at(@cursor) else return @refuse(messages.no_figures)
+  total_before = @book.totals.get(scope)
+  if total_before.unsaved == 0 { return @refuse(messages.nothing_to_put_back) }
 
-  plan = @book.plan
-  @book.put_back(scope) catch refusal { return @refuse(explain(refusal)) }
-  if @book.plan == plan {
-    return @refuse("Refused: every changed figure here is frozen by a lock.")
-  }
+  plan_before = @book.plan
+  @book.put_back(scope) catch reason { return @refuse(messages.refusal(reason)) }
+  if @book.plan == plan_before { return @refuse(messages.all_changes_frozen) }
 
-  after = @book.totals.get(scope)
-  change = "{before.units.with_commas()} → {after.units.with_commas()}"
-  rest = if after.unsaved > 0 {
-    " Locks still freeze {after.unsaved.with_noun("changed figure")}."
-  } else {
-    ""
-  }
-
-  @notice = :changed("Put back {after.just_changed.with_noun("figure")}: {change}.{rest}", none)
+  @notice = :changed(messages.put_back(total_before, @book.totals.get(scope)), none)
 }
 
 pub fn App.lock_cell(edit self) {
@@ -267,13 +250,11 @@ pub fn App.lock_cell(edit self) {
     @book.plan.locks.has(scope) == (cell == scope or (old @book).plan.locks.has(scope))
   }
 
-  scope = @scope_at(@cursor) else return @refuse(no_figures)
-  if @book.plan.locks.has(scope) {
-    return @refuse("This is already locked. Press u to unlock it.")
-  }
+  scope = @scope_at(@cursor) else return @refuse(messages.no_figures)
+  if @book.plan.locks.has(scope) { return @refuse(messages.already_locked) }
 
   @book.lock(scope)
-  @notice = :done("Locked {@names.describe(scope)}.")
+  @notice = :done(messages.locked(@names.describe(scope)))
 }
 
 pub fn App.unlock_cell(edit self) {
@@ -283,14 +264,14 @@ pub fn App.unlock_cell(edit self) {
     @book.plan.locks.has(scope) == (cell != scope and (old @book).plan.locks.has(scope))
   }
 
-  scope = @scope_at(@cursor) else return @refuse(no_figures)
+  scope = @scope_at(@cursor) else return @refuse(messages.no_figures)
   if @book.plan.locks.has(scope) { return @unlock(scope) }
-  if @book.totals.get(scope).frozen == 0 { return @refuse("This isn't locked.") }
+  if @book.totals.get(scope).frozen == 0 { return @refuse(messages.not_locked) }
 
   // A part can't be freed by itself, since that would break the lock on its total.
   above = @book.plan.locks.keys().first_where(lock => lock.contains(scope))
-    else return @refuse("This has no lock of its own. Press L to see the locks.")
-  @refuse("This is frozen by the lock on {@names.describe(above)}. Press L to see the locks.")
+    else return @refuse(messages.no_lock_of_its_own)
+  @refuse(messages.frozen_by(@names.describe(above)))
 }
 
 pub fn App.unlock(edit self, scope: Scope) {
@@ -300,14 +281,7 @@ pub fn App.unlock(edit self, scope: Scope) {
   }
 
   @book.unlock(scope)
-  frozen = @book.totals.get(scope).frozen
-  rest = if frozen > 0 {
-    " Other locks still freeze {frozen.with_commas()} of its figures."
-  } else {
-    ""
-  }
-
-  @notice = :done("Unlocked {@names.describe(scope)}.{rest}")
+  @notice = :done(messages.unlocked(@names.describe(scope), @book.totals.get(scope).frozen))
 }
 
 pub fn App.undo(edit self) {
@@ -317,7 +291,7 @@ pub fn App.undo(edit self) {
     identical(@book, old @book)
   }
 
-  @notice = if @book.undo() { :done("Undone.") } else { :refused("There's nothing to undo.") }
+  @notice = if @book.undo() { :done(messages.undone) } else { :refused(messages.nothing_to_undo) }
 }
 
 pub fn App.redo(edit self) {
@@ -327,19 +301,19 @@ pub fn App.redo(edit self) {
     identical(@book, old @book)
   }
 
-  @notice = if @book.redo() { :done("Redone.") } else { :refused("There's nothing to redo.") }
+  @notice = if @book.redo() { :done(messages.redone) } else { :refused(messages.nothing_to_redo) }
 }
 
 pub fn App.mark_saved(edit self, take file_text: Text) {
   @file_text = Frozen.of(file_text)
   @has_failed_save = false
   @book.mark_saved()
-  @notice = :done("Saved.")
+  @notice = :done(messages.saved)
 }
 
-pub fn App.mark_not_saved(edit self, reason: Str) {
+pub fn App.mark_not_saved(edit self, problem: io.Error) {
   @has_failed_save = true
-  @refuse("Not saved: {reason}")
+  @refuse(messages.not_saved(problem))
 }
 
 // Whether there's a reason to ask before quitting.
@@ -353,36 +327,3 @@ pub fn App.has_unsaved_changes(self) -> Bool {
 }
 
 fn App.refuse(edit self, reason: Str) { @notice = :refused(reason) }
-
-fn explain(refusal: Refusal) -> Text {
-  match refusal {
-    :all_frozen => "Refused: every figure here is frozen by a lock."
-    :below_frozen(frozen) => "Refused: the frozen figures alone add up to {frozen.with_commas()}."
-    :too_large => "Refused: the grand total can't pass {max_total.with_commas()}."
-  }
-}
-
-fn how_spread(basis: Basis, asked: Pattern, before: Plan, after: Plan) -> Str {
-  var has_moved_sold = false, has_moved_unsold = false
-  for i, sold in before.last_year.value {
-    if after.units[i] == before.units[i] { continue }
-    if sold > 0 { has_moved_sold = true } else { has_moved_unsold = true }
-  }
-
-  // Last year's pattern moves a figure that didn't sell only once it has emptied the others.
-  if basis is :last_year and has_moved_unsold {
-    if has_moved_sold {
-      return "spread by last year's pattern, and then by current sizes"
-    }
-
-    return "spread by current sizes, as all that sold last year are at 0"
-  }
-
-  match (basis, asked) {
-    (:current, :current) => "spread by current sizes"
-    (:current, :last_year) => "spread by current sizes, as last year's are all zero"
-    (:last_year, :last_year) => "spread by last year's pattern"
-    (:last_year, :current) => "spread by last year's pattern, as the current sizes are all zero"
-    (:even, _) => "spread evenly, as both patterns are all zero"
-  }
-}

@@ -54,8 +54,7 @@ pub fn save(edit app: App, path: Path, may_replace: Bool = false) -> Bool {
   write(path, text, app.file_text.value, may_replace, app.is_private) catch e {
     match e {
       Conflict(_) => app.mode = :confirming_replace
-      // The reason comes first, since a long path would push it off the screen.
-      io.Error(problem) => app.mark_not_saved("{problem.reason}: {problem.path}")
+      io.Error(problem) => app.mark_not_saved(problem)
     }
 
     return false

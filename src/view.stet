@@ -1,12 +1,12 @@
 // What the screen shows, and what each key does.
 import extra/term_ui as ui
 import extra/tui { Style }
-import ./app { App, Area, BeforeEscape, Notice }
+import ./app { App, Area, BeforeEscape }
 import ./dialogs
 import ./grid { Grid }
 import ./grid_view { Room }
 import ./labels
-import ./rounding { Drift }
+import ./messages { Notice }
 import ./saving
 import ./scope { grand_total }
 
@@ -267,7 +267,7 @@ fn notice_line(app: App) {
     none => ui.label(" Type a number over any cell, and press Enter.", style: Style { dim: true })
     some(:done(text)) => labels.with_numbers(" {text}", style: done_style)
     some(:changed(change, drift)) => ui.with_size(height: :fixed(1), (columns, _) => {
-      lines = change_message(app, change, drift, columns)
+      lines = messages.change_lines(change, drift, app.names.value, columns)
       labels.with_numbers(lines[lines.size - 1], style: done_style)
     })
     some(:refused(text)) => labels.with_numbers(" {text}", style: Style { color: :red, bold: true })
@@ -277,22 +277,13 @@ fn notice_line(app: App) {
 // Returns what the notice's own line has no room for. That goes above it, under the details.
 fn lines_above_notice(app: App, notice: Notice?, columns: Size) -> List<Text> {
   some(:changed(change, drift)) = notice else return []
-  var lines = change_message(app, change, drift, columns)
+  var lines = messages.change_lines(change, drift, app.names.value, columns)
   _ = lines.pop()
   lines
 }
 
-// Returns one line or two.
-fn change_message(app: App, change: Str, drift: Drift?, columns: Size) -> List<Text> {
-  Drift { total, tenths, is_above } = drift else return labels.wrap(change, columns, 2, indent: " ")
-  subject = "Rounding left {app.names.describe(total)}"
-  distance = "{Int(tenths / 10).with_commas()}.{tenths % 10}"
-  side = if is_above { "above" } else { "below" }
-  labels.wrap_sentences(change, subject, " {distance} {side} its share.", columns, indent: " ")
-}
-
 fn cell_details(app: App) -> Text {
-  scope = app.scope_at(app.cursor) else return "There are no figures here."
+  scope = app.scope_at(app.cursor) else return messages.no_figures
   summary = app.book.totals.get(scope)
   name = if scope == grand_total { "Grand total" } else { app.names.describe(scope) }
   was = if summary.units == summary.saved_units {
