@@ -6,6 +6,7 @@ import ./keeping { Keeping }
 import ./layout { Destination, Grouping, Layout }
 import ./messages { Notice }
 import ./names { Names }
+import ./panes { Extent }
 import ./plan { Pattern }
 import ./scope { Place, Scope, grand_total }
 import ./typed_number { parse_units }
@@ -13,9 +14,6 @@ import ./workbook { Workbook, is_step }
 
 // A row and a column of the grid.
 pub data Position { row: Size = 0, column: Size = 0 }
-
-// The part of the screen that the grid shares with a separator and the details of a cell.
-pub data Area { width: Size = 0, height: Size = 0 }
 
 // What the keys are going to.
 pub type Mode =
@@ -48,7 +46,7 @@ pub type App {
   // The cell at the top left of the screen.
   pub scroll: Position = Position {},
   // Pages are measured by this, since an entry's shorter list of keys can leave the grid more room.
-  pub browsing_area: Area = Area {},
+  pub browsing_extent: Extent = Extent {},
   pub readonly pattern: Pattern = :current,
   pub readonly keeping: Keeping = :months,
   pub mode: Mode = :browsing,

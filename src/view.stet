@@ -1,14 +1,14 @@
 // What the screen shows, and what each key does.
 import extra/term_ui as ui
 import extra/tui { Style }
-import ./app { App, Area, BeforeEscape }
+import ./app { App, BeforeEscape }
 import ./dialogs
 import ./grid { Grid }
-import ./grid_view { Room }
+import ./grid_view
 import ./labels
-import ./messages { Notice }
+import ./messages
+import ./panes { Extent, Panes }
 import ./saving
-import ./scope { grand_total }
 
 const done_style = Style { color: :green }
 
@@ -54,7 +54,7 @@ pub fn show(edit app: App, path: Path) {
 
   entry_keys(edit app)
   title_bar(app, path.display())
-  ui.with_size((width, height) => grid_and_details(edit app, Area { width, height }))
+  ui.with_size((width, height) => grid_and_details(edit app, Extent { width, height }))
   notice_line(app)
   if app.mode is :browsing { command_keys(edit app, path) }
 
@@ -96,40 +96,24 @@ fn title_bar(app: App, file_name: Str) {
   })
 }
 
-// Returns the lines of details for the cursor's cell, and the room that they leave for the grid,
-// when a message takes so many lines of the area.
-fn share(area: Area, app: App, message_lines: Size) -> (List<Text>, Room) {
-  // Each line after the first costs the grid a row, and it needs one for the cursor.
-  most_rows = Room.of(app, area.width, max(area.height - 2, 0)).rows
-  most_lines = min(labels.max_lines, most_rows - message_lines)
-  details: List<Text> = if most_lines > 0 {
-    labels.wrap(cell_details(app), area.width, most_lines, indent: " ")
-  } else {
-    []
-  }
-
-  (details, Room.of(app, area.width, max(area.height - 1 - details.size - message_lines, 0)))
-}
-
-fn grid_and_details(edit app: App, area: Area) {
-  if app.mode is :browsing { app.browsing_area = area }
+fn grid_and_details(edit app: App, extent: Extent) {
+  if app.mode is :browsing { app.browsing_extent = extent }
   if app.mode.is_on_grid() { cursor_keys(edit app) }
-  message_start = lines_above_notice(app, app.notice, area.width)
-  (details, room) = share(area, app, message_start.size)
+  panes = Panes.of(app, app.notice, extent)
 
   // This gives the same answer in every pass, so it needn't be in a handler.
-  app.scroll = grid_view.scroll_to_cursor(app, room)
-  ui.canvas((edit frame) => grid_view.draw(edit frame, app, room))
+  app.scroll = grid_view.scroll_to_cursor(app, panes.grid)
+  ui.canvas((edit frame) => grid_view.draw(edit frame, app, panes.grid))
   ui.separator()
 
   // An entry takes as many lines as the details, so that starting one doesn't scroll the grid.
-  ui.column(height: :fixed(details.size), () => if app.mode is :typing(_) {
+  ui.column(height: :fixed(panes.details.size), () => if app.mode is :typing(_) {
     entry_line(edit app)
   } else {
-    for line in details { labels.with_numbers(line) }
+    for line in panes.details { labels.with_numbers(line) }
   })
 
-  for line in message_start { labels.with_numbers(line, style: done_style) }
+  for line in panes.message_start { labels.with_numbers(line, style: done_style) }
 }
 
 fn cursor_keys(edit app: App) {
@@ -188,9 +172,7 @@ fn enter_and_move(edit app: App, motion: Motion) {
 }
 
 fn page_size(app: App) -> Size {
-  message_start =
-    lines_above_notice(app, app.notice else app.cleared_notice, app.browsing_area.width)
-  share(app.browsing_area, app, message_start.size).1.rows
+  Panes.of(app, app.notice else app.cleared_notice, app.browsing_extent).grid.rows
 }
 
 fn command_keys(edit app: App, path: Path) {
@@ -272,36 +254,4 @@ fn notice_line(app: App) {
     })
     some(:refused(text)) => labels.with_numbers(" {text}", style: Style { color: :red, bold: true })
   }
-}
-
-// Returns what the notice's own line has no room for. That goes above it, under the details.
-fn lines_above_notice(app: App, notice: Notice?, columns: Size) -> List<Text> {
-  some(:changed(change, drift)) = notice else return []
-  var lines = messages.change_lines(change, drift, app.names.value, columns)
-  _ = lines.pop()
-  lines
-}
-
-fn cell_details(app: App) -> Text {
-  scope = app.scope_at(app.cursor) else return messages.no_figures
-  summary = app.book.totals.get(scope)
-  name = if scope == grand_total { "Grand total" } else { app.names.describe(scope) }
-  was = if summary.units == summary.saved_units {
-    ""
-  } else {
-    " (was {summary.saved_units.with_commas()})"
-  }
-
-  var facts: List<Text> = [
-    "{name}: {summary.units.with_commas()}{was}",
-    "last year {summary.last_year.with_commas()}",
-    summary.figures.with_noun("figure", "figures"),
-  ]
-  if app.book.plan.locks.has(scope) {
-    facts.push("locked")
-  } else if summary.frozen > 0 {
-    facts.push("{summary.frozen.with_commas()} frozen")
-  }
-
-  facts.join(" · ")
 }
