@@ -1,7 +1,6 @@
 // The keys that move, and those that start, fill and end an entry. Each command is tested with its
 // own subject, as in locks.tests and putting_back.tests.
 import system { FakeDisk }
-import extra/tui
 import ./app { Position }
 import ./keyboard {
   ctrl_j, down, end, escape, held, held_char, left, moving_keys, page_down, page_up, pasted, right,

@@ -1,10 +1,10 @@
-// What the screen shows, and what each key does.
+// What the screen shows. keys.stet says what each key does.
 import extra/term_ui as ui
 import extra/tui { Style }
-import ./app { App, BeforeEscape }
+import ./app { App }
 import ./dialogs
-import ./grid { Grid }
 import ./grid_view
+import ./keys
 import ./labels
 import ./messages
 import ./panes { Extent, Panes }
@@ -24,7 +24,7 @@ pub fn show(edit app: App, path: Path) {
       or (last ui.is_pressed(key, _, _) returned true and key == :char('d'))
   }
 
-  claim never uses ui.quit except [command_keys, dialogs.confirm_quit]
+  claim never uses ui.quit except [keys.command_keys, dialogs.confirm_quit]
 
   // It saves only to `path`, and over someone else's work only if the user chose to replace it.
   claim before saving.save(_, to, may_replace) {
@@ -32,31 +32,10 @@ pub fn show(edit app: App, path: Path) {
       and (not may_replace or (last ui.is_pressed(key, _, _) returned true and key == :char('r')))
   }
 
-  now = ui.elapsed()
-  ui.intercept_keys(event => {
-    // The library ends the program at a Ctrl-C that's passed on, so there must be nothing to lose.
-    claim if event is :key(:char('c'), :ctrl) and not result {
-      not app.has_unsaved_changes() and app.mode is not :typing(_)
-    }
-
-    take_escape_for_alt(edit app, event, now)
-    app.cleared_notice = app.notice.take()  // A notice lasts until the next key.
-
-    if event is not :key(:char('c'), :ctrl) { return false }
-    match app.mode {
-      :typing(_) => app.mode = :browsing
-      _ if app.has_unsaved_changes() => app.mode = :confirming_quit
-      else => return false
-    }
-
-    true
-  })
-
-  entry_keys(edit app)
+  keys.handle(edit app, path)
   title_bar(app, path.display())
   ui.with_size((width, height) => grid_and_details(edit app, Extent { width, height }))
   notice_line(app)
-  if app.mode is :browsing { command_keys(edit app, path) }
 
   // A dialog lists its own keys.
   ui.row(padding: (1, 0), () => if app.mode.is_on_grid() { ui.key_help() } else { ui.label("") })
@@ -67,21 +46,6 @@ pub fn show(edit app: App, path: Path) {
     :confirming_replace => dialogs.confirm_replace(edit app, path)
     :confirming_quit => dialogs.confirm_quit(edit app, path)
     :reading_help => dialogs.help(edit app)
-  }
-}
-
-// Many terminals send Alt as an Esc before the key. So if an Esc arrived together with a key that
-// moves or accepts, this takes back what it did. The library's `uses_alt` would join an Esc to any
-// quick key, and an entry that was meant to be canceled would stay open.
-fn take_escape_for_alt(edit app: App, event: tui.Event, now: Duration) {
-  if app.before_escape.take() is some(before)
-      and before.time == now
-      and (is_enter(event) or motion_for(event, app.grid) is not none) {
-    (app.mode, app.notice) = (before.mode, before.notice)
-  }
-
-  if event is :key(:escape, :plain) and app.mode.is_on_grid() {
-    app.before_escape = BeforeEscape { time: now, mode: app.mode, notice: app.notice }
   }
 }
 
@@ -98,7 +62,6 @@ fn title_bar(app: App, file_name: Str) {
 
 fn grid_and_details(edit app: App, extent: Extent) {
   if app.mode is :browsing { app.browsing_extent = extent }
-  if app.mode.is_on_grid() { cursor_keys(edit app) }
   panes = Panes.of(app, app.notice, extent)
 
   // This gives the same answer in every pass, so it needn't be in a handler.
@@ -116,120 +79,6 @@ fn grid_and_details(edit app: App, extent: Extent) {
   for line in panes.message_start { labels.with_numbers(line, style: done_style) }
 }
 
-fn cursor_keys(edit app: App) {
-  // These are intercepted, or the entry's input would take some, and Tab would move the focus.
-  ui.intercept_keys(event => {
-    motion = motion_for(event, app.grid) else return false
-    enter_and_move(edit app, motion)
-    true
-  })
-
-  // In an entry, a letter is text.
-  if app.mode is not :browsing { return }
-  if ui.is_pressed(:char('t')) { app.move(-app.grid.rows.size, 0) }
-  if ui.is_pressed(:char('b')) { app.move(app.grid.rows.size, 0) }
-}
-
-type Motion = rows(Int) | columns(Int) | page(direction: Int)
-
-// A key moves whatever is held with it. If an entry ignored one, the next number would join it.
-fn motion_for(event: tui.Event, grid: Grid) -> Motion? {
-  :key(key, mods) = event else return none
-  match key {
-    :up => :rows(-1)
-    :down => :rows(1)
-    :left => :columns(-1)
-    :right => :columns(1)
-    :tab => :columns(if mods.has_shift { -1 } else { 1 })
-    :page_up => :page(-1)
-    :page_down => :page(1)
-    :home => :columns(-grid.columns.size)
-    :end => :columns(grid.columns.size)
-    else => none
-  }
-}
-
-fn enter_and_move(edit app: App, motion: Motion) {
-  // An open entry is accepted as it was typed, for the cell where it was typed.
-  claim if old app.mode is :typing(_) { App.enter.calls.size == 1 and app.mode is :browsing }
-  claim before App.enter(at, typed) { identical(at, old app) and old app.mode == :typing(typed) }
-  claim if app.notice is some(:refused(_)) { app.cursor == old app.cursor }
-
-  if app.mode is :typing(typed) { app.enter(typed) }
-  if app.notice is some(:refused(_)) { return }
-  match motion {
-    :rows(count) => app.move(count, 0)
-    :columns(count) => app.move(0, count)
-    :page(direction) => {
-      from = app.cursor.row
-      app.move(direction * page_size(app), 0)
-
-      // The new cell's details or a message may leave fewer rows in view, and none may be passed
-      // unseen.
-      while (app.cursor.row - from).abs() > page_size(app) { app.move(-direction, 0) }
-    }
-  }
-}
-
-fn page_size(app: App) -> Size {
-  Panes.of(app, app.notice else app.cleared_notice, app.browsing_extent).grid.rows
-}
-
-fn command_keys(edit app: App, path: Path) {
-  // No key loses work without a question first.
-  claim before ui.quit() { last App.has_unsaved_changes returned false }
-  claim before saving.save(_, _, may_replace) { not may_replace }
-
-  if ui.is_pressed(:enter) { app.mode = :typing("") }
-  if ui.is_pressed(:char('p'), help: "pattern") { app.switch_pattern() }
-  if ui.is_pressed(:char('k')) { app.switch_keeping() }
-  if ui.is_pressed(:char('l'), help: "lock") { app.lock_cell() }
-  if ui.is_pressed(:char('u')) { app.unlock_cell() }
-  if ui.is_pressed(:char('L')) { app.mode = :listing_locks(0) }
-  if ui.is_pressed(:char('g'), help: "group") { app.mode = :grouping(0) }
-  if ui.is_pressed(:char('x'), help: "swap") { app.swap_axes() }
-  if ui.is_pressed(:char('r')) { app.put_back() }
-  if ui.is_pressed(:char('z'), help: "undo") { app.undo() }
-  if ui.is_pressed(:char('y')) { app.redo() }
-  if ui.is_pressed(:char('s'), help: "save") { _ = saving.save(edit app, path) }
-  if ui.is_pressed(:char('?'), help: "help") { app.mode = :reading_help }
-  if ui.is_pressed(:char('q'), help: "quit") {
-    if app.has_unsaved_changes() { app.mode = :confirming_quit } else { ui.quit() }
-  }
-
-  // Any other text starts an entry. If some were ignored, -5 would be taken for 5, or *2 for 2.
-  ui.on_event(event => {
-    match event {
-      :key(:char(char), :plain) => app.mode = :typing("{char}")
-      :paste(text) => app.mode = :typing(on_one_line(text))
-      else => return false
-    }
-
-    true
-  })
-}
-
-fn on_one_line(pasted: Str) -> Text { pasted.words().list().join(" ") }
-
-// These are intercepted, since the entry's input knows only a plain Enter, and inserts a paste.
-fn entry_keys(edit app: App) {
-  ui.intercept_keys(event => {
-    :typing(typed) = app.mode else return false
-    match event {
-      :paste(text) => app.mode = :typing(on_one_line(text))
-      _ if is_enter(event) => app.enter(typed)
-      else => return false
-    }
-
-    true
-  })
-}
-
-// Ctrl-J is a line feed.
-fn is_enter(event: tui.Event) -> Bool {
-  event is :key(key, mods) and (key is :enter or (key is :char('j' | 'J') and mods.has_ctrl))
-}
-
 fn entry_line(edit app: App) {
   :typing(typed) = app.mode else return
   var text = typed
@@ -239,8 +88,6 @@ fn entry_line(edit app: App) {
     _ = ui.text_input("entry", edit text)
     app.mode = :typing(text)
   })
-
-  if ui.is_pressed(:escape, help: "cancel") { app.mode = :browsing }
 }
 
 fn notice_line(app: App) {
