@@ -6,7 +6,6 @@ import ./keeping { Keeping }
 import ./layout { Destination, Grouping, Layout }
 import ./messages { Notice }
 import ./names { Names }
-import ./panes { Extent }
 import ./plan { Pattern }
 import ./scope { Place, Scope, grand_total }
 import ./typed_number { parse_units }
@@ -28,9 +27,6 @@ pub type Mode =
 // Whether no dialog is open.
 pub fn Mode.is_on_grid(self) -> Bool { self is :browsing | :typing(_) }
 
-// How things stood when an Esc arrived. `time` counts from the start of the run.
-pub data BeforeEscape { time: Duration, mode: Mode, notice: Notice? }
-
 // The state is copied for each key, so all that's large in it is Frozen.
 pub type App {
   pub readonly names: Frozen<Names>,
@@ -45,16 +41,10 @@ pub type App {
   pub readonly cursor: Position = Position {},
   // The cell at the top left of the screen.
   pub scroll: Position = Position {},
-  // Pages are measured by this, since an entry's shorter list of keys can leave the grid more room.
-  pub browsing_extent: Extent = Extent {},
   pub readonly pattern: Pattern = :current,
   pub readonly keeping: Keeping = :months,
   pub mode: Mode = :browsing,
   pub notice: Notice? = none,
-  // What the latest key cleared. If that took two lines, fewer rows were in view to page by.
-  pub cleared_notice: Notice? = none,
-  // This is set if the latest key was Esc, which may turn out to be the Alt of the next one.
-  pub before_escape: BeforeEscape? = none,
 }
   // No command, present or future, changes a figure that's beneath a lock.
   claim every method { is_step(old @book.plan, @book.plan) }

@@ -1,10 +1,27 @@
 // What each key does, apart from a dialog's own keys, which are in dialogs.stet.
 import extra/term_ui as ui
 import extra/tui
-import ./app { App, BeforeEscape }
+import ./app { App, Mode }
 import ./grid { Grid }
-import ./panes { Panes }
+import ./messages { Notice }
+import ./panes { Extent, Panes }
 import ./saving
+
+// What a key has to know about the keys and the screen before it. No command of App sees this.
+pub type KeyMemory {
+  // Pages are measured by this, since an entry's shorter list of keys can leave the grid more room.
+  // view.stet sets it, as only drawing finds out the size.
+  pub browsing_extent: Extent = Extent {},
+  // What the latest key cleared. If that took two lines, fewer rows were in view to page by.
+  cleared_notice: Notice? = none,
+  // This is set if the latest key was Esc, which may turn out to be the Alt of the next one.
+  before_escape: BeforeEscape? = none,
+}
+
+pub fn KeyMemory.new() -> KeyMemory { KeyMemory {} }
+
+// How things stood when an Esc arrived. `time` counts from the start of the run.
+data BeforeEscape { time: Duration, mode: Mode, notice: Notice? }
 
 // A key goes to each of these in turn, until one takes it:
 // 1. `take_escape_for_alt`, which sees every key and takes none, and then `ctrl_c_key`.
@@ -15,7 +32,7 @@ import ./saving
 //
 // The first three are intercepted, which puts them before any widget. Otherwise the entry's input
 // would take the arrows, insert a paste and know only a plain Enter, and Tab would move the focus.
-pub fn handle(edit app: App, path: Path) {
+pub fn handle(edit app: App, edit memory: KeyMemory, path: Path) {
   now = ui.elapsed()
   ui.intercept_keys(event => {
     // The library ends the program at a Ctrl-C that's passed on, so there must be nothing to lose.
@@ -23,13 +40,16 @@ pub fn handle(edit app: App, path: Path) {
       not app.has_unsaved_changes() and app.mode is not :typing(_)
     }
 
-    take_escape_for_alt(edit app, event, now)
-    app.cleared_notice = app.notice.take()  // A notice lasts until the next key.
+    take_escape_for_alt(edit app, edit memory, event, now)
+    memory.cleared_notice = app.notice.take()  // A notice lasts until the next key.
     ctrl_c_key(edit app, event)
   })
 
   ui.intercept_keys(event => entry_key(edit app, event))
-  if app.mode.is_on_grid() { ui.intercept_keys(event => moving_key(edit app, event)) }
+  if app.mode.is_on_grid() {
+    ui.intercept_keys(event => moving_key(edit app, memory, event))
+  }
+
   match app.mode {
     :browsing => command_keys(edit app, path)
     :typing(_) => if ui.is_pressed(:escape, help: "cancel") { app.mode = :browsing }
@@ -42,17 +62,17 @@ pub fn handle(edit app: App, path: Path) {
 // quick key, and an entry that was meant to be canceled would stay open.
 //
 // Careful: `before.time == now` relies on term_ui giving the same `elapsed()` to keys that arrive
-// together, which it doesn't document. If that changed, Alt-Enter would cancel an entry. A
-// `ui.Session` has its own clock and wouldn't show it, but main.tests and test/run.stet would.
-fn take_escape_for_alt(edit app: App, event: tui.Event, now: Duration) {
-  if app.before_escape.take() is some(before)
+// together, which it doesn't document. If that changed, Alt-Enter would cancel an entry. Only
+// test/run.stet would show it, since the other tests run on a simulated clock.
+fn take_escape_for_alt(edit app: App, edit memory: KeyMemory, event: tui.Event, now: Duration) {
+  if memory.before_escape.take() is some(before)
       and before.time == now
       and (is_enter(event) or motion_for(event, app.grid) is not none) {
     (app.mode, app.notice) = (before.mode, before.notice)
   }
 
   if event is :key(:escape, :plain) and app.mode.is_on_grid() {
-    app.before_escape = BeforeEscape { time: now, mode: app.mode, notice: app.notice }
+    memory.before_escape = BeforeEscape { time: now, mode: app.mode, notice: app.notice }
   }
 }
 
@@ -79,9 +99,9 @@ fn entry_key(edit app: App, event: tui.Event) -> Bool {
   true
 }
 
-fn moving_key(edit app: App, event: tui.Event) -> Bool {
+fn moving_key(edit app: App, memory: KeyMemory, event: tui.Event) -> Bool {
   motion = motion_for(event, app.grid) else return false
-  enter_and_move(edit app, motion)
+  enter_and_move(edit app, memory, motion)
   true
 }
 
@@ -147,7 +167,7 @@ fn motion_for(event: tui.Event, grid: Grid) -> Motion? {
   }
 }
 
-fn enter_and_move(edit app: App, motion: Motion) {
+fn enter_and_move(edit app: App, memory: KeyMemory, motion: Motion) {
   // An open entry is accepted as it was typed, for the cell where it was typed.
   claim if old app.mode is :typing(_) { App.enter.calls.size == 1 and app.mode is :browsing }
   claim before App.enter(at, typed) { identical(at, old app) and old app.mode == :typing(typed) }
@@ -160,15 +180,15 @@ fn enter_and_move(edit app: App, motion: Motion) {
     :columns(count) => app.move(0, count)
     :page(direction) => {
       from = app.cursor.row
-      app.move(direction * page_size(app), 0)
+      app.move(direction * page_size(app, memory), 0)
 
       // The new cell's details or a message may leave fewer rows in view, and none may be passed
       // unseen.
-      while (app.cursor.row - from).abs() > page_size(app) { app.move(-direction, 0) }
+      while (app.cursor.row - from).abs() > page_size(app, memory) { app.move(-direction, 0) }
     }
   }
 }
 
-fn page_size(app: App) -> Size {
-  Panes.of(app, app.notice else app.cleared_notice, app.browsing_extent).grid.rows
+fn page_size(app: App, memory: KeyMemory) -> Size {
+  Panes.of(app, app.notice else memory.cleared_notice, memory.browsing_extent).grid.rows
 }

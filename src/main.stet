@@ -10,6 +10,7 @@ import terminal
 import extra/term_ui as ui
 import ./app { App }
 import ./forecast_file { Forecast }
+import ./keys { KeyMemory }
 import ./saving
 import ./view
 
@@ -37,12 +38,16 @@ fn is_private(path: Path) -> Bool {
   not (details is some(file) and (file.mode & 0o444) == 0o444)
 }
 
+// If a key panics, the library puts all of this back as it was.
+type State { app: App, memory: KeyMemory }
+
 // Takes over the terminal, runs the view until it ends, and then puts the terminal back.
-fn run_on_screen(edit app: App, path: Path) -> ui.Ending {
+fn run_on_screen(take app: App, path: Path) -> ui.Ending {
+  var state = State { app, memory: KeyMemory.new() }
   (ending, received) = terminal.full_screen(time_to_stop, screen => with ScreenIo = screen.io() {
     options = ui.Options { uses_mouse: false, uses_alt: false }
-    ui.run(edit app, options, (edit draft, edit provider) => with ui.View = edit provider {
-      view.show(edit draft, path)
+    ui.run(edit state, options, (edit draft, edit provider) => with ui.View = edit provider {
+      view.show(edit draft.app, edit draft.memory, path)
     })
   })
 
@@ -66,8 +71,8 @@ fn main() -> u8 {
     saving.check_path(out.path()) catch e { return io.report(1, "sales-totals: can't save to {e}") }
   }
 
-  var app = App.new(forecast, is_private(path))
-  ending = run_on_screen(edit app, options.out?.path() else path) catch e {
+  app = App.new(forecast, is_private(path))
+  ending = run_on_screen(app, options.out?.path() else path) catch e {
     return io.report(1, "sales-totals: can't use the terminal: {e}")
   }
 

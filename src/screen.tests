@@ -5,19 +5,20 @@ import ./app { App, Position }
 import ./disk { read_shop_file, write_shop_file }
 import ./forecast_file
 import ./keyboard { down, escape, right }
+import ./keys { KeyMemory }
 import ./layout { Destination, Grouping }
 import ./scope { Scope }
 import ./view
 
 // `path` is where it saves.
-pub data Screen { app: App, session: ui.Session, path: Path = "shop.csv" }
+pub data Screen { app: App, memory: KeyMemory, session: ui.Session, path: Path = "shop.csv" }
 
 const usual_size = (80, 24)
 
 // Opens a forecast without touching the disk, so a save finds no file unless the test wrote one.
 pub fn Screen.in_memory(text: Str, size: (Int, Int) = usual_size) -> Screen {
   app = App.new(forecast_file.parse(text), is_private: false)
-  Screen { app, session: ui.Session.new(size) }
+  Screen { app, memory: KeyMemory.new(), session: ui.Session.new(size) }
 }
 
 // Opens whatever shop.csv holds now, as the next run would.
@@ -33,14 +34,16 @@ pub fn Screen.on_disk(text: Str) -> Screen {
 
 // Returns a second screen in the same state, to try other keys on.
 pub fn Screen.twin(self, size: (Int, Int)) -> Screen {
-  Screen { app: @app, session: ui.Session.new(size), path: @path }
+  Screen { app: @app, memory: @memory, session: ui.Session.new(size), path: @path }
 }
 
 // The keys of one call arrive together.
 pub fn Screen.frame(edit self, keys: Str) -> tui.Frame {
   @session.advance(1ms)
   @session.send_keys(keys, uses_alt: false)
-  @session.render((edit provider) => with ui.View = edit provider { view.show(edit @app, @path) })
+  @session.render((edit provider) => with ui.View = edit provider {
+    view.show(edit @app, edit @memory, @path)
+  })
 }
 
 // Types the keys, and returns the text on the screen with each run of spaces as one.

@@ -4,7 +4,7 @@ import extra/tui { Style }
 import ./app { App }
 import ./dialogs
 import ./grid_view
-import ./keys
+import ./keys { KeyMemory }
 import ./labels
 import ./messages
 import ./panes { Extent, Panes }
@@ -16,7 +16,7 @@ const done_style = Style { color: :green }
 //
 // This runs again after every key, so change the state only inside a handler, such as
 // `if ui.is_pressed(…)`.
-pub fn show(edit app: App, path: Path) {
+pub fn show(edit app: App, edit memory: KeyMemory, path: Path) {
   // It quits only if nothing is unsaved, or it has just saved, or the user chose to discard.
   claim before ui.quit() {
     last App.has_unsaved_changes returned false
@@ -32,9 +32,14 @@ pub fn show(edit app: App, path: Path) {
       and (not may_replace or (last ui.is_pressed(key, _, _) returned true and key == :char('r')))
   }
 
-  keys.handle(edit app, path)
+  keys.handle(edit app, edit memory, path)
   title_bar(app, path.display())
-  ui.with_size((width, height) => grid_and_details(edit app, Extent { width, height }))
+  ui.with_size((width, height) => {
+    extent = Extent { width, height }
+    if app.mode is :browsing { memory.browsing_extent = extent }
+    grid_and_details(edit app, extent)
+  })
+
   notice_line(app)
 
   // A dialog lists its own keys.
@@ -61,7 +66,6 @@ fn title_bar(app: App, file_name: Str) {
 }
 
 fn grid_and_details(edit app: App, extent: Extent) {
-  if app.mode is :browsing { app.browsing_extent = extent }
   panes = Panes.of(app, app.notice, extent)
 
   // This gives the same answer in every pass, so it needn't be in a handler.
