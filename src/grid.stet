@@ -56,12 +56,21 @@ fn headers(places: [Place], groupings: [Grouping]) -> List<Header> {
       scope = grouping.narrow(scope, place)
       if seen.has(scope) { continue }
       seen.add(scope)
-      levels = groupings[..depth + 1]
-      path = levels.map(level => level.group_of(place))
-      ranked.push((levels.map(level => level.rank(place)), Header { scope, path }))
+      path = groupings[..depth + 1].map(level => level.group_of(place))
+      ranked.push((path.map(rank), Header { scope, path }))
     }
   }
 
   ranked.sort_by(entry => entry.0[..])
   ranked.map(entry => entry.1)
+}
+
+// Returns where a group comes among the others of its kind. Names keep the order of the file.
+fn rank(group: Scope) -> Size {
+  match (group.goods, group.area, group.period) {
+    (:category(number) | :product(_, number), _, _) => number
+    (_, :region(number), _) => number
+    (_, _, :year(number) | :quarter(number) | :month(number)) => number
+    (:all, :all, :all) => panic("the grand total isn't a group")
+  }
 }

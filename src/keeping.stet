@@ -1,7 +1,7 @@
 // Which totals an entry keeps within a unit of their exact values.
 must only panic explicitly
 
-import ./scope { Area, Place, Scope, grand_total }
+import ./scope { Groups, Place, Scope, grand_total }
 
 // Products are always kept, but months and regions can't always both be kept with them.
 pub type Keeping = months | regions
@@ -19,27 +19,25 @@ pub spec fn Keeping.keeps(self, total: Scope) -> Bool {
 
 // Returns the kept totals that lead down to a figure through its product, from the widest.
 pub fn totals_by_goods(place: Place) -> [Scope; 3] {
-  product = Scope { goods: :product(place.category, place.product) }
-  [
-    Scope { goods: :category(place.category) },
-    product,
-    Scope { ..product, area: :region(place.region) },
-  ]
+  Groups { category, product, region, .. } = place.groups()
+  [Scope { goods: category }, Scope { goods: product }, Scope { goods: product, area: region }]
 }
 
 // Returns the kept totals that lead down to a figure through its month, from the widest.
 pub fn Keeping.totals_by_time(self, place: Place) -> [Scope; 4] {
-  year = Scope { period: :year(place.month / 12) }
-  quarter = Scope { period: :quarter(place.month / 3) }
-  month = Scope { period: :month(place.month) }
-  area = Area.region(place.region)
+  Groups { region, year, quarter, month, .. } = place.groups()
   match self {
-    :months => [year, quarter, month, Scope { ..month, area }]
+    :months => [
+      Scope { period: year },
+      Scope { period: quarter },
+      Scope { period: month },
+      Scope { area: region, period: month },
+    ]
     :regions => [
-      Scope { area },
-      Scope { ..year, area },
-      Scope { ..quarter, area },
-      Scope { ..month, area },
+      Scope { area: region },
+      Scope { area: region, period: year },
+      Scope { area: region, period: quarter },
+      Scope { area: region, period: month },
     ]
   }
 }

@@ -17,13 +17,14 @@ pub table Grouping | title: Str | dimension: Dimension {
 pub fn Grouping.group_of(self, place: Place) -> Scope {
   claim result.covers(place)
 
+  groups = place.groups()
   match self {
-    :category => Scope { goods: :category(place.category) }
-    :product => Scope { goods: :product(place.category, place.product) }
-    :region => Scope { area: :region(place.region) }
-    :year => Scope { period: :year(place.month / 12) }
-    :quarter => Scope { period: :quarter(place.month / 3) }
-    :month => Scope { period: :month(place.month) }
+    :category => Scope { goods: groups.category }
+    :product => Scope { goods: groups.product }
+    :region => Scope { area: groups.region }
+    :year => Scope { period: groups.year }
+    :quarter => Scope { period: groups.quarter }
+    :month => Scope { period: groups.month }
   }
 }
 
@@ -32,18 +33,6 @@ pub fn Grouping.narrow(self, scope: Scope, place: Place) -> Scope {
   require scope.covers(place)
 
   scope.crossing(@group_of(place)) else panic("both cover the place")
-}
-
-// Returns where a place's group comes among the others. Names keep the order of the file.
-pub fn Grouping.rank(self, place: Place) -> Size {
-  match self {
-    :category => place.category
-    :product => place.product
-    :region => place.region
-    :year => place.month / 12
-    :quarter => place.month / 3
-    :month => place.month
-  }
 }
 
 // Each list runs from the outermost grouping to the innermost. The others are added up.

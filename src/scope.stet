@@ -16,6 +16,29 @@ pub data Scope { goods: Goods = :all, area: Area = :all, period: Period = :all }
 
 pub const grand_total = Scope {}
 
+// The groups that a place belongs to.
+pub data Groups {
+  category: Goods,
+  product: Goods,
+  region: Area,
+  year: Period,
+  quarter: Period,
+  month: Period,
+}
+
+// Every total over a place is built from these. `Scope.covers` doesn't use them, so that claims can
+// check them against it.
+pub fn Place.groups(self) -> Groups {
+  Groups {
+    category: :category(@category),
+    product: :product(@category, @product),
+    region: :region(@region),
+    year: :year(@month / 12),
+    quarter: :quarter(@month / 3),
+    month: :month(@month),
+  }
+}
+
 // A year is twelve months in a row, and a quarter is three.
 spec fn Period.spans(self, month: Int) -> Bool {
   match self {
@@ -113,9 +136,10 @@ pub fn Place.scopes(self) -> [Scope; 24] {
     every j in 0..i { result[i] != result[j] }
   }
 
-  goods: [Goods; 3] = [:all, :category(@category), :product(@category, @product)]
-  areas: [Area; 2] = [:all, :region(@region)]
-  periods: [Period; 4] = [:all, :year(@month / 12), :quarter(@month / 3), :month(@month)]
+  Groups { category, product, region, year, quarter, month } = @groups()
+  goods: [Goods; 3] = [:all, category, product]
+  areas: [Area; 2] = [:all, region]
+  periods: [Period; 4] = [:all, year, quarter, month]
   var scopes = [grand_total; 24]
   for i in 0..24 {
     scopes[i] = Scope { goods: goods[i / 8], area: areas[i / 4 % 2], period: periods[i % 4] }
