@@ -34,6 +34,15 @@ pub fn Grid.cell(self, row: Size, column: Size) -> Scope? {
   @rows[row].scope.crossing(@columns[column].scope)
 }
 
+// Whether a row is a total, with its parts in the rows after it.
+pub fn Grid.is_total_row(self, row: Size) -> Bool { @rows[row].has_parts(@layout.rows) }
+
+pub fn Grid.is_total_column(self, column: Size) -> Bool {
+  @columns[column].has_parts(@layout.columns)
+}
+
+fn Header.has_parts(self, groupings: [Grouping]) -> Bool { @path.size < groupings.size }
+
 pub fn Grid.swapped(self) -> Grid {
   claim result.rows == @columns and result.columns == @rows
 

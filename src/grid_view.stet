@@ -97,7 +97,7 @@ fn draw_titles(edit frame: Frame, app: App, room: Room, end_row: Size) {
     header = app.grid.rows[row]
     name = if header.path.last() is some(group) { app.names.describe(group) } else { "Total" }
     title = tui.truncate(" " + "  ".repeat(header.path.size) + name, room.title_width)
-    is_total = header.path.size < app.grid.layout.rows.size
+    is_total = app.grid.is_total_row(row)
     style = Style { ..heading_style, bold: is_total, reverse: row == app.cursor.row }
     frame.put(0, line_of(app, room, row), title, style)
   }
@@ -106,7 +106,10 @@ fn draw_titles(edit frame: Frame, app: App, room: Room, end_row: Size) {
 // A heading has a line for each grouping. A group is named over the first of its columns in view.
 fn draw_heading(edit frame: Frame, app: App, column: Size, x: Size, width: Size) {
   path = app.grid.columns[column].path
-  is_total = path.size < max(app.grid.layout.columns.size, 1)
+
+  // With no groupings, the only column has no parts and no group to be named by. So its heading is
+  // a total's, though its cells aren't bold.
+  is_total = app.grid.is_total_column(column) or path.is_empty()
   var lines = path.map(group => app.names.describe(group))
   if is_total { lines.push("Total") }
 
@@ -133,8 +136,7 @@ fn draw_cell(edit frame: Frame, app: App, at: Position, x: Size, line: Int, widt
   }
 
   summary = app.book.totals.get(scope)
-  is_total = app.grid.rows[at.row].path.size < app.grid.layout.rows.size
-    or app.grid.columns[at.column].path.size < app.grid.layout.columns.size
+  is_total = app.grid.is_total_row(at.row) or app.grid.is_total_column(at.column)
   style = Style { ..cell_style(summary, is_current), bold: is_total }
   marks = change_mark(summary) + lock_mark(summary)
   frame.put(x, line, " {number(summary.units, text_width)}{marks}", style)
