@@ -103,7 +103,7 @@ spec fn Plan.is_shared_fairly(
   any exact: Fractions {
     is_fair_spread(sizes, weights, @whole_weight(scope, :current) + difference, exact)
       and exact.round_to(free_after)
-      and exact.keep_totals(@places.value, free_after, keeping)
+      and exact.are_totals_kept(@places.value, free_after, keeping)
   }
 }
 
@@ -258,7 +258,7 @@ fn Plan.spread_over(
   weights = @weights(scope, basis, is_free)
   var rounded = spread(sizes, weights, free_target)
   spec exact = rounded.exact()
-  rounded.keep_totals(@places.value, keeping)
+  rounded.balance(@places.value, keeping)
   proof rounding_passes_no_size(exact, sizes, rounded.units)
   var units = List<Units>()
   for i in 0..@places.size {

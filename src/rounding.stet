@@ -35,7 +35,12 @@ pub spec fn Fractions.round_to(self, units: [Int]) -> Bool {
 }
 
 // Whether each kept total of `units` is less than one unit from the sum of these values beneath it.
-pub spec fn Fractions.keep_totals(self, places: [Place], units: [Int], keeping: Keeping) -> Bool {
+pub spec fn Fractions.are_totals_kept(
+  self,
+  places: [Place],
+  units: [Int],
+  keeping: Keeping,
+) -> Bool {
   all = range_list(0, min(places.size, min(units.size, @scaled.size)))
   every total: Scope {
     error = all.sum(i => if total.covers(places[i]) { units[i] * @scale - @scaled[i] } else { 0 })
@@ -45,13 +50,13 @@ pub spec fn Fractions.keep_totals(self, places: [Place], units: [Int], keeping: 
 
 // Rounds some figures the other way, if that's needed to bring every kept total within a unit of
 // its exact value.
-pub fn Rounded.keep_totals(edit self, places: [Place], keeping: Keeping) {
+pub fn Rounded.balance(edit self, places: [Place], keeping: Keeping) {
   proved require @is_close() and places.size == @units.size and @errors.sum() == 0
   spec before = old self
   claim @is_close() and @units.size == places.size and @units.sum() == before.units.sum()
   claim @exact() == before.exact() and @exact().round_to(@units)
-  claim @exact().keep_totals(places, @units, keeping)
-  claim if before.exact().keep_totals(places, before.units, keeping) { self == before }
+  claim @exact().are_totals_kept(places, @units, keeping)
+  claim if before.exact().are_totals_kept(places, before.units, keeping) { self == before }
 
   errors = @kept_errors(places, keeping)
   if @are_small(errors) { return }

@@ -50,7 +50,7 @@ fn is_in_proportion(places: [Place], sizes: [Units], after: [Units], keeping: Ke
 fn expect_kept(places: [Place], sizes: [Units], target: Units, keeping: Keeping) {
   plain = spread(sizes, sizes, target)
   var rounded = copy plain
-  rounded.keep_totals(places, keeping)
+  rounded.balance(places, keeping)
   expect rounded.units.sum() == target and is_in_proportion(places, sizes, rounded.units, keeping)
   if is_in_proportion(places, sizes, plain.units, keeping) { expect rounded == plain }
 }
@@ -60,7 +60,7 @@ test "odd units that pile up in one product are moved to another" {
     List.filled_by(4, i => Place { category: 0, product: i / 2, region: 0, month: january + i % 2 })
   var rounded = spread([1, 1, 1, 1], [1, 1, 1, 1], 6)
   expect rounded.units == [2, 2, 1, 1]
-  rounded.keep_totals(places, each(Keeping.all))
+  rounded.balance(places, each(Keeping.all))
   expect rounded.units == [2, 1, 1, 2] or rounded.units == [1, 2, 2, 1]
 }
 

@@ -45,13 +45,13 @@ pub fn spread(sizes: [Units], weights: [Units], target: Units) -> Rounded {
 
   // Each round at least halves the weight that's left or the cut that it can't place, so this goes
   // no more than a few hundred calls deep. Testing rounded shares could take a round for each size.
-  if without_exhausted(sizes, weights, difference) is some((kept_sizes, kept_weights)) {
-    rounded = spread(kept_sizes, kept_weights, target)
+  if without_exhausted(sizes, weights, difference) is some((remaining_sizes, remaining_weights)) {
+    rounded = spread(remaining_sizes, remaining_weights, target)
     proof dropping_exhausted_is_fair(
       sizes,
       weights,
-      kept_sizes,
-      kept_weights,
+      remaining_sizes,
+      remaining_weights,
       target,
       rounded.exact(),
     )
@@ -166,39 +166,41 @@ fn without_exhausted(
 ) -> (List<Units>, List<Units>)? {
   proved require weights.size == sizes.size and 0 < weights.sum() <= max_total
   claim (result is none) == none_runs_out(sizes, weights, difference)
-  claim if result is some((kept_sizes, kept_weights)) {
+  claim if result is some((remaining_sizes, remaining_weights)) {
     difference < 0
-      and kept_sizes.size == sizes.size
-      and kept_weights.size == sizes.size
-      and sizes.sum() + difference <= kept_sizes.sum() <= sizes.sum()
-      and kept_weights.sum() <= weights.sum()
-      and every i in 0..sizes.size { kept_sizes[i] <= sizes[i] }
+      and remaining_sizes.size == sizes.size
+      and remaining_weights.size == sizes.size
+      and sizes.sum() + difference <= remaining_sizes.sum() <= sizes.sum()
+      and remaining_weights.sum() <= weights.sum()
+      and every i in 0..sizes.size { remaining_sizes[i] <= sizes[i] }
   }
 
-  claim if result is some((kept_sizes, kept_weights)) {
+  claim if result is some((remaining_sizes, remaining_weights)) {
     drops_exhausted(
       Rate { units: difference, weight: weights.sum() },
       sizes,
       weights,
-      kept_sizes,
-      kept_weights,
+      remaining_sizes,
+      remaining_weights,
     )
   }
 
   if difference >= 0 { return none }
   whole = weights.sum()
-  var kept_sizes = List<Units>(), kept_weights = List<Units>(), has_run_out = false
+  var remaining_sizes = List<Units>(), remaining_weights = List<Units>(), has_run_out = false
   for i, size in sizes {
-    invariant every j in 0..i { kept_sizes[j] <= sizes[j] }
-    invariant kept_sizes.sum() <= sizes[..i].sum() and kept_weights.sum() <= weights[..i].sum()
-    invariant (sizes[..i].sum() - kept_sizes.sum()) * whole + difference * weights[..i].sum() <= 0
+    invariant every j in 0..i { remaining_sizes[j] <= sizes[j] }
+    invariant remaining_sizes.sum() <= sizes[..i].sum()
+      and remaining_weights.sum() <= weights[..i].sum()
+    invariant (sizes[..i].sum() - remaining_sizes.sum()) * whole + difference * weights[..i].sum()
+      <= 0
     invariant has_run_out == any j in 0..i { sizes[j] * whole + difference * weights[j] < 0 }
 
     runs_out = i128(size) * whole + i128(difference) * weights[i] < 0
-    kept_sizes.push(if runs_out { 0 } else { size })
-    kept_weights.push(if runs_out { 0 } else { weights[i] })
+    remaining_sizes.push(if runs_out { 0 } else { size })
+    remaining_weights.push(if runs_out { 0 } else { weights[i] })
     if runs_out { has_run_out = true }
   }
 
-  if has_run_out { (kept_sizes, kept_weights) } else { none }
+  if has_run_out { (remaining_sizes, remaining_weights) } else { none }
 }

@@ -53,11 +53,11 @@ fn drained(sizes: [Units], weights: [Units], target: Int) -> List<F64> {
 
 test "a cut leaves each size within a unit of where steady draining would" (
   parts: List<(u8, u8)>,
-  kept: u8,
+  remaining: u8,
 ) {
   sizes = parts.map(((size, _)) => Units(size))
   weights: List<Units> = parts.map(((_, weight)) => Units(weight) + 1)
-  target = sizes.sum() * kept / 255
+  target = sizes.sum() * remaining / 255
   after = spread(sizes, weights, target).units
   expect after.sum() == target
   for i, level in drained(sizes, weights, target) { expect (F64(after[i]) - level).abs() < 1.0 }
@@ -76,10 +76,10 @@ test "every small spread, with zeros and ties, is exactly the plain one" {
 
 test "a cut is exactly the plain one, when some sizes have no weight" (
   parts: List<(u8, u8?)>,
-  kept: u8,
+  remaining: u8,
 ) {
   sizes = parts.map(((size, _)) => Units(size))
   weights = parts.map(((_, weight)) => Units(weight else 0))
-  target = sizes.sum() * kept / 255
+  target = sizes.sum() * remaining / 255
   expect spread(sizes, weights, target).units == plain_spread(sizes, weights, target)
 }

@@ -26,7 +26,7 @@ fn summary_of(by_scope: Map<Scope, Summary>, scope: Scope) -> Summary {
 }
 
 // Whether a summary is right for the first `count` figures, leaving aside `just_changed`.
-spec fn Summary.describes(self, scope: Scope, plan: Plan, saved: [Units], count: Int) -> Bool {
+spec fn Summary.is_right_for(self, scope: Scope, plan: Plan, saved: [Units], count: Int) -> Bool {
   places = plan.places.value
   if count < 0 or count > min(places.size, saved.size) { return false }
   all = range_list(0, count)
@@ -45,8 +45,10 @@ spec fn count_changes(scope: Scope, plan: Plan, before: [Units], count: Int) -> 
 }
 
 // Whether every total has the right sums, and counts the right figures as frozen and as unsaved.
-pub spec fn Totals.describe(self, plan: Plan, saved: [Units]) -> Bool {
-  every scope: Scope { @get(scope).describes(scope, plan, saved, plan.places.size) }
+pub spec fn Totals.are_right_for(self, plan: Plan, saved: [Units]) -> Bool {
+  every scope: Scope {
+    @get(scope).is_right_for(scope, plan, saved, plan.places.size)
+  }
 }
 
 // Whether the figures that light a total up are exactly those that differ from `previous`.
@@ -58,7 +60,7 @@ pub spec fn Totals.light_changes_since(self, previous: [Units], plan: Plan) -> B
 
 // The grand total counts a figure as unsaved exactly when the two lists differ.
 pub proof fn unsaved_means_different(totals: Totals, plan: Plan, saved: [Units]) {
-  require saved.size == plan.places.size, totals.describe(plan, saved)
+  require saved.size == plan.places.size, totals.are_right_for(plan, saved)
   claim (totals.get(grand_total).unsaved > 0) == (plan.units.value != saved)
 
   // These spell out the count, which the search doesn't always find by itself.
@@ -71,12 +73,12 @@ pub proof fn unsaved_means_different(totals: Totals, plan: Plan, saved: [Units])
 // `saved` and `previous` are the plan's units as they were last saved, and before the latest step.
 pub fn Totals.of(plan: Plan, saved: [Units], previous: [Units]) -> Totals {
   claim every scope: Scope { result.get(scope).units == plan.total(scope) }
-  claim result.describe(plan, saved) and result.light_changes_since(previous, plan)
+  claim result.are_right_for(plan, saved) and result.light_changes_since(previous, plan)
 
   var by_scope = Map<Scope, Summary>()
   for at, place in plan.places.value {
     invariant every scope: Scope {
-      summary_of(by_scope, scope).describes(scope, plan, saved, at)
+      summary_of(by_scope, scope).is_right_for(scope, plan, saved, at)
         and summary_of(by_scope, scope).just_changed == count_changes(scope, plan, previous, at)
     }
 

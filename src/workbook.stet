@@ -15,7 +15,7 @@ pub type Workbook {
 }
   // No total is ever out of date.
   claim every scope: Scope { @totals.get(scope).units == @plan.total(scope) }
-  claim @saved.places.size == @plan.places.size and @totals.describe(@plan, @saved.units.value)
+  claim @saved.places.size == @plan.places.size and @totals.are_right_for(@plan, @saved.units.value)
   claim leads_to(@past, @plan) and leads_to(@undone, @plan)
   // No method, not even undo or redo, changes a figure that's beneath a lock before it or after it.
   claim every method { is_step(old @plan, @plan) }

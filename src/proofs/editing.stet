@@ -51,7 +51,7 @@ proof fn merging_keeps_shares(
   spec difference = spread_sizes.sum() - sizes.sum()
 
   require is_fair_spread(sizes, weights, spread_sizes.sum(), exact), exact.round_to(spread_sizes)
-  require exact.keep_totals(plan.places.value, spread_sizes, keeping)
+  require exact.are_totals_kept(plan.places.value, spread_sizes, keeping)
   require if difference == 0 { spread_sizes == sizes }
 
   claim plan.is_shared_fairly(units, scope, basis, difference, keeping)

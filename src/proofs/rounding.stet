@@ -28,7 +28,7 @@ spec fn is_sum_of_ints(sum: Int, count: Int) -> Bool {
 
 proof fn errors_tell_what_is_kept(rounded: Rounded, places: [Place], keeping: Keeping) {
   require rounded.units.size == places.size, rounded.errors.size == places.size
-  claim rounded.exact().keep_totals(places, rounded.units, keeping) == every total: Scope {
+  claim rounded.exact().are_totals_kept(places, rounded.units, keeping) == every total: Scope {
     if keeping.keeps(total) {
       -rounded.scale < rounded.error_of(total, places, places.size) < rounded.scale
     }

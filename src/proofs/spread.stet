@@ -1,22 +1,22 @@
 // Why `spread` is fair when sizes run out.
 part of spread
 
-// Whether the kept lists have zeros for just the sizes that this rate would take below zero.
+// Whether the remaining lists have zeros for just the sizes that this rate would take below zero.
 spec fn drops_exhausted(
   rate: Rate,
   sizes: [Units],
   weights: [Units],
-  kept_sizes: [Units],
-  kept_weights: [Units],
+  remaining_sizes: [Units],
+  remaining_weights: [Units],
 ) -> Bool {
   weights.size == sizes.size
-    and kept_sizes.size == sizes.size
-    and kept_weights.size == sizes.size
+    and remaining_sizes.size == sizes.size
+    and remaining_weights.size == sizes.size
     and every i in 0..sizes.size {
       if sizes[i] * rate.weight + rate.units * weights[i] < 0 {
-        kept_sizes[i] == 0 and kept_weights[i] == 0
+        remaining_sizes[i] == 0 and remaining_weights[i] == 0
       } else {
-        kept_sizes[i] == sizes[i] and kept_weights[i] == weights[i]
+        remaining_sizes[i] == sizes[i] and remaining_weights[i] == weights[i]
       }
     }
 }
@@ -98,39 +98,40 @@ proof fn plain_shares_are_fair(sizes: [Units], weights: [Units], target: Int, ex
 proof fn dropping_exhausted_is_fair(
   sizes: [Units],
   weights: [Units],
-  kept_sizes: [Units],
-  kept_weights: [Units],
+  remaining_sizes: [Units],
+  remaining_weights: [Units],
   target: Int,
   exact: Fractions,
 ) {
   spec first = Rate { units: target - sizes.sum(), weight: weights.sum() }
 
-  require first.weight > 0, drops_exhausted(first, sizes, weights, kept_sizes, kept_weights)
+  require first.weight > 0,
+    drops_exhausted(first, sizes, weights, remaining_sizes, remaining_weights)
   require not none_runs_out(sizes, weights, first.units)
-  require is_fair_spread(kept_sizes, kept_weights, target, exact)
+  require is_fair_spread(remaining_sizes, remaining_weights, target, exact)
 
   claim is_fair_spread(sizes, weights, target, exact)
 
-  prove weightless(kept_sizes, kept_weights) == weightless(sizes, weights)
+  prove weightless(remaining_sizes, remaining_weights) == weightless(sizes, weights)
   exact_shares_add_up(sizes, weights, first)
 
   // The first rate leaves too much, since the sizes that ran out couldn't take their shares.
-  prove first.total(kept_sizes, kept_weights) > target * first.weight
+  prove first.total(remaining_sizes, remaining_weights) > target * first.weight
   prove every last: Rate {
-    if is_spread_at(last, kept_sizes, kept_weights, target, exact) {
+    if is_spread_at(last, remaining_sizes, remaining_weights, target, exact) {
       is_spread_at(last, sizes, weights, target, exact)
     }
   } by {
     if last.units * first.weight >= first.units * last.weight {
-      slower_leaves_more(kept_sizes, kept_weights, last, first)
+      slower_leaves_more(remaining_sizes, remaining_weights, last, first)
     }
 
     // So the final rate is the faster one.
     prove last.units * first.weight < first.units * last.weight
     prove every i in 0..sizes.size {
-      last.level(kept_sizes[i], kept_weights[i]) == last.level(sizes[i], weights[i])
+      last.level(remaining_sizes[i], remaining_weights[i]) == last.level(sizes[i], weights[i])
     }
 
-    prove last.total(kept_sizes, kept_weights) == last.total(sizes, weights)
+    prove last.total(remaining_sizes, remaining_weights) == last.total(sizes, weights)
   }
 }
