@@ -2,7 +2,6 @@
 //
 // Shows a forecast as a grid in which any total can be typed over.
 import cli
-import file_details
 import io
 import screen_io { ScreenIo }
 import system
@@ -31,12 +30,6 @@ Options is cli.Cli { file as "FILE" }
 const time_to_stop = 5s
 
 fn load(path: Path) -> Forecast { forecast_file.parse(io.read_text(path)) }
-
-// Whether its owner, its group or the others can't read a file. If that's not known, it's private.
-fn is_private(path: Path) -> Bool {
-  details = file_details.metadata(path, follow: true) catch _ { none }
-  not (details is some(file) and (file.mode & 0o444) == 0o444)
-}
 
 // If a key panics, the library puts all of this back as it was.
 type State { app: App, memory: KeyMemory }
@@ -71,7 +64,7 @@ fn main() -> u8 {
     saving.check_path(out.path()) catch e { return io.report(1, "sales-totals: can't save to {e}") }
   }
 
-  app = App.new(forecast, is_private(path))
+  app = App.new(forecast, saving.is_private_file(path))
   ending = run_on_screen(app, options.out?.path() else path) catch e {
     return io.report(1, "sales-totals: can't use the terminal: {e}")
   }

@@ -1,4 +1,9 @@
 // Saves the forecast. This is the only module that writes a file.
+//
+// A forecast is private if the file that it was opened from was, as `is_private_file` decides at
+// the start. A file that a save creates for it is then its owner's alone, and one that's already
+// there keeps its permissions.
+import file_details
 import io
 import ./app { App }
 import ./forecast_file
@@ -8,6 +13,12 @@ type Conflict {}
 
 // There's no file yet, and one with the usual permissions would expose a private forecast.
 type WouldExpose {}
+
+// Whether its owner, its group or the others can't read a file. If that's not known, it's private.
+pub fn is_private_file(path: Path) -> Bool {
+  details = file_details.metadata(path, follow: true) catch _ { none }
+  not (details is some(file) and (file.mode & 0o444) == 0o444)
+}
 
 // Fails if `path` is a folder, or its folder doesn't exist. Other trouble is left for a save to
 // find.
@@ -64,6 +75,10 @@ pub fn save(edit app: App, path: Path, may_replace: Bool = false) -> Bool {
   true
 }
 
+// Only a missing file is made private, and that can't be chosen beforehand: another program may
+// create or remove the file before this one gets its turn. `io.update` would then create it for all
+// to read, or `io.update_private` would change someone else's permissions. So each looks during its
+// turn, and since a closure can only call off an update by failing, `WouldExpose` does that.
 fn write(path: Path, text: Str, known: Str, may_replace: Bool, is_private: Bool) {
   claim if succeeds { io.update returned _ or create_private returned _ }
   claim never uses files except [io.update, create_private]
