@@ -106,6 +106,9 @@ fn moving_key(edit app: App, memory: KeyMemory, event: tui.Event) -> Bool {
 }
 
 fn command_keys(edit app: App, path: Path) {
+  // In an entry, a letter is text.
+  proved require app.mode is :browsing
+
   // No key loses work without a question first.
   claim before ui.quit() { last App.has_unsaved_changes returned false }
   claim before saving.save(_, _, may_replace) { not may_replace }
