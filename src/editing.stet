@@ -64,28 +64,9 @@ pub spec fn Plan.basis_for(self, scope: Scope, pattern: Pattern) -> Basis {
   }
 }
 
-// Whether each figure moved by its exact share of the difference, rounded up or down. This says
-// nothing if one of those shares would have taken its figure below zero.
-spec fn Plan.is_in_proportion(
-  self,
-  after: [Units],
-  scope: Scope,
-  basis: Basis,
-  difference: Int,
-) -> Bool {
-  whole = @whole_weight(scope, basis)
-  difference == 0
-    or (any i in 0..@places.size {
-      @units[i] * whole + difference * @weight(scope, basis, i) < 0
-    })
-    or (after.size == @places.size and every i in 0..@places.size {
-      is_fair_share(after[i] - @units[i], difference, @weight(scope, basis, i), whole)
-    })
-}
-
-// Whether the free figures share the difference by the whole rule, which also covers a cut that
-// takes some of them to zero, and whether each of them and each kept total is then within a unit of
-// its exact value. The other figures count as zeros.
+// Whether the free figures share the difference in proportion to their weights, with any that run
+// out stopping at zero, and whether each of them and each kept total is then within a unit of its
+// exact value. The other figures count as zeros.
 spec fn Plan.is_shared_fairly(
   self,
   after: [Units],
@@ -121,7 +102,6 @@ pub spec fn Plan.is_edit_of(
   @total(scope) == target
     and identical((@places, @last_year, @locks), (before.places, before.last_year, before.locks))
     and (every i in 0..@places.size { before.is_free(scope, i) or @units[i] == before.units[i] })
-    and before.is_in_proportion(@units.value, scope, basis, difference)
     and before.is_shared_fairly(@units.value, scope, basis, difference, keeping)
     // Raising a total lowers no figure, and lowering one raises none.
     and every i in 0..@places.size {
@@ -251,7 +231,6 @@ fn Plan.spread_over(
     if difference >= 0 { after[i] >= @units[i] } else { after[i] <= @units[i] }
   }
 
-  claim @is_in_proportion(after, scope, basis, difference)
   claim @is_shared_fairly(after, scope, basis, difference, keeping)
 
   sizes = @weights(scope, :current, is_free)
@@ -266,7 +245,6 @@ fn Plan.spread_over(
   }
 
   proof merging_moves_totals(self, scope, sizes, rounded.units, units)
-  proof merging_keeps_proportion(self, scope, basis, sizes, weights, exact, rounded.units, units)
   proof merging_keeps_shares(
     self, scope, basis, keeping, sizes, weights, exact, rounded.units, units,
   )

@@ -6,7 +6,7 @@ part editing, putting_back, proofs/editing
 import ./keeping { Keeping }
 import ./rounding { Drift, Fractions }
 import ./scope { Place, Scope }
-import ./spread { is_fair_share, is_fair_spread, is_plain_spread, none_runs_out, spread }
+import ./spread { is_fair_spread, spread }
 
 pub type Units = Int where it >= 0
 

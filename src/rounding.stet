@@ -7,7 +7,6 @@ import ./balancing
 import ./keeping { Keeping }
 import ./plan { Units, max_total }
 import ./scope { Place, Scope, grand_total }
-import ./spread { is_fair_share }
 
 // Figure `i` is `errors[i] / scale` above its exact value, or below it if that's negative.
 pub data Rounded { units: List<Units>, errors: List<Int>, scale: Int }
@@ -29,9 +28,9 @@ pub spec fn Rounded.is_close(self) -> Bool {
 
 // Whether `units` has each of these values rounded up or down.
 pub spec fn Fractions.round_to(self, units: [Int]) -> Bool {
-  @scale > 0
-    and units.size == @scaled.size
-    and every i in 0..units.size { is_fair_share(units[i], @scaled[i], 1, @scale) }
+  @scale > 0 and units.size == @scaled.size and every i in 0..units.size {
+    (units[i] - 1) * @scale < @scaled[i] < (units[i] + 1) * @scale
+  }
 }
 
 // Whether each kept total of `units` is less than one unit from the sum of these values beneath it.

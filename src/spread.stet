@@ -26,6 +26,7 @@ pub fn spread(sizes: [Units], weights: [Units], target: Units) -> Rounded {
       and ((target > sizes.sum() and weights[i] > 0) or exact.scaled[i] <= sizes[i] * exact.scale)
   }
 
+  // Unlike the whole rule below, this gives the scale. Proving a cut with no weights needs that.
   claim if target != sizes.sum()
       and weights.sum() > 0
       and none_runs_out(sizes, weights, target - sizes.sum()) {
@@ -89,11 +90,6 @@ pub fn spread(sizes: [Units], weights: [Units], target: Units) -> Rounded {
   rounded
 }
 
-// Whether a share is less than one unit from `difference * weight / whole`.
-pub spec fn is_fair_share(share: Int, difference: Int, weight: Int, whole: Int) -> Bool {
-  (share - 1) * whole < difference * weight and difference * weight < (share + 1) * whole
-}
-
 // So many units for so much weight. It's negative in a cut.
 pub spec data Rate { units: Int, weight: Int }
 
@@ -121,7 +117,7 @@ spec fn is_spread_at(
 }
 
 // Whether each size has moved by exactly its weight's share of the difference.
-pub spec fn is_plain_spread(sizes: [Int], weights: [Int], target: Int, exact: Fractions) -> Bool {
+spec fn is_plain_spread(sizes: [Int], weights: [Int], target: Int, exact: Fractions) -> Bool {
   weights.size == sizes.size
     and exact.scaled.size == sizes.size
     and exact.scale == weights.sum()
@@ -151,7 +147,7 @@ pub spec fn is_fair_spread(sizes: [Int], weights: [Int], target: Int, exact: Fra
 }
 
 // Whether every size can take its exact share of the difference without going below zero.
-pub spec fn none_runs_out(sizes: [Units], weights: [Units], difference: Int) -> Bool {
+spec fn none_runs_out(sizes: [Units], weights: [Units], difference: Int) -> Bool {
   every i in 0..min(sizes.size, weights.size) {
     sizes[i] * weights.sum() + difference * weights[i] >= 0
   }

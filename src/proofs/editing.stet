@@ -68,32 +68,3 @@ proof fn rounding_passes_no_size(exact: Fractions, sizes: [Units], after: [Units
       and (exact.scaled[i] > sizes[i] * exact.scale or after[i] <= sizes[i])
   }
 }
-
-proof fn merging_keeps_proportion(
-  plan: Plan,
-  scope: Scope,
-  basis: Basis,
-  sizes: [Units],
-  weights: [Units],
-  exact: Fractions,
-  spread_sizes: [Units],
-  units: [Units],
-) {
-  require lists_weights(plan, scope, :current, sizes), lists_weights(plan, scope, basis, weights)
-  require is_merged(plan, scope, spread_sizes, units), exact.round_to(spread_sizes)
-  require weights.sum() == plan.whole_weight(scope, basis)
-
-  spec difference = spread_sizes.sum() - sizes.sum()
-
-  require if difference != 0 and none_runs_out(sizes, weights, difference) {
-    is_plain_spread(sizes, weights, spread_sizes.sum(), exact)
-  }
-
-  claim plan.is_in_proportion(units, scope, basis, difference)
-
-  if difference != 0 and none_runs_out(sizes, weights, difference) {
-    prove every i in 0..units.size {
-      is_fair_share(spread_sizes[i] - sizes[i], difference, weights[i], weights.sum())
-    }
-  }
-}
