@@ -1,14 +1,58 @@
 # Editable Sales Totals
 
-A forecast grid for the terminal, in which you can type over any total. The difference is spread
-down through products, regions and months, around the figures that are locked.
+This is a terminal program for managers who plan sales. It shows a forecast of units by product,
+region and month as a grid, in which you can type over any total. It spreads the difference over the
+figures beneath that total, leaves alone those that you've locked, and saves the detailed forecast
+as a CSV file.
+
+## An example
+Build the program, and open the sample forecast of a bike shop:
 
     stet release
     out/main examples/bike-shop.csv --out my-plan.csv
 
-Without `--out`, it saves to the file that it opened. To try it, press Down twice and `l` to lock
-the road bikes. Then press Up, type `10000` and press Enter: the other bikes take the difference.
+Say that you want to sell 10,000 bikes, but can't get any more road bikes.
+1. Press Down twice and then `l`. The screen says "Locked Road bike."
+2. Press Up to reach Bikes, type `10000` and press Enter. The screen says "9,225 → 10,000, spread by
+   current sizes."
+3. Press `s` to save the result in my-plan.csv, and `q` to quit.
 
+The other bikes have taken the difference, in proportion to their sizes:
+
+| Total | Before | After |
+|-|-:|-:|
+| Road bike, which is locked | 4,825 | 4,825 |
+| Mountain bike | 3,620 | 4,258 |
+| Cargo bike | 780 | 917 |
+| Bikes | 9,225 | 10,000 |
+| Grand total | 26,915 | 27,690 |
+
+Without `--out`, the program saves to the file that it opened.
+
+## Preparing your file
+A forecast is a UTF-8 CSV file, separated by commas, semicolons or tabs. It has one row for each
+product, region and month that you have a figure for. The sample begins like this:
+
+    category,product,region,month,units,last_year
+    Bikes,Road bike,North,2027-01,90,57
+    Bikes,Road bike,North,2027-02,100,66
+
+The first line names the columns, in any order. Any other columns are kept when you save.
+
+| Column | Holds |
+|-|-|
+| `product`, `region` | Names |
+| `month` | A month, such as `2027-01` |
+| `units` | The forecast, as a whole number |
+| `last_year` (optional) | What was sold a year earlier. A blank is 0 |
+| `category` (optional) | The product's category |
+| `locks` (optional) | The locks over this row, which saving fills in. `product+quarter` locks the total of this row's product and quarter, and `all` the grand total |
+
+Leave out a spreadsheet's total rows. A file is refused, with exit code 1 and the first such line,
+if a category, product or region is named `Total` or `Grand total`, in any mix of capitals. Totals
+under other names, such as `All regions`, are taken for figures, and so are counted twice.
+
+## Keys and marks
 | Key | What it does |
 |-|-|
 | Arrows, Page Up, Page Down, Home, End | Move |
@@ -24,6 +68,24 @@ the road bikes. Then press Up, type `10000` and press Enter: the other bikes tak
 | `z`, `y` | Undo or redo |
 | `s`, `q`, `?` | Save, quit, or show help |
 
+Cells that your last step changed light up, and stay yellow until you save. `▲` and `▼` mean higher
+or lower than when it was saved, and `~` means the same total with different figures beneath it.
+`■` is wholly frozen by a lock, `□` is partly frozen, and `·` has no figures.
+
+The details under the grid take up to three lines, and so does the selected lock in the list of
+locks. That's at most 237 columns of details on a screen that's 80 wide, and 165 for a lock with its
+total. What doesn't fit is cut short, and ends in `…`. A number is never split between lines.
+
+## Typing over a total
+The difference is shared among the figures beneath the total that no lock freezes. Their shares
+follow their current sizes, or last year's pattern if you've chosen that with `p`. If the chosen
+pattern is all zeros, the other one is used, and if both are, the difference is spread evenly. The
+screen says which it was.
+
+No figure goes below zero. A cut by last year's pattern stops a figure there, and the rest of the cut
+falls on the others. If that empties all that sold last year, the rest is spread by current sizes,
+and the screen says so. An entry that the free figures can't absorb is refused, and changes nothing.
+
 In an entry, the arrows, Page Up, Page Down, Home, End, Tab and Shift-Tab accept it just as Enter
 does, for the cell where you typed it, and then move. Enter doesn't move. If the entry is refused, it
 closes, the screen says why and the cursor stays. An empty entry just closes, and the cursor moves.
@@ -31,42 +93,6 @@ Ctrl-J accepts an entry too. A paste replaces all that the entry holds, and leav
 
 Holding Shift, Ctrl or Alt makes no difference to a key that moves, in an entry or on the grid, or to
 Enter in an entry. The one exception is that Tab goes left with Shift.
-
-Cells that your last step changed light up, and stay yellow until you save. `▲` and `▼` mean higher
-or lower than when it was saved, and `~` means the same total with different figures beneath it.
-`■` is wholly frozen by a lock, `□` is partly frozen, and `·` has no figures.
-
-`q` asks before it loses unsaved changes, and so does Ctrl-C outside an entry. At that question only
-`d` discards them, and Ctrl-C does nothing. With nothing unsaved, Ctrl-C quits with exit code 130.
-
-After a save that says "Not saved", the work counts as unsaved until a save succeeds, even if you undo
-every step, so `q` and Ctrl-C ask. Declining to replace a file isn't a failed save. The marks on cells
-still compare with what was last opened or successfully saved.
-
-The details under the grid take up to three lines, and so does the selected lock in the list of
-locks. That's at most 237 columns of details on a screen that's 80 wide, and 165 for a lock with its
-total. What doesn't fit is cut short, and ends in `…`. A number is never split between lines.
-
-## Saving to another file
-If the folder of `--out` doesn't exist, or `--out` is itself a folder, the program says so and
-doesn't start. The exit code is then 1. Other failures, such as a full disk, no right to write or a
-folder that's removed later, are found only at the save. It says "Not saved" and why, and the work
-stays on the screen so that you can try again.
-
-If the permissions of the file that you opened didn't let everyone read it, a file that a save
-creates can be read and written by its owner alone, from the moment that it exists. Otherwise it
-gets the usual permissions. A file that's already there keeps its own, even if they let everyone
-read it. Only a file's own mode makes it private, and not its folder or an access list.
-
-## Putting a cell back
-`r` drops your changes beneath one cell, and keeps the rest. On a single figure or any total, in any
-layout, it gives each figure the value that the marks compare with: the one from when the file was
-opened or last successfully saved. Nothing is spread or rounded, and the file isn't read or written.
-It's one step to undo, and the message counts the figures that changed, as in "Put back 36 figures:
-9,650 → 4,825." If there's nothing to put back, it says so, and you can still redo.
-
-Locks hold against `r` too. It puts back the free figures, and says how many changed ones are still
-frozen. It's refused if all the changed ones are, or if the grand total wouldn't fit in 64 bits.
 
 ## Rounding
 In an entry, a figure's exact value is what the spread gives it before rounding, and a total's is the
@@ -79,28 +105,53 @@ all these kept totals at once, whichever cell you type over:
 Other totals can be further off, such as a product in one month or a category in one region. So can
 a region when keeping months, or a month when keeping regions. If one of those two kinds ends a whole
 unit or more from its exact value, the message names the furthest, as in "Rounding left North 1.3
-above its share." It takes a second line if it needs one.
+above its share."
 
-## The file
-It's a UTF-8 CSV file, separated by commas, semicolons or tabs, with one row for each product, region
-and month that has a forecast. The first line names the columns, in any order. Others are kept.
+## Putting a cell back
+`r` drops your changes beneath one cell, and keeps the rest. On a single figure or any total, in any
+layout, it gives each figure the value that the marks compare with: the one from when the file was
+opened or last successfully saved. Nothing is spread or rounded, and the file isn't read or written.
+It's one step to undo, and the message counts the figures that changed, as in "Put back 36 figures:
+9,650 → 4,825." If there's nothing to put back, it says so, and you can still redo.
 
-| Column | Holds |
-|-|-|
-| `product`, `region` | Names |
-| `month` | A month, such as `2027-01` |
-| `units` | The forecast, as a whole number |
-| `last_year` (optional) | What was sold a year earlier. A blank is 0 |
-| `category` (optional) | The product's category |
-| `locks` (optional) | The locks over this row, which saving fills in. `product+quarter` locks the total of this row's product and quarter, and `all` the grand total |
+Locks hold against `r` too. It puts back the free figures, and its message ends as in "Locks still
+freeze 1 changed figure." It's refused if all the changed figures are frozen, or if the grand total
+wouldn't fit in 64 bits.
 
-Leave out a spreadsheet's total rows. A file is refused, with exit code 1 and the first such line,
-if a category, product or region is named `Total` or `Grand total`, in any mix of capitals. Totals
-under other names, such as `All regions`, are taken for figures, and so are counted twice.
+## Saving and quitting
+Nothing is saved until you ask. A signal or closing the terminal discards unsaved changes, and
+there's no recovery file.
 
-An entry on the grand total takes about 0.2 s with 120,000 figures. With a million it takes 1.3 s
-and 660 MB, and each edit that can be undone keeps another 8 MB or so. Putting the grand total back
-takes about half as long as an entry on it.
+`q` asks before it loses unsaved changes, and so does Ctrl-C outside an entry. At that question only
+`d` discards them, and Ctrl-C does nothing. With nothing unsaved, Ctrl-C quits with exit code 130.
+
+After a save that says "Not saved", the work counts as unsaved until a save succeeds, even if you undo
+every step, so `q` and Ctrl-C ask. Declining to replace a file isn't a failed save. The marks on cells
+still compare with what was last opened or successfully saved.
+
+If the folder of `--out` doesn't exist, or `--out` is itself a folder, the program says so and
+doesn't start. The exit code is then 1. Other failures, such as a full disk, no right to write or a
+folder that's removed later, are found only at the save. It says "Not saved" and why, and the work
+stays on the screen so that you can try again.
+
+If the permissions of the file that you opened didn't let everyone read it, a file that a save
+creates can be read and written by its owner alone, from the moment that it exists. Otherwise it
+gets the usual permissions. A file that's already there keeps its own, even if they let everyone
+read it.
+
+## Limits
+- An entry on the grand total takes about 0.2 s with 120,000 figures. With a million in a favorable
+  shape, it takes 1.3 s and 660 MB. With 1,000 products in 1,000 regions, which make many more
+  totals, it takes 3.5 s and 1.5 GB. At that size, each edit that can be undone keeps another 8 MB or
+  so. Putting the grand total back takes about half as long as an entry on it.
+- Many terminals send Alt as an Esc before the key. So outside a dialog, an Esc that arrives together
+  with a key that moves or accepts counts as Alt, and the entry is accepted and not canceled. Keys
+  arrive together if they're within about 50 ms, or if you type them ahead while the program is busy.
+  Alt with a letter counts as Esc and that letter, even where Option-Left is sent as Alt-B.
+- A few codes for held keys, such as ESC O 2 B for Shift-Down, aren't recognized. Such a key leaves
+  the entry open, so the next digits that you type join it.
+- Only a file's own mode makes it private, and not its folder or an access list. So a forecast of
+  mode 644 in a private folder gives a new file with the usual permissions, wherever that's saved.
 
 ## What's proved
 The proofs cover what each command does to the forecast. Three things around them are only tested:
@@ -115,10 +166,10 @@ and written to it.
 - Each total rightly counts how many of its figures are frozen, how many are unsaved and how many
   the last step changed.
 
-**An entry,** from the text that's entered to the figures
-- It sets the total under the cursor to exactly the number that was typed, and changes no figure
-  that's outside it or beneath a lock. Raising a total lowers no figure, and lowering one raises
-  none. No figure goes below zero.
+**An entry**
+- An entry sets the total under the cursor to exactly the number that it holds, and changes no figure
+  that's outside that total or beneath a lock. Raising a total lowers no figure, and lowering one
+  raises none. No figure goes below zero.
 - Each free figure moves by its exact share of the difference, rounded up or down, by the chosen
   pattern or by the fallback if that's all zeros. A figure that would go below zero stops there, and
   the others share the rest in the same way. If that empties all that sold last year, the rest of

@@ -51,6 +51,19 @@ test "an edit goes around a lock, or is refused" {
   expect screen.units() == [100, 100, 300, 200, 10, 30, 5, 0]
 }
 
+test "the example in README.md gives the figures that it shows" {
+  run_as_written()
+  var screen = Screen.on_disk(bike_shop_text)
+  screen.path = "my-plan.csv"
+  expect screen.totals_by([:category])[0] == 9225 and screen.units().sum() == 26_915
+  expect screen.totals_by([:product])[..3] == [4825, 3620, 780]
+  expect screen.press(down + down + "l").contains("Locked Road bike.")
+  expect screen.press(up + "10000\r").contains("\n9,225 → 10,000, spread by current sizes.\n")
+  expect screen.totals_by([:product])[..3] == [4825, 4258, 917] and screen.units().sum() == 27_690
+  expect screen.press("s").contains("Saved.") and read_shop_file() == bike_shop_text
+  expect Fs.files["my-plan.csv"].contains("Bikes,Road bike,North,2027-01,90,57,product\n")
+}
+
 test "a part of a locked total can't be unlocked" {
   var screen = Screen.in_memory(shop_text)
   expect screen.press(down + "l" + down + "u").contains("frozen by the lock on Bikes.")
