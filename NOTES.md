@@ -21,45 +21,46 @@
 14. A file that a save creates can't be read by everyone unless the one that I opened could.
 
 ## Other rules that a user would notice
-- Odd units go to the figures whose shares lost most in rounding, and in a tie to the earlier row of
-  the file, if that satisfies every kept total. Otherwise they may go to any figures that do.
-- The same file, figures, locks, pattern, choice of kept totals and entry give the same figures in
-  any run.
-- Like `p`, `k` affects only later entries. It isn't a step to undo and isn't saved, and redo gives
-  back the same figures after it.
-- If several regions are equally far from their shares, an entry's message names the first in the
-  file, and of months it names the earliest. The distance is to the nearest tenth, so 1.25 is 1.3.
-- An accepted entry's message takes a second line if it needs one, whether or not it speaks of
-  rounding. If two are too few, the name is cut, and then the words before it, so that the distance
-  stays. On the shortest screens the second line takes the place of the details.
-- A cut by last year's pattern stops a figure at zero, and the rest of the cut falls on the others.
-- If a cut by last year's pattern empties every free figure that sold last year, the rest of it is
-  spread by current sizes, and the screen says so.
-- A pattern that's all zeros falls back on the other one, and then on an even spread. The screen
-  says so.
+**Entries**
+- An entry is a plain whole number. Commas are allowed only between thousands, and signs aren't. Any
+  character that isn't a command starts one, and within one a command's letter is text. So `*2` and
+  `5b` are refused, and aren't taken for 2 and 5.
 - Typing the value that a total already has is accepted, even if it's locked, and changes nothing.
-- An entry is a plain whole number. Commas are allowed only between thousands, and signs aren't.
-  Any character that isn't a command starts one, so `*2` is refused, and isn't taken for 2.
-- In an entry, `t`, `b`, `k` and `r` are text, so `5b` is refused, and isn't taken for 5.
-- Many terminals send Alt as an Esc before the key. So outside a dialog, an Esc counts as Alt if a
-  key that moves or accepts follows within about 50 ms, or if both are pressed while the program is
-  busy. Alt with a letter is Esc and that letter, even where Option-Left is sent as Alt-B.
-- An entry's message stays on the screen after the key that ended it has moved the cursor.
 - A cell with no figures can't be typed over, put back or locked. The program never adds a row to
   the forecast.
-- `r` leaves frozen figures as they are, and adds or removes no lock. If some changed figures are
-  frozen, its message ends as in "Locks still freeze 1 changed figure." If all are, it's refused.
-- `r` is refused if the grand total would no longer fit in 64 bits, as an entry is. A put-back that's
-  refused changes nothing and isn't a step.
-- A put-back's message takes a second line just as an accepted entry's does.
+- Odd units go to the figures whose shares lost most in rounding, and in a tie to the earlier row of
+  the file, if that satisfies every kept total. Otherwise they may go to any figures that do, though
+  to the same ones in every run.
+- `p` and `k` affect only later entries. They aren't steps to undo, and aren't saved.
+
+**Locks and undo**
 - Locks can overlap. A figure stays frozen until every lock over it is removed, and `u` removes only
   the cell's own lock.
 - Locking and unlocking are steps that undo takes back, in order with the edits. Undo goes back past
   a save, but not past the start of the run.
+- Saved locks hold for whoever opens the file, and anyone can remove one. A lock in the file holds
+  if any one row names it, and covers rows that were added beneath it later.
+
+**The screen**
 - Quarters and years are those of the calendar. Names keep the order of the file, and are told apart
   by their exact spelling, apart from spaces around them.
 - A grouping that's moved to the rows or the columns goes innermost, but stays outside a narrower
   one of its own kind, as a quarter does with a month. The layout isn't saved.
+- An entry's message stays on the screen after the key that ended it has moved the cursor.
+- If several regions are equally far from their shares, an entry's message names the first in the
+  file, and of months it names the earliest. The distance is to the nearest tenth, so 1.25 is 1.3.
+- The message of an accepted entry or a put-back takes a second line if it needs one. If two are too
+  few for a remark on rounding, the name is cut, and then the words before it, so that the distance
+  stays. On the shortest screens the second line takes the place of the details.
+- A number that's too wide for the screen is shown as `#` signs, and never in part. Only an
+  entry that's being typed scrolls instead. A name that's too wide is cut short, and ends in `…`.
+- The details and the selected lock break their lines between names and facts if that shows them
+  whole, or else between words, or else inside a word. On a short screen the details take fewer than
+  three lines, so that the cursor's row stays in view. An entry takes as many lines as they do.
+- Page Up and Page Down move by as many rows as are in view, or by fewer if the new cell's details
+  or a message of two lines leave fewer, so no row is passed unseen.
+
+**The file**
 - A file's separator is the one that finds the most required columns in its first line. In a tie, a
   comma comes before a semicolon, and that before a tab.
 - A file is refused, with the line at fault, if it repeats a heading or a product, region and month,
@@ -72,14 +73,3 @@
   hold the new forecast. A later save of other figures then asks before it replaces that.
 - Everyone can read a file only if its owner, its group and the others all can, so one of mode 604 is
   private. That's looked at once, when it's opened, and holds too if a save has to create it again.
-- Locks are saved with the forecast, so they hold for whoever opens it. Anyone can remove one.
-- A lock in the file holds if any one row names it, and covers rows that were added beneath it later.
-- Nothing is saved unless the user asks. A signal or closing the terminal discards unsaved changes,
-  and there's no recovery file.
-- A number that's too wide for the screen is shown as `#` signs, and never in part. Only an
-  entry that's being typed scrolls instead. A name that's too wide is cut short, and ends in `…`.
-- The details and the selected lock break their lines between names and facts if that shows them
-  whole, or else between words, or else inside a word. On a short screen the details take fewer than
-  three lines, so that the cursor's row stays in view. An entry takes as many lines as they do.
-- Page Up and Page Down move by as many rows as are in view, or by fewer if the new cell's details
-  or a message of two lines leave fewer, so no row is passed unseen.
