@@ -79,8 +79,8 @@ total. What doesn't fit is cut short, and ends in `…`. A number is never split
 ## Typing over a total
 The difference is shared among the figures beneath the total that no lock freezes. Their shares
 follow their current sizes, or last year's pattern if you've chosen that with `p`. If the chosen
-pattern is all zeros, the other one is used, and if both are, the difference is spread evenly. The
-screen says which it was.
+pattern is all zeros, the other one is used, and if both are, the difference is spread evenly. If more
+than one figure was free, the screen says which it was.
 
 No figure goes below zero. A cut by last year's pattern stops a figure there, and the rest of the cut
 falls on the others. If that empties all that sold last year, the rest is spread by current sizes,
@@ -92,7 +92,8 @@ closes, the screen says why and the cursor stays. An empty entry just closes, an
 Ctrl-J accepts an entry too. A paste replaces all that the entry holds, and leaves it open.
 
 Holding Shift, Ctrl or Alt makes no difference to a key that moves, in an entry or on the grid, or to
-Enter in an entry. The one exception is that Tab goes left with Shift.
+Enter in an entry, except that Tab goes left with Shift. A few terminals send such keys in codes that
+aren't recognized, as Limits says below.
 
 ## Rounding
 In an entry, a figure's exact value is what the spread gives it before rounding, and a total's is the
@@ -142,8 +143,8 @@ read it.
 ## Limits
 - An entry on the grand total takes about 0.2 s with 120,000 figures. With a million in a favorable
   shape, it takes 1.3 s and 660 MB. With 1,000 products in 1,000 regions, which make many more
-  totals, it takes 3.5 s and 1.5 GB. At that size, each edit that can be undone keeps another 8 MB or
-  so. Putting the grand total back takes about half as long as an entry on it.
+  totals, it takes 3.5 s and 1.5 GB. With a million, each edit that can be undone keeps another 8 MB
+  or so. Putting the grand total back takes about half as long as an entry on it.
 - Many terminals send Alt as an Esc before the key. So outside a dialog, an Esc that arrives together
   with a key that moves or accepts counts as Alt, and the entry is accepted and not canceled. Keys
   arrive together if they're within about 50 ms, or if you type them ahead while the program is busy.
